@@ -1,0 +1,98 @@
+// Cells, their sides, and the box of cells that a grid fills.
+
+// As on a screen, x grows to the east and y to the south. z grows upward.
+pub table Side | dx: Int | dy: Int | dz: Int {
+  north        | 0       | -1      | 0
+  east         | 1       | 0       | 0
+  south        | 0       | 1       | 0
+  west         | -1      | 0       | 0
+  up           | 0       | 0       | 1
+  down         | 0       | 0       | -1
+}
+
+pub fn Side.opposite(self) -> Side {
+  claim result.dx == -@dx and result.dy == -@dy and result.dz == -@dz
+
+  match self {
+    :north => :south
+    :east => :west
+    :south => :north
+    :west => :east
+    :up => :down
+    :down => :up
+  }
+}
+
+pub data Cell { x: Int, y: Int, z: Int = 0 }
+
+// Returns the cell that touches this side.
+pub fn Cell.beside(self, side: Side) -> Cell {
+  Cell { x: @x + side.dx, y: @y + side.dy, z: @z + side.dz }
+}
+
+// This is the most items that a list can have. Memory runs out long before.
+const max_cells = 1 << 48
+
+type Length = Int where 1 <= it <= max_cells
+
+// A grid's measurements in cells, along x, y and z. A flat grid has one layer.
+pub type Shape {
+  pub readonly width: Length,
+  pub readonly height: Length,
+  pub readonly layers: Length,
+  pub readonly cell_count: Length,
+}
+  claim @cell_count == @width * @height * @layers
+
+pub type ShapeError = no_cells | too_many_cells
+
+ShapeError is Shown {
+  fn text(self) -> Text {
+    match self {
+      :no_cells => "a grid's width, height and layers must each be at least 1"
+      :too_many_cells => "a grid can't have more than {max_cells} cells"
+    }
+  }
+}
+
+pub fn Shape.new(width: Int, height: Int, layers: Int = 1) -> Shape fails ShapeError {
+  if width < 1 or height < 1 or layers < 1 { fail :no_cells }
+  area = width.checked_mul(height) else fail :too_many_cells
+  cell_count = area.checked_mul(layers) else fail :too_many_cells
+  if cell_count > max_cells { fail :too_many_cells }
+  Shape { width, height, layers, cell_count }
+}
+
+pub fn Shape.has(self, cell: Cell) -> Bool {
+  0 <= cell.x < @width and 0 <= cell.y < @height and 0 <= cell.z < @layers
+}
+
+// Returns a cell's position in reading order: along each row, then row by row, then layer by layer.
+pub fn Shape.index_of(self, cell: Cell) -> Size? {
+  claim (result is not none) == @has(cell)
+  claim if result is some(index) { index < @cell_count }
+
+  if not @has(cell) { return none }
+  (cell.z * @height + cell.y) * @width + cell.x
+}
+
+// Returns the cell at a position in reading order.
+pub fn Shape.cell_at(self, index: Size) -> Cell {
+  row = index / @width
+  Cell { x: index % @width, y: row % @height, z: row / @height }
+}
+
+// Returns the position of the cell that touches this side, or none at the grid's edge.
+pub fn Shape.neighbor(self, index: Size, side: Side) -> Size? {
+  claim if result is some(other) { other < @cell_count }
+
+  @index_of(@cell_at(index).beside(side))
+}
+
+// Lists every cell in reading order.
+pub fn Shape.cells(self) -> List<Cell> { List.filled_by(@cell_count, index => @cell_at(index)) }
+
+// No two cells share a position.
+pub proof fn index_leads_back(shape: Shape, cell: Cell) {
+  claim if shape.index_of(cell) is some(index) { shape.cell_at(index) == cell }
+}

@@ -1,0 +1,28 @@
+test "cells are numbered in reading order" {
+  shape = Shape(3, 2, 4)
+  var expected = List<Cell>()
+  for z in 0..4 {
+    for y in 0..2 {
+      for x in 0..3 { expected.push(Cell { x, y, z }) }
+    }
+  }
+
+  expect shape.cells() == expected
+  for index, cell in expected { expect shape.index_of(cell) == index }
+}
+
+test "a cell has a neighbor on each side, except at an edge" {
+  shape = Shape(3, 3, 3)
+  expect Side.all.filter_map(side => shape.neighbor(13, side)) == [10, 14, 16, 12, 22, 4]
+  expect Side.all.filter_map(side => shape.neighbor(2, side)) == [5, 1, 11]
+  expect Shape(1, 1).neighbor(0, each(Side.all)) is none
+}
+
+test "a shape needs a count of cells that a list can hold" {
+  length = each(0, -1, Int.min_value())
+  expect Shape(length, 1) fails :no_cells
+  expect Shape(1, length) fails :no_cells
+  expect Shape(1, 1, length) fails :no_cells
+  expect Shape(Int.max_value(), 2) fails :too_many_cells
+  expect Shape(1 << 24, 1 << 24, each(2, 1 << 24)) fails :too_many_cells
+}
