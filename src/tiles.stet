@@ -1,0 +1,91 @@
+// The user's tiles, and the pieces that they make: one for each tile in each allowed rotation.
+
+import arrays
+import ./rotation { Rotation }
+import ./space { Side }
+
+// A tile as it was drawn. Two sides match if they have the same label.
+pub data Tile {
+  name: Text,
+  north: Text = "",
+  east: Text = "",
+  south: Text = "",
+  west: Text = "",
+  up: Text = "",
+  down: Text = "",
+  // How likely the tile is to be picked, compared with the others that fit. Its rotations share
+  // this evenly. A tile whose weight is 0 is never picked, but can be pinned.
+  weight: F64 = 1.0,
+  rotations: List<Rotation> = [Rotation {}],
+}
+
+// What a cell holds: the tile with this name, turned this way.
+pub data Placement { tile: Text, rotation: Rotation = Rotation {} }
+
+// A tile in one rotation. Its labels are listed by the way that they face, in the order of Side.
+pub data Piece { placement: Placement, labels: [Text; 6], tile_weight: F64, rotation_count: Size }
+
+pub type TileError = repeated_name(Text) | bad_weight(Text) | no_rotations(Text)
+
+TileError is Shown {
+  fn text(self) -> Text {
+    match self {
+      :repeated_name(name) => "two tiles are named {name}"
+      :bad_weight(name) => "the weight of tile {name} must be finite and at least 0"
+      :no_rotations(name) => "tile {name} has no allowed rotations"
+    }
+  }
+}
+
+// Tiles that have been checked and indexed. Any number of grids can share one, and a copy is cheap.
+pub type Tileset {
+  internal readonly pieces: Frozen<List<Piece>>,
+  numbers: Frozen<Map<Placement, Size>>,
+}
+
+pub fn Tileset.new(tiles: [Tile]) -> Tileset fails TileError {
+  var names = Set<Text>()
+  for tile in tiles {
+    if not names.add(tile.name) { fail :repeated_name(tile.name) }
+    if not tile.weight.is_finite() or tile.weight < 0.0 { fail :bad_weight(tile.name) }
+    if tile.rotations.is_empty() { fail :no_rotations(tile.name) }
+  }
+
+  pieces = tiles.flat_map(tile => tile.pieces())
+  var numbers = Map<Placement, Size>()
+  for number, piece in pieces { numbers[piece.placement] = number }
+  Tileset { pieces: Frozen.of(pieces), numbers: Frozen.of(numbers) }
+}
+
+// Returns a placement's position in `pieces`, or none if there's no such tile or it can't be turned
+// that way.
+internal fn Tileset.number_of(self, placement: Placement) -> Size? { @numbers.value.get(placement) }
+
+fn Tile.label(self, side: Side) -> Text {
+  match side {
+    :north => @north
+    :east => @east
+    :south => @south
+    :west => @west
+    :up => @up
+    :down => @down
+  }
+}
+
+fn Tile.pieces(self) -> List<Piece> {
+  rotations = Set.of(@rotations).keys()
+  rotations.map(rotation => Piece {
+    placement: Placement { tile: @name, rotation },
+    labels: arrays.map(Side.all, way => @label(rotation.side_facing(way))),
+    tile_weight: @weight,
+    rotation_count: rotations.size,
+  })
+}
+
+// Whether `other` may touch this side of the piece.
+pub fn Piece.fits(self, side: Side, other: Piece) -> Bool {
+  @labels[Int(side)] == other.labels[Int(side.opposite())]
+}
+
+// Whether the search may put this piece in an open cell.
+pub fn Piece.can_be_picked(self) -> Bool { @tile_weight > 0.0 }
