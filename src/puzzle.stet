@@ -1,0 +1,88 @@
+// What a search is asked to do, and what counts as having done it.
+
+import ./space { Cell, Shape, Side }
+import ./tiles { Placement, Tileset }
+
+// Says that a cell has to hold this tile, turned this way.
+pub data Pin { cell: Cell, placement: Placement }
+
+// What's asked of one cell. A piece is given by its number in the tileset.
+pub type Demand = open | pinned(Size)
+
+// The demands are in reading order.
+pub type Puzzle {
+  pub readonly tileset: Tileset,
+  pub readonly shape: Shape,
+  pub readonly demands: List<Demand>,
+}
+  claim @demands.size == @shape.cell_count
+
+pub type SetupError = outside_grid(Cell) | not_in_tileset(Placement) | already_fixed(Cell)
+
+SetupError is Shown {
+  fn text(self) -> Text {
+    match self {
+      :outside_grid(cell) => "{cell} is outside the grid"
+      :not_in_tileset(placement) => "no tile named {placement.tile} allows {placement.rotation}"
+      :already_fixed(cell) => "{cell} can't be pinned, since it has to hold something else"
+    }
+  }
+}
+
+// Returns a puzzle in which every cell is open.
+pub fn Puzzle.new(take tileset: Tileset, shape: Shape) -> Puzzle {
+  Puzzle { tileset, shape, demands: List.filled(shape.cell_count, Demand.open) }
+}
+
+pub fn Puzzle.add_pins(edit self, pins: [Pin]) fails SetupError {
+  for pin in pins {
+    cell = @shape.index_of(pin.cell) else fail :outside_grid(pin.cell)
+    piece = @tileset.number_of(pin.placement) else fail :not_in_tileset(pin.placement)
+    if @demands[cell] is :pinned(other) and other != piece { fail :already_fixed(pin.cell) }
+    @demands[cell] = :pinned(piece)
+  }
+}
+
+// Whether a cell may hold this piece, whatever is beside it.
+pub fn Puzzle.allows(self, cell: Size, piece: Size) -> Bool {
+  require cell < @demands.size
+
+  piece < @tileset.pieces.size and match @demands[cell] {
+    :open => @tileset.pieces[piece].can_be_picked()
+    :pinned(wanted) => piece == wanted
+  }
+}
+
+// A solution has an allowed piece for each cell, and all its touching sides match.
+pub spec fn Puzzle.is_solved_by(self, pieces: [Size]) -> Bool {
+  pieces.size == @shape.cell_count
+    and (every cell, piece in pieces { @allows(cell, piece) })
+    and every cell, piece in pieces {
+      every side: Side {
+        if @shape.neighbor(cell, side) is some(other) {
+          @tileset.pieces[piece].fits(side, @tileset.pieces[pieces[other]])
+        }
+      }
+    }
+}
+
+// Returns a cell whose piece isn't allowed there or doesn't match a neighbor, if there is one.
+pub fn Puzzle.find_misfit(self, pieces: [Size]) -> Size? {
+  require pieces.size == @shape.cell_count
+  claim (result is none) == @is_solved_by(pieces)
+
+  for cell, piece in pieces {
+    invariant every earlier in 0..cell { @allows(earlier, pieces[earlier]) }
+
+    if not @allows(cell, piece) { return cell }
+  }
+
+  for cell, piece in pieces {
+    for side in Side.all {
+      other = @shape.neighbor(cell, side) else continue
+      if not @tileset.pieces[piece].fits(side, @tileset.pieces[pieces[other]]) { return cell }
+    }
+  }
+
+  none
+}
