@@ -13,6 +13,12 @@ pub fn of(piece_count: Size, is_member: fn(Size) -> Bool) -> List<u64> {
   set
 }
 
+pub fn only(piece_count: Size, piece: Size) -> List<u64> {
+  var set = empty(piece_count)
+  add(edit set, piece)
+  set
+}
+
 pub fn has(set: [u64], piece: Size) -> Bool { set[piece / 64] & bit(piece) != 0 }
 
 pub fn add(edit set: [u64], piece: Size) { set[piece / 64] |= bit(piece) }
