@@ -61,6 +61,27 @@ pub fn Tileset.new(tiles: [Tile]) -> Tileset fails TileError {
 // that way.
 internal fn Tileset.number_of(self, placement: Placement) -> Size? { @numbers.value.get(placement) }
 
+// Picks one of these pieces by weight. They must all be pieces that can be picked.
+internal fn Tileset.pick(self, candidates: [Size], random: u64) -> Size {
+  require candidates.size > 0
+  claim candidates.has(result)
+
+  // Weights are taken relative to the heaviest, so that their total can't overflow or round to 0.
+  var heaviest = 0.0
+  for number in candidates { heaviest = max(heaviest, @pieces[number].tile_weight) }
+  shares = candidates.map(number => {
+    @pieces[number].tile_weight / heaviest / F64(@pieces[number].rotation_count)
+  })
+
+  var rest = shares.sum() * F64(random >> 11) / F64(1 << 53)
+  for at in 0..candidates.size - 1 {
+    if rest < shares[at] { return candidates[at] }
+    rest -= shares[at]
+  }
+
+  candidates[candidates.size - 1]
+}
+
 fn Tile.label(self, side: Side) -> Text {
   match side {
     :north => @north

@@ -1,0 +1,75 @@
+// The search: guess a piece for the most constrained cell, and back up at a dead end.
+
+import ./board { Board }
+import ./grid { Grid }
+import ./piece_set
+import ./puzzle { Pin, Puzzle, SetupError }
+import ./space { Cell, Shape }
+import ./tiles { Placement, Tileset }
+
+// `mark` names the board as it was just before the guess.
+type Guess { cell: Size, piece: Size, mark: Size }
+
+// A search that hasn't ended. It's an ordinary value, so a copy can go on with other random
+// numbers.
+pub type Search { board: Board, guesses: List<Guess> = [] }
+
+pub type Outcome =
+  | filled(Grid)
+  // Every possibility has been ruled out, so neither more steps nor other numbers would help.
+  | contradiction
+  // The steps ran out, and there may or may not be an arrangement. Run this search to go on.
+  | paused(Search)
+
+// Prepares to fill a grid. Pins that don't fit together aren't an error, but a contradiction.
+pub fn Search.new(tileset: Tileset, shape: Shape, pins: [Pin] = []) -> Search fails SetupError {
+  var puzzle = Puzzle(tileset, shape)
+  puzzle.add_pins(pins)
+  Search { board: Board(puzzle) }
+}
+
+// Takes at most this many steps. A step removes the choices that no longer fit, and then settles a
+// cell, backs up or ends the search. Each call of `next_random` should return 64 random bits.
+pub fn Search.run(take self, steps: Size, next_random: fn() -> u64) -> Outcome {
+  for _ in 0..steps {
+    if @board.propagate() is not none {
+      if not @back_up() { return :contradiction }
+    } else if @board.choices.most_constrained() is some(cell) {
+      @guess(cell, next_random())
+    } else {
+      return :filled(@finished_grid())
+    }
+  }
+
+  :paused(self)
+}
+
+// Returns what a cell holds so far, if it has just one choice left. That may change if the search
+// backs up.
+pub fn Search.get(self, cell: Cell) -> read Placement? {
+  [piece] =
+    piece_set.list(@board.choices.at(try @board.puzzle.shape.index_of(cell))) else return none
+  @board.puzzle.tileset.pieces[piece].placement
+}
+
+fn Search.guess(edit self, cell: Size, random: u64) {
+  piece = @board.puzzle.tileset.pick(piece_set.list(@board.choices.at(cell)), random)
+  @guesses.push(Guess { cell, piece, mark: @board.choices.mark() })
+  @board.settle(cell, piece)
+}
+
+// Takes back the last guess and rules it out. Returns false if there's no guess to blame.
+fn Search.back_up(edit self) -> Bool {
+  guess = @guesses.pop() else return false
+  @board.restore(guess.mark)
+  @board.rule_out(guess.cell, guess.piece)
+  true
+}
+
+fn Search.finished_grid(self) -> Grid {
+  pieces = List.filled_by(@board.puzzle.shape.cell_count, cell => {
+    piece_set.first(@board.choices.at(cell)) else panic("a cell with no choices is a dead end")
+  })
+
+  Grid.checked(@board.puzzle, pieces)
+}

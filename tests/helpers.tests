@@ -1,0 +1,29 @@
+import collapse { Cell, Grid, Outcome, Pin, Placement, Rotation, Search, Tile, Tileset }
+import random
+
+// Makes a tile with one letter for each label, in the order north, east, south, west.
+pub fn square(name: Str, sides: Str) -> Tile {
+  Tile { name, north: sides[0..1], east: sides[1..2], south: sides[2..3], west: sides[3..4] }
+}
+
+pub fn turning(name: Str, sides: Str) -> Tile {
+  Tile { ..square(name, sides), rotations: Rotation.quarter_turns() }
+}
+
+pub fn roads() -> Tileset {
+  Tileset([square("grass", "...."), turning("bend", "rr.."), turning("fork", "rrr.")])
+}
+
+pub fn pin(x: Int, y: Int, tile: Str) -> Pin {
+  Pin { cell: Cell { x, y }, placement: Placement { tile } }
+}
+
+pub fn run(take search: Search, seed: Int, steps: Size = 100_000) -> Outcome {
+  var rng = random.new(seed)
+  search.run(steps, () => rng.next())
+}
+
+pub fn fill(take search: Search, seed: Int) -> Grid {
+  :filled(grid) = run(search, seed) else panic("the grid should have been filled")
+  grid
+}
