@@ -1,0 +1,76 @@
+// A slow, plain account of the spec. It uses the package's records, but none of its logic.
+
+import collapse { Cell, Pin, Placement, Rotation, Side, Tile }
+
+pub data Case { tiles: List<Tile>, width: Int, height: Int, layers: Int = 1, pins: List<Pin> = [] }
+
+// For each way to set a cube down, where its north, east, south, west, up and down sides face.
+const orientations: List<List<Side>> = spin_and_tip()
+
+fn spin_and_tip() -> List<List<Side>> {
+  spin: List<Side> = [:east, :south, :west, :north, :up, :down]
+  tip: List<Side> = [:down, :east, :up, :west, :north, :south]
+  var reached = Set.of([spin])
+  while reached.size < 24 {
+    for sides in reached.keys() {
+      for move in [spin, tip] { reached.add(sides.map(side => move[Int(side)])) }
+    }
+  }
+
+  reached.keys()
+}
+
+fn ways(rotation: Rotation) -> [Side] {
+  orientations.first_where(sides => sides[0] == rotation.north and sides[4] == rotation.up)
+    else panic("no such rotation")
+}
+
+fn Case.label(self, placement: Placement, way: Side) -> Text {
+  tile = @tiles.first_where(each => each.name == placement.tile) else panic("no such tile")
+  side = ways(placement.rotation).find(way) else panic("no such side")
+  [tile.north, tile.east, tile.south, tile.west, tile.up, tile.down][side]
+}
+
+pub fn Case.cells(self) -> List<Cell> {
+  var cells = List<Cell>()
+  for z in 0..@layers {
+    for y in 0..@height {
+      for x in 0..@width { cells.push(Cell { x, y, z }) }
+    }
+  }
+
+  cells
+}
+
+fn Case.options(self, cell: Cell) -> List<Placement> {
+  if @pins.first_where(each => each.cell == cell) is some(pin) { return [pin.placement] }
+  @tiles.filter(tile => tile.weight > 0.0).flat_map(tile => {
+    tile.rotations.map(rotation => Placement { tile: tile.name, rotation })
+  })
+}
+
+// Whether the last placement, which is in this cell, matches those before it.
+fn Case.last_fits(self, placed: [Placement], cell: Cell) -> Bool {
+  at = placed.size - 1
+  (cell.x == 0 or @label(placed[at], :west) == @label(placed[at - 1], :east))
+    and (cell.y == 0 or @label(placed[at], :north) == @label(placed[at - @width], :south))
+    and (cell.z == 0 or @label(placed[at], :down) == @label(placed[at - @width * @height], :up))
+}
+
+pub fn Case.accepts(self, placed: [Placement]) -> Bool {
+  cells = @cells()
+  placed.size == cells.size and every at, cell in cells {
+    @options(cell).has(placed[at]) and @last_fits(placed[..at + 1], cell)
+  }
+}
+
+// Tries every tile in every cell.
+pub fn Case.can_be_filled(self, placed: [Placement] = []) -> Bool {
+  cell = @cells().get(placed.size) else return true
+  for option in @options(cell) {
+    next = placed + [option]
+    if @last_fits(next, cell) and @can_be_filled(next) { return true }
+  }
+
+  false
+}
