@@ -23,7 +23,7 @@ pub fn Board.new(take puzzle: Puzzle) -> Board {
   for cell, demand in puzzle.demands {
     _ = match demand {
       :open => choices.narrow(cell, pickable)
-      :pinned(piece) => choices.narrow(cell, piece_set.only(pieces.size, piece))
+      :pinned(piece) | :kept(piece) => choices.narrow(cell, piece_set.only(pieces.size, piece))
     }
 
     changed.push(cell)

@@ -5,7 +5,7 @@ import ./space { Cell, Shape }
 import ./tiles { Placement }
 
 pub type Grid { internal readonly puzzle: Puzzle, internal readonly pieces: List<Size> }
-  // Touching sides match, and every pin is obeyed.
+  // Touching sides match, and every pinned or kept cell holds what it has to.
   claim @puzzle.is_solved_by(@pieces)
 
 // The search's answer is checked, so that a bug there can't produce a grid that doesn't fit.

@@ -6,8 +6,9 @@ import ./tiles { Placement, Tileset }
 // Says that a cell has to hold this tile, turned this way.
 pub data Pin { cell: Cell, placement: Placement }
 
-// What's asked of one cell. A piece is given by its number in the tileset.
-pub type Demand = open | pinned(Size)
+// What's asked of one cell. A piece is given by its number in the tileset. A cell is `kept` if it's
+// outside the area that's being repainted, so unlike a pinned one, a later repaint can open it.
+pub type Demand = open | pinned(Size) | kept(Size)
 
 // The demands are in reading order.
 pub type Puzzle {
@@ -34,11 +35,30 @@ pub fn Puzzle.new(take tileset: Tileset, shape: Shape) -> Puzzle {
   Puzzle { tileset, shape, demands: List.filled(shape.cell_count, Demand.open) }
 }
 
+// Returns a puzzle with the same pins, which keeps these pieces everywhere else outside the area.
+pub fn Puzzle.reopened(self, pieces: [Size], area: [Cell]) -> Puzzle fails SetupError {
+  require pieces.size == @demands.size
+
+  var demands = List.filled_by(pieces.size, cell => {
+    if @demands[cell] is :pinned(_) { @demands[cell] } else { Demand.kept(pieces[cell]) }
+  })
+
+  for place in area {
+    cell = @shape.index_of(place) else fail :outside_grid(place)
+    if demands[cell] is :kept(_) { demands[cell] = :open }
+  }
+
+  Puzzle { tileset: @tileset, shape: @shape, demands }
+}
+
 pub fn Puzzle.add_pins(edit self, pins: [Pin]) fails SetupError {
   for pin in pins {
     cell = @shape.index_of(pin.cell) else fail :outside_grid(pin.cell)
     piece = @tileset.number_of(pin.placement) else fail :not_in_tileset(pin.placement)
-    if @demands[cell] is :pinned(other) and other != piece { fail :already_fixed(pin.cell) }
+    if @demands[cell] is (:pinned(other) | :kept(other)) and other != piece {
+      fail :already_fixed(pin.cell)
+    }
+
     @demands[cell] = :pinned(piece)
   }
 }
@@ -49,7 +69,7 @@ pub fn Puzzle.allows(self, cell: Size, piece: Size) -> Bool {
 
   piece < @tileset.pieces.size and match @demands[cell] {
     :open => @tileset.pieces[piece].can_be_picked()
-    :pinned(wanted) => piece == wanted
+    :pinned(wanted) | :kept(wanted) => piece == wanted
   }
 }
 

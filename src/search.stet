@@ -28,6 +28,14 @@ pub fn Search.new(tileset: Tileset, shape: Shape, pins: [Pin] = []) -> Search fa
   Search { board: Board(puzzle) }
 }
 
+// Prepares to fill an area of a grid afresh. The grid's pins still hold, and so do any new ones. A
+// new pin can't change a cell that's already pinned, or is outside the area.
+pub fn Search.repaint(grid: Grid, area: [Cell], pins: [Pin] = []) -> Search fails SetupError {
+  var puzzle = grid.puzzle.reopened(grid.pieces, area)
+  puzzle.add_pins(pins)
+  Search { board: Board(puzzle) }
+}
+
 // Takes at most this many steps. A step removes the choices that no longer fit, and then settles a
 // cell, backs up or ends the search. Each call of `next_random` should return 64 random bits.
 pub fn Search.run(take self, steps: Size, next_random: fn() -> u64) -> Outcome {

@@ -92,6 +92,21 @@ pub fn Shape.neighbor(self, index: Size, side: Side) -> Size? {
 // Lists every cell in reading order.
 pub fn Shape.cells(self) -> List<Cell> { List.filled_by(@cell_count, index => @cell_at(index)) }
 
+// Lists the shape's cells that are in a box, which has these two cells at opposite corners. The box
+// may hang over the edge, as a brush would.
+pub fn Shape.cells_between(self, a: Cell, b: Cell) -> List<Cell> {
+  var cells = List<Cell>()
+  for z in max(min(a.z, b.z), 0)..=min(max(a.z, b.z), @layers - 1) {
+    for y in max(min(a.y, b.y), 0)..=min(max(a.y, b.y), @height - 1) {
+      for x in max(min(a.x, b.x), 0)..=min(max(a.x, b.x), @width - 1) {
+        cells.push(Cell { x, y, z })
+      }
+    }
+  }
+
+  cells
+}
+
 // No two cells share a position.
 pub proof fn index_leads_back(shape: Shape, cell: Cell) {
   claim if shape.index_of(cell) is some(index) { shape.cell_at(index) == cell }

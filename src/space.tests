@@ -26,3 +26,12 @@ test "a shape needs a count of cells that a list can hold" {
   expect Shape(Int.max_value(), 2) fails :too_many_cells
   expect Shape(1 << 24, 1 << 24, each(2, 1 << 24)) fails :too_many_cells
 }
+
+test "a box has the shape's cells between its corners" (a: Cell, b: Cell) {
+  shape = Shape(4, 3, 2)
+  expect shape.cells_between(a, b) == shape.cells().filter(cell => {
+    is_between(a.x, cell.x, b.x) and is_between(a.y, cell.y, b.y) and is_between(a.z, cell.z, b.z)
+  })
+}
+
+fn is_between(a: Int, n: Int, b: Int) -> Bool { a <= n <= b or b <= n <= a }

@@ -1,6 +1,6 @@
 import collapse { Outcome, Pin, Placement, Rotation, Search, Shape, Tile, Tileset }
 import random
-import ./helpers { run }
+import ./helpers { fill, run }
 import ./model { Case }
 
 fn random_tile(edit rng: random.Rng, name: Str, is_solid: Bool) -> Tile {
@@ -83,4 +83,22 @@ fn placements(outcome: Outcome) -> List<Placement>? {
 test "pausing makes no difference to the outcome" (seed: Int) {
   search = start(random_case(seed))
   expect placements(run_in_slices(search, seed, each(1, 3))) == placements(run(search, seed))
+}
+
+test "a repaint is like a fill in which every cell outside the area is pinned" (seed: Int) {
+  case = random_case(seed)
+  :filled(first) = run(start(case), seed) else return
+  var rng = random.new(seed), grid = first
+  for round in 0..3 {
+    area = case.cells().filter(_ => rng.chance(0.7))
+    var expected = copy case
+    for at, cell in case.cells() {
+      if not area.has(cell) {
+        expected.pins.push(Pin { cell, placement: grid.placements()[at] })
+      }
+    }
+
+    grid = fill(Search.repaint(grid, area), round)
+    expect expected.accepts(grid.placements())
+  }
 }
