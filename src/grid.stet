@@ -1,8 +1,8 @@
 // A finished arrangement.
 
-import ./puzzle { Puzzle }
+import ./puzzle { Pin, Puzzle, SetupError }
 import ./space { Cell, Shape }
-import ./tiles { Placement }
+import ./tiles { Placement, Tileset }
 
 pub type Grid { internal readonly puzzle: Puzzle, internal readonly pieces: List<Size> }
   // Touching sides match, and every pinned or kept cell holds what it has to.
@@ -11,6 +11,21 @@ pub type Grid { internal readonly puzzle: Puzzle, internal readonly pieces: List
 // The search's answer is checked, so that a bug there can't produce a grid that doesn't fit.
 internal fn Grid.checked(take puzzle: Puzzle, take pieces: List<Size>) -> Grid {
   if puzzle.find_misfit(pieces) is not none { panic("the search only places pieces that fit") }
+  Grid { puzzle, pieces }
+}
+
+// Rebuilds a grid from its `placements`, so that one which was saved or drawn by hand can be
+// repainted. The pins have to agree with the placements.
+pub fn Grid.of(tileset: Tileset, shape: Shape, placements: [Placement], pins: [Pin] = []) -> Grid
+    fails SetupError {
+  if placements.size != shape.cell_count { fail :wrong_count }
+  pieces = placements.map(placement => {
+    tileset.number_of(placement) else fail SetupError.not_in_tileset(placement)
+  })
+
+  var puzzle = Puzzle(tileset, shape).reopened(pieces, [])
+  puzzle.add_pins(pins)
+  if puzzle.find_misfit(pieces) is some(cell) { fail :mismatch(shape.cell_at(cell)) }
   Grid { puzzle, pieces }
 }
 

@@ -18,7 +18,12 @@ pub type Puzzle {
 }
   claim @demands.size == @shape.cell_count
 
-pub type SetupError = outside_grid(Cell) | not_in_tileset(Placement) | already_fixed(Cell)
+pub type SetupError =
+  | outside_grid(Cell)
+  | not_in_tileset(Placement)
+  | already_fixed(Cell)
+  | wrong_count
+  | mismatch(Cell)
 
 SetupError is Shown {
   fn text(self) -> Text {
@@ -26,6 +31,8 @@ SetupError is Shown {
       :outside_grid(cell) => "{cell} is outside the grid"
       :not_in_tileset(placement) => "no tile named {placement.tile} allows {placement.rotation}"
       :already_fixed(cell) => "{cell} can't be pinned, since it has to hold something else"
+      :wrong_count => "there must be one placement for each of the grid's cells"
+      :mismatch(cell) => "the tile in {cell} doesn't match a neighbor"
     }
   }
 }
