@@ -4,6 +4,7 @@ import ./board { Board }
 import ./grid { Grid }
 import ./piece_set
 import ./puzzle { Pin, Puzzle, SetupError }
+import ./retreat { Patience }
 import ./space { Cell, Shape }
 import ./tiles { Placement, Tileset }
 
@@ -12,7 +13,7 @@ type Guess { cell: Size, piece: Size, mark: Size }
 
 // A search that hasn't ended. It's an ordinary value, so a copy can go on with other random
 // numbers.
-pub type Search { board: Board, guesses: List<Guess> = [] }
+pub type Search { board: Board, guesses: List<Guess> = [], patience: Patience = Patience() }
 
 pub type Outcome =
   | filled(Grid)
@@ -41,7 +42,11 @@ pub fn Search.repaint(grid: Grid, area: [Cell], pins: [Pin] = []) -> Search fail
 pub fn Search.run(take self, steps: Size, next_random: fn() -> u64) -> Outcome {
   for _ in 0..steps {
     if @board.propagate() is not none {
-      if not @back_up() { return :contradiction }
+      if @guesses.is_empty() { return :contradiction }
+      match @patience.note_dead_end(@guesses.size) {
+        some(depth) => @retreat_to(depth)
+        none => @back_up()
+      }
     } else if @board.choices.most_constrained() is some(cell) {
       @guess(cell, next_random())
     } else {
@@ -66,12 +71,17 @@ fn Search.guess(edit self, cell: Size, random: u64) {
   @board.settle(cell, piece)
 }
 
-// Takes back the last guess and rules it out. Returns false if there's no guess to blame.
-fn Search.back_up(edit self) -> Bool {
-  guess = @guesses.pop() else return false
-  @board.restore(guess.mark)
+// Takes back the last guess and rules it out.
+fn Search.back_up(edit self) {
+  guess = @guesses[@guesses.size - 1]
+  @retreat_to(@guesses.size - 1)
   @board.rule_out(guess.cell, guess.piece)
-  true
+}
+
+// Takes back all but the first `depth` guesses.
+fn Search.retreat_to(edit self, depth: Size) {
+  @board.restore(@guesses[depth].mark)
+  @guesses.truncate(depth)
 }
 
 fn Search.finished_grid(self) -> Grid {

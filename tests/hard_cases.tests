@@ -1,0 +1,33 @@
+import collapse { Rotation, Search, Shape, Tile, Tileset }
+import ./helpers { fill, pin, run, square, turning }
+import ./model { Case }
+
+// A square board inside a wall, with its northwest corner and one other cell cut out.
+fn dominoes(length: Int, x: Int, y: Int) -> Search {
+  tileset = Tileset([Tile { ..square("wall", "...."), weight: 0.0 }, turning("half", "d...")])
+
+  shape = Shape(length + 2, length + 2)
+  border = shape.cells().filter(cell => cell.x % (length + 1) == 0 or cell.y % (length + 1) == 0)
+  walls = border.map(cell => pin(cell.x, cell.y, "wall"))
+  Search(tileset, shape, walls + [pin(1, 1, "wall"), pin(x, y, "wall")])
+}
+
+test "dominoes can't cover a board without two opposite corners, which takes many steps to show" {
+  expect run(dominoes(6, 6, 6), 1, 100) is :paused(_)
+  expect run(dominoes(6, 6, 6), 1) is :contradiction
+}
+
+test "dominoes can cover a board without two neighboring corners" (seed: Int) {
+  expect run(dominoes(6, 6, 1), seed) is :filled(_)
+}
+
+// A line can't end or cross another, so one that wanders into a pocket is doomed long before it's
+// stuck.
+fn loops() -> List<Tile> {
+  ["....", "rr..", "r.r.", "ww..", "w.w."].map(sides => turning(sides, sides))
+}
+
+test "a search gets out of a trap that it set many guesses ago" {
+  grid = fill(Search(Tileset(loops()), Shape(50, 50)), each(0..5))
+  expect Case { tiles: loops(), width: 50, height: 50 }.accepts(grid.placements())
+}
