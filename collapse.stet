@@ -8,6 +8,7 @@ pub module
 
 import ./src/grid
 import ./src/puzzle
+import ./src/ranking
 import ./src/rotation
 import ./src/search
 import ./src/space
@@ -26,6 +27,7 @@ pub type Placement = tiles.Placement
 
 pub type Pin = puzzle.Pin
 pub type SetupError = puzzle.SetupError
+pub type Order = ranking.Order
 pub type Search = search.Search
 pub type Outcome = search.Outcome
 pub type Grid = grid.Grid

@@ -1,6 +1,6 @@
 // Times the search on large grids, with tiles that range from forgiving to full of dead ends.
 
-import collapse { Rotation, Search, Shape, Tile, Tileset }
+import collapse { Order, Rotation, Search, Shape, Tile, Tileset }
 import random
 
 // Makes a tile that can spin, with one letter for each of its north, east, south and west labels.
@@ -28,17 +28,17 @@ fn random_tiles(seed: Int, count: Size, label_count: Size) -> List<Tile> {
   })
 }
 
-fn time(title: Str, tiles: [Tile], shape: Shape) {
+fn time(title: Str, tiles: [Tile], shape: Shape, order: Order = :most_constrained) {
   var rng = random.new(1)
   start = Clock.monotonic()
-  verdict = match Search(Tileset(tiles), shape).run(3_000_000, () => rng.next()) {
+  verdict = match Search(Tileset(tiles), shape, order: order).run(3_000_000, () => rng.next()) {
     :filled(_) => "filled"
     :contradiction => "contradiction"
     :paused(_) => "paused"
   }
 
   size = "{shape.width} x {shape.height} x {shape.layers}"
-  Console.print("{title}, {size}: {verdict} in {(Clock.monotonic() - start).ms()} ms")
+  Console.print("{title}, {size}, {order.name}: {verdict} in {(Clock.monotonic() - start).ms()} ms")
 }
 
 fn main() {
@@ -49,9 +49,11 @@ fn main() {
 
   time("pipes", pipes, Shape(64, 64, 64))
   time("2,000 random tiles", random_tiles(1, 2000, 12), Shape(200, 200))
-  for seed in 1..=4 {
-    time("48 random tiles", random_tiles(seed, 48, 4), Shape(200, 200))
-    time("32 random tiles", random_tiles(seed, 32, 4), Shape(100, 100))
-    time("24 random cubes", random_tiles(seed, 24, 2), Shape(24, 24, 24))
+  loops = ["....", "rr..", "r.r.", "ww..", "w.w."].map(turning)
+  for order in Order.all {
+    for length in [200, 1000] {
+      time("loops", loops, Shape(length, length), order)
+      time("32 random tiles", random_tiles(3, 32, 4), Shape(length / 2, length / 2), order)
+    }
   }
 }

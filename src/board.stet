@@ -5,6 +5,7 @@ import ./adjacency { Adjacency }
 import ./choices { Choices }
 import ./piece_set
 import ./puzzle { Puzzle }
+import ./ranking { Order }
 import ./space { Side }
 
 pub type Board {
@@ -15,10 +16,10 @@ pub type Board {
   changed: CellQueue,
 }
 
-pub fn Board.new(take puzzle: Puzzle) -> Board {
+pub fn Board.new(take puzzle: Puzzle, order: Order) -> Board {
   pieces = puzzle.tileset.pieces.value
   pickable = piece_set.of(pieces.size, piece => pieces[piece].can_be_picked())
-  var choices = Choices(puzzle.demands.size, piece_set.of(pieces.size, _ => true))
+  var choices = Choices(puzzle.demands.size, piece_set.of(pieces.size, _ => true), order)
   var changed = CellQueue(puzzle.demands.size)
   for cell, demand in puzzle.demands {
     _ = match demand {

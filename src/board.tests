@@ -17,7 +17,7 @@ fn shore(pins: [(Int, Str)]) -> Board {
     placement: Placement { tile },
   }))
 
-  Board(puzzle)
+  Board(puzzle, :most_constrained)
 }
 
 fn Board.listing(self) -> List<List<Size>> {

@@ -1,7 +1,7 @@
 // The pieces that each cell could still hold, and a record of their loss so that it can be undone.
 
 import ./piece_set
-import ./ranking { Ranking }
+import ./ranking { Order, Ranking }
 
 // The bits that one word lost.
 type Loss { at: Size, bits: u64 }
@@ -10,21 +10,21 @@ type Loss { at: Size, bits: u64 }
 pub type Choices { stride: Size, words: List<u64>, losses: List<Loss>, ranking: Ranking }
 
 // Every cell starts with all of these pieces.
-pub fn Choices.new(cell_count: Size, pieces: [u64]) -> Choices {
+pub fn Choices.new(cell_count: Size, pieces: [u64], order: Order) -> Choices {
   var words = List<u64>()
   for _ in 0..cell_count { words.extend(pieces) }
   Choices {
     stride: pieces.size,
     words,
     losses: [],
-    ranking: Ranking(cell_count, piece_set.count(pieces)),
+    ranking: Ranking(cell_count, piece_set.count(pieces), order),
   }
 }
 
 pub fn Choices.at(self, cell: Size) -> [u64] { @words[cell * @stride..(cell + 1) * @stride] }
 
 // Returns the cell to settle next, or none if no cell has a choice left to make.
-pub fn Choices.most_constrained(self) -> Size? { @ranking.most_constrained() }
+pub fn Choices.next_cell(self) -> Size? { @ranking.next_cell() }
 
 // Removes a cell's choices that aren't in `kept`. Returns true if there were any.
 pub fn Choices.narrow(edit self, cell: Size, kept: [u64]) -> Bool {

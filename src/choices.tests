@@ -8,7 +8,7 @@ type Divisor = Int where 1 <= it <= 70
 type Step = keep(CellNumber, Divisor) | mark | restore
 
 test "it behaves like lists of pieces that are copied at each mark" (steps: List<Step>) {
-  var choices = Choices(3, piece_set.of(piece_count, _ => true))
+  var choices = Choices(3, piece_set.of(piece_count, _ => true), :most_constrained)
   var model = List.filled(3, List.filled_by(piece_count, piece => Size(piece)))
   var saved = List<(Size, List<List<Size>>)>()
   for step in steps {
@@ -34,6 +34,6 @@ test "it behaves like lists of pieces that are copied at each mark" (steps: List
     }
 
     fewest = model.map(pieces => pieces.size).filter(size => size > 1).min()
-    expect choices.most_constrained() == model.find_where(pieces => pieces.size == fewest)
+    expect choices.next_cell() == model.find_where(pieces => pieces.size == fewest)
   }
 }

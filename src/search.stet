@@ -4,6 +4,7 @@ import ./board { Board }
 import ./grid { Grid }
 import ./piece_set
 import ./puzzle { Pin, Puzzle, SetupError }
+import ./ranking { Order }
 import ./retreat { Patience }
 import ./space { Cell, Shape }
 import ./tiles { Placement, Tileset }
@@ -23,18 +24,28 @@ pub type Outcome =
   | paused(Search)
 
 // Prepares to fill a grid. Pins that don't fit together aren't an error, but a contradiction.
-pub fn Search.new(tileset: Tileset, shape: Shape, pins: [Pin] = []) -> Search fails SetupError {
+pub fn Search.new(
+  tileset: Tileset,
+  shape: Shape,
+  pins: [Pin] = [],
+  order: Order = :most_constrained,
+) -> Search fails SetupError {
   var puzzle = Puzzle(tileset, shape)
   puzzle.add_pins(pins)
-  Search { board: Board(puzzle) }
+  Search { board: Board(puzzle, order) }
 }
 
 // Prepares to fill an area of a grid afresh. The grid's pins still hold, and so do any new ones. A
 // new pin can't change a cell that's already pinned, or is outside the area.
-pub fn Search.repaint(grid: Grid, area: [Cell], pins: [Pin] = []) -> Search fails SetupError {
+pub fn Search.repaint(
+  grid: Grid,
+  area: [Cell],
+  pins: [Pin] = [],
+  order: Order = :most_constrained,
+) -> Search fails SetupError {
   var puzzle = grid.puzzle.reopened(grid.pieces, area)
   puzzle.add_pins(pins)
-  Search { board: Board(puzzle) }
+  Search { board: Board(puzzle, order) }
 }
 
 // Takes at most this many steps. A step removes the choices that no longer fit, and then settles a
@@ -47,7 +58,7 @@ pub fn Search.run(take self, steps: Size, next_random: fn() -> u64) -> Outcome {
         some(depth) => @retreat_to(depth)
         none => @back_up()
       }
-    } else if @board.choices.most_constrained() is some(cell) {
+    } else if @board.choices.next_cell() is some(cell) {
       @guess(cell, next_random())
     } else {
       return :filled(@finished_grid())

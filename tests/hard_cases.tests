@@ -31,3 +31,7 @@ test "a search gets out of a trap that it set many guesses ago" {
   grid = fill(Search(Tileset(loops()), Shape(50, 50)), each(0..5))
   expect Case { tiles: loops(), width: 50, height: 50 }.accepts(grid.placements())
 }
+
+test "a sweep fills a large grid of loops in no more than a step for each cell" {
+  expect run(Search(Tileset(loops()), Shape(200, 200), order: :sweep), 1, 40_000) is :filled(_)
+}

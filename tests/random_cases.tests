@@ -1,4 +1,4 @@
-import collapse { Outcome, Pin, Placement, Rotation, Search, Shape, Tile, Tileset }
+import collapse { Order, Outcome, Pin, Placement, Rotation, Search, Shape, Tile, Tileset }
 import random
 import ./helpers { fill, run }
 import ./model { Case }
@@ -43,16 +43,17 @@ fn random_case(seed: Int) -> Case {
   case
 }
 
-fn start(case: Case) -> Search {
-  Search(Tileset(case.tiles), Shape(case.width, case.height, case.layers), case.pins)
+fn start(case: Case, order: Order = :most_constrained) -> Search {
+  Search(Tileset(case.tiles), Shape(case.width, case.height, case.layers), case.pins, order)
 }
 
 test "a grid is filled correctly if it can be, and otherwise there's a contradiction" {
   set_time_limit(120s)
+  order = each(Order.all)
   var filled = 0, hidden_contradictions = 0
   for seed in 0..6000 {
     case = random_case(seed)
-    match run(start(case), seed) {
+    match run(start(case, order), seed) {
       :filled(grid) => {
         expect case.accepts(grid.placements())
         filled += 1
