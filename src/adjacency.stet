@@ -3,13 +3,13 @@
 import arrays
 import ./piece_set
 import ./space { Side }
-import ./tiles { Piece }
+import ./tiles { Label, Piece }
 
 // Each label has a number. `showing[label][side]` is the set of pieces that have it on that side.
 pub type Adjacency { labels: List<[Size; 6]>, showing: List<[List<u64>; 6]> }
 
 pub fn Adjacency.new(pieces: [Piece]) -> Adjacency {
-  var numbers = Map<Text, Size>()
+  var numbers = Map<Label, Size>()
   labels = pieces.map(
     piece => arrays.map(piece.labels, label => numbers.get_or_insert(label, numbers.size))
   )

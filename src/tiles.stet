@@ -4,7 +4,8 @@ import arrays
 import ./rotation { Rotation }
 import ./space { Side }
 
-// A tile as it was drawn. Two sides match if they have the same label.
+// A tile as it was drawn. Two sides match if they have the same label, and either neither has an
+// arrow or their arrows point the same way.
 pub data Tile {
   name: Text,
   north: Text = "",
@@ -17,13 +18,19 @@ pub data Tile {
   // this evenly. A tile whose weight is 0 is never picked, but can be pinned.
   weight: F64 = 1.0,
   rotations: List<Rotation> = [Rotation {}],
+  // Marks each side that isn't symmetrical with an arrow, which turns with the tile. If a coast
+  // crosses the north side, its arrow might point east, to the sea. Without that, a tile that was
+  // turned around could put its sea against this one's land.
+  arrows: Map<Side, Side> = Map(),
 }
 
 // What a cell holds: the tile with this name, turned this way.
 pub data Placement { tile: Text, rotation: Rotation = Rotation {} }
 
+pub data Label { name: Text, arrow: Side? }
+
 // A tile in one rotation. Its labels are listed by the way that they face, in the order of Side.
-pub data Piece { placement: Placement, labels: [Text; 6], tile_weight: F64, rotation_count: Size }
+pub data Piece { placement: Placement, labels: [Label; 6], tile_weight: F64, rotation_count: Size }
 
 pub type TileError = repeated_name(Text) | bad_weight(Text) | no_rotations(Text)
 
@@ -82,7 +89,7 @@ internal fn Tileset.pick(self, candidates: [Size], random: u64) -> Size {
   candidates[candidates.size - 1]
 }
 
-fn Tile.label(self, side: Side) -> Text {
+fn Tile.label_name(self, side: Side) -> Text {
   match side {
     :north => @north
     :east => @east
@@ -93,11 +100,16 @@ fn Tile.label(self, side: Side) -> Text {
   }
 }
 
+fn Tile.label_facing(self, way: Side, rotation: Rotation) -> Label {
+  side = rotation.side_facing(way)
+  Label { name: @label_name(side), arrow: @arrows.get(side).map(arrow => rotation.turn(arrow)) }
+}
+
 fn Tile.pieces(self) -> List<Piece> {
   rotations = Set.of(@rotations).keys()
   rotations.map(rotation => Piece {
     placement: Placement { tile: @name, rotation },
-    labels: arrays.map(Side.all, way => @label(rotation.side_facing(way))),
+    labels: arrays.map(Side.all, way => @label_facing(way, rotation)),
     tile_weight: @weight,
     rotation_count: rotations.size,
   })

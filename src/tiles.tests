@@ -6,7 +6,8 @@ test "a tile's labels turn with it" {
     Rotation { north: :east },
     Rotation { north: :down, up: :north },
   ]
-  expect Tile { ..die, rotations }.pieces().map(piece => piece.labels.join(""))
+  expect Tile { ..die, rotations }.pieces()
+      .map(piece => piece.labels.map(label => label.name).join(""))
     == ["123456", "412356", "526431"]
 }
 
@@ -33,4 +34,15 @@ test "a tile that can't be used is refused by name" {
   expect Tileset([Tile { ..die, weight }]) fails :bad_weight("die")
   expect Tileset([die, die]) fails :repeated_name("die")
   expect Tileset([Tile { ..die, rotations: [] }]) fails :no_rotations("die")
+}
+
+test "a side with an arrow only matches one whose arrow points the same way" {
+  plain = Tile { name: "shore", rotations: Rotation.quarter_turns() }
+  arrows =
+    Map<Side, Side>.of_pairs([(:north, :east), (:south, :east), (:up, :east), (:down, :east)])
+  pieces = Tile { ..plain, arrows }.pieces()
+  side = each(Side.north, Side.up)
+  expect pieces.map(other => pieces[0].fits(side, other)) == [true, false, false, false]
+  expect pieces.map(other => pieces[1].fits(:east, other)) == [false, true, false, false]
+  expect not pieces[0].fits(side, plain.pieces()[0])
 }

@@ -25,10 +25,11 @@ fn ways(rotation: Rotation) -> [Side] {
     else panic("no such rotation")
 }
 
-fn Case.label(self, placement: Placement, way: Side) -> Text {
+fn Case.label(self, placement: Placement, way: Side) -> (Text, Side?) {
   tile = @tiles.first_where(each => each.name == placement.tile) else panic("no such tile")
   side = ways(placement.rotation).find(way) else panic("no such side")
-  [tile.north, tile.east, tile.south, tile.west, tile.up, tile.down][side]
+  arrow = tile.arrows.get(Side.all[side]).map(own => ways(placement.rotation)[Int(own)])
+  ([tile.north, tile.east, tile.south, tile.west, tile.up, tile.down][side], arrow)
 }
 
 pub fn Case.cells(self) -> List<Cell> {

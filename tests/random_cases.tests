@@ -1,10 +1,15 @@
-import collapse { Order, Outcome, Pin, Placement, Rotation, Search, Shape, Tile, Tileset }
+import collapse { Order, Outcome, Pin, Placement, Rotation, Search, Shape, Side, Tile, Tileset }
 import random
 import ./helpers { fill, run }
 import ./model { Case }
 
-fn random_tile(edit rng: random.Rng, name: Str, is_solid: Bool) -> Tile {
+fn random_tile(edit rng: random.Rng, name: Str, is_solid: Bool, has_arrows: Bool) -> Tile {
   labels = List.filled_by(6, _ => "{rng.below(3)}")
+  var arrows = Map<Side, Side>()
+  for side in Side.all {
+    if has_arrows and labels[Int(side)] == "0" { arrows[side] = Side.all[rng.below(6)] }
+  }
+
   Tile {
     name,
     north: labels[0],
@@ -13,6 +18,7 @@ fn random_tile(edit rng: random.Rng, name: Str, is_solid: Bool) -> Tile {
     west: labels[3],
     up: labels[4],
     down: labels[5],
+    arrows,
     weight: F64(rng.below(8)),
     rotations: rng.sample(
       if is_solid { Rotation.all() } else { Rotation.quarter_turns() },
@@ -25,7 +31,11 @@ fn random_tile(edit rng: random.Rng, name: Str, is_solid: Bool) -> Tile {
 fn random_case(seed: Int) -> Case {
   var rng = random.new(seed)
   is_solid = rng.chance(0.4)
-  tiles = List.filled_by(rng.between(3, 9), number => random_tile(edit rng, "t{number}", is_solid))
+  has_arrows = rng.chance(0.25)
+  tiles = List.filled_by(
+    rng.between(3, 9),
+    number => random_tile(edit rng, "t{number}", is_solid, has_arrows),
+  )
   var case = if is_solid {
     Case { tiles, width: rng.between(1, 3), height: 2, layers: rng.between(2, 3) }
   } else {
