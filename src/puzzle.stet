@@ -45,6 +45,21 @@ pub fn Puzzle.new(take tileset: Tileset, shape: Shape) -> Puzzle {
 // Returns a puzzle with the same pins, which keeps these pieces everywhere else outside the area.
 pub fn Puzzle.reopened(self, pieces: [Size], area: [Cell]) -> Puzzle fails SetupError {
   require pieces.size == @demands.size
+  claim if succeeds {
+    identical(result.tileset, @tileset) and result.shape == @shape
+  }
+
+  claim if succeeds {
+    every cell, demand in @demands {
+      if demand is :pinned(_) {
+        result.demands[cell] == demand
+      } else if area.any(place => @shape.index_of(place) == cell) {
+        result.demands[cell] is :open
+      } else {
+        result.demands[cell] == :kept(pieces[cell])
+      }
+    }
+  }
 
   var demands = List.filled_by(pieces.size, cell => {
     if @demands[cell] is :pinned(_) { @demands[cell] } else { Demand.kept(pieces[cell]) }
@@ -59,6 +74,17 @@ pub fn Puzzle.reopened(self, pieces: [Size], area: [Cell]) -> Puzzle fails Setup
 }
 
 pub fn Puzzle.add_pins(edit self, pins: [Pin]) fails SetupError {
+  claim identical(@tileset, old @tileset) and @shape == old @shape
+  claim if succeeds {
+    every pin in pins { @has_pin(pin) }
+  }
+
+  // A cell is only affected by its own pin, which can't change what it already has to hold.
+  claim every cell, demand in old @demands {
+    @demands[cell] == demand
+      or (pins.any(pin => @shape.index_of(pin.cell) == cell) and can_become(demand, @demands[cell]))
+  }
+
   for pin in pins {
     cell = @shape.index_of(pin.cell) else fail :outside_grid(pin.cell)
     piece = @tileset.number_of(pin.placement) else fail :not_in_tileset(pin.placement)
@@ -68,6 +94,17 @@ pub fn Puzzle.add_pins(edit self, pins: [Pin]) fails SetupError {
 
     @demands[cell] = :pinned(piece)
   }
+}
+
+spec fn can_become(demand: Demand, next: Demand) -> Bool {
+  next is :pinned(piece) and (demand is :open or demand == :kept(piece))
+}
+
+pub spec fn Puzzle.has_pin(self, pin: Pin) -> Bool {
+  @shape.index_of(pin.cell) is some(cell)
+    and @demands[cell] is :pinned(piece)
+    and piece < @tileset.pieces.size
+    and @tileset.pieces[piece].placement == pin.placement
 }
 
 // Whether a cell may hold this piece, whatever is beside it.

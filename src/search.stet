@@ -30,6 +30,21 @@ pub fn Search.new(
   pins: [Pin] = [],
   order: Order = :most_constrained,
 ) -> Search fails SetupError {
+  claim if succeeds {
+    identical(result.puzzle().tileset, tileset) and result.puzzle().shape == shape
+  }
+
+  claim if succeeds {
+    every pin in pins { result.puzzle().has_pin(pin) }
+  }
+
+  // Every other cell is open.
+  claim if succeeds {
+    every cell, demand in result.puzzle().demands {
+      demand is :open or pins.any(pin => shape.index_of(pin.cell) == cell)
+    }
+  }
+
   var puzzle = Puzzle(tileset, shape)
   puzzle.add_pins(pins)
   Search { board: Board(puzzle, order) }
@@ -51,7 +66,12 @@ pub fn Search.repaint(
 // Takes at most this many steps. A step removes the choices that no longer fit, and then settles a
 // cell, backs up or ends the search. Each call of `next_random` should return 64 random bits.
 pub fn Search.run(take self, steps: Size, next_random: fn() -> u64) -> Outcome {
+  claim if result is :filled(grid) { identical(grid.puzzle, (old self).puzzle()) }
+  claim if result is :paused(search) { identical(search.puzzle(), (old self).puzzle()) }
+
   for _ in 0..steps {
+    invariant identical(@puzzle(), (old self).puzzle())
+
     if @board.propagate() is not none {
       if @guesses.is_empty() { return :contradiction }
       match @patience.note_dead_end(@guesses.size) {
@@ -75,6 +95,8 @@ pub fn Search.get(self, cell: Cell) -> read Placement? {
     piece_set.list(@board.choices.at(try @board.puzzle.shape.index_of(cell))) else return none
   @board.puzzle.tileset.pieces[piece].placement
 }
+
+internal spec fn Search.puzzle(self) -> Puzzle { @board.puzzle }
 
 fn Search.guess(edit self, cell: Size, random: u64) {
   piece = @board.puzzle.tileset.pick(piece_set.list(@board.choices.at(cell)), random)

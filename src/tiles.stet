@@ -49,6 +49,9 @@ pub type Tileset {
   internal readonly pieces: Frozen<List<Piece>>,
   numbers: Frozen<Map<Placement, Size>>,
 }
+  claim every placement, number in @numbers.value {
+    number < @pieces.size and @pieces[number].placement == placement
+  }
 
 pub fn Tileset.new(tiles: [Tile]) -> Tileset fails TileError {
   var names = Set<Text>()
@@ -66,7 +69,13 @@ pub fn Tileset.new(tiles: [Tile]) -> Tileset fails TileError {
 
 // Returns a placement's position in `pieces`, or none if there's no such tile or it can't be turned
 // that way.
-internal fn Tileset.number_of(self, placement: Placement) -> Size? { @numbers.value.get(placement) }
+internal fn Tileset.number_of(self, placement: Placement) -> Size? {
+  claim if result is some(number) {
+    number < @pieces.size and @pieces[number].placement == placement
+  }
+
+  @numbers.value.get(placement)
+}
 
 // Picks one of these pieces by weight. They must all be pieces that can be picked.
 internal fn Tileset.pick(self, candidates: [Size], random: u64) -> Size {
