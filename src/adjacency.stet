@@ -7,26 +7,93 @@ import ./tiles { Label, Piece }
 
 // Each label has a number. `showing[label][side]` is the set of pieces that have it on that side.
 pub type Adjacency { labels: List<[Size; 6]>, showing: List<[List<u64>; 6]> }
+  claim every label, sides in @showing {
+    every side in 0..6 {
+      every piece in 0..@labels.size {
+        piece_set.has(sides[side], piece) == (@labels[piece][side] == label)
+      }
+    }
+  }
+
+// Whether `other` may touch this side of `piece`.
+pub spec fn Adjacency.joins(self, piece: Size, side: Side, other: Size) -> Bool {
+  piece < @labels.size
+    and other < @labels.size
+    and @labels[piece][Int(side)] == @labels[other][Int(side.opposite())]
+}
+
+pub spec fn Adjacency.joins_all_that_fit(self, pieces: [Piece]) -> Bool {
+  every piece in 0..pieces.size {
+    every other in 0..pieces.size {
+      every side: Side {
+        if pieces[piece].fits(side, pieces[other]) { @joins(piece, side, other) }
+      }
+    }
+  }
+}
 
 pub fn Adjacency.new(pieces: [Piece]) -> Adjacency {
-  var numbers = Map<Label, Size>()
-  labels = pieces.map(
-    piece => arrays.map(piece.labels, label => numbers.get_or_insert(label, numbers.size))
-  )
+  claim result.joins_all_that_fit(pieces)
 
+  var numbers = Map<Label, Size>()
+  for piece in pieces {
+    for label in piece.labels { _ = numbers.get_or_insert(label, numbers.size) }
+  }
+
+  labels = pieces.map(piece => arrays.map(piece.labels, label => numbers[label]))
   var showing = List.filled(numbers.size, arrays.map(Side.all, _ => piece_set.empty(pieces.size)))
   for piece, sides in labels {
-    for side, label in sides { piece_set.add(edit showing[label][side], piece) }
+    invariant lists_sides(showing, labels, piece, 0)
+
+    for side, label in sides {
+      invariant lists_sides(showing, labels, piece, side)
+
+      piece_set.add(edit showing[label][side], piece)
+    }
   }
 
   Adjacency { labels, showing }
 }
 
+// Whether `showing` has just the sides that come before this side of this piece.
+spec fn lists_sides(
+  showing: [[List<u64>; 6]],
+  labels: [[Size; 6]],
+  next_piece: Int,
+  next_side: Int,
+) -> Bool {
+  every label, sides in showing {
+    every side in 0..6 {
+      every piece in 0..labels.size {
+        piece_set.has(sides[side], piece)
+          == (labels[piece][side] == label
+            and (piece < next_piece or (piece == next_piece and side < next_side)))
+      }
+    }
+  }
+}
+
 // Sets `fitting` to the pieces that may touch this side of any of `pieces`, which it empties. The
 // work is done once for each label, however many pieces have it.
 pub fn Adjacency.find_fitting(self, edit pieces: [u64], side: Side, edit fitting: [u64]) {
+  claim every piece: Size {
+    every other: Size {
+      if piece_set.has(old pieces, piece) and @joins(piece, side, other) {
+        piece_set.has(fitting, other)
+      }
+    }
+  }
+
   fitting.fill(0)
   while piece_set.first(pieces) is some(piece) {
+    invariant every each: Size {
+      every other: Size {
+        if piece_set.has(old pieces, each) and @joins(each, side, other) {
+          piece_set.has(pieces, each) or piece_set.has(fitting, other)
+        }
+      }
+    }
+
     showing = @showing[@labels[piece][Int(side)]]
     piece_set.add_all(edit fitting, showing[Int(side.opposite())])
     piece_set.remove_all(edit pieces, showing[Int(side)])

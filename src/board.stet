@@ -18,8 +18,8 @@ pub type Board {
 
 pub fn Board.new(take puzzle: Puzzle, order: Order) -> Board {
   pieces = puzzle.tileset.pieces.value
-  pickable = piece_set.of(pieces.size, piece => pieces[piece].can_be_picked())
-  var choices = Choices(puzzle.demands.size, piece_set.of(pieces.size, _ => true), order)
+  pickable = piece_set.of(pieces.map(piece => piece.can_be_picked()))
+  var choices = Choices(puzzle.demands.size, piece_set.of(List.filled(pieces.size, true)), order)
   var changed = CellQueue(puzzle.demands.size)
   for cell, demand in puzzle.demands {
     _ = match demand {

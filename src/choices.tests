@@ -8,15 +8,17 @@ type Divisor = Int where 1 <= it <= 70
 type Step = keep(CellNumber, Divisor) | mark | restore
 
 test "it behaves like lists of pieces that are copied at each mark" (steps: List<Step>) {
-  var choices = Choices(3, piece_set.of(piece_count, _ => true), :most_constrained)
+  var choices = Choices(3, piece_set.of(List.filled(piece_count, true)), :most_constrained)
   var model = List.filled(3, List.filled_by(piece_count, piece => Size(piece)))
   var saved = List<(Size, List<List<Size>>)>()
   for step in steps {
     match step {
       :keep(cell, divisor) => {
         kept = model[cell].filter(piece => (piece + 1) % divisor == 0)
-        has_lost =
-          choices.narrow(cell, piece_set.of(piece_count, piece => (piece + 1) % divisor == 0))
+        has_lost = choices.narrow(
+          cell,
+          piece_set.of(List.filled_by(piece_count, piece => (piece + 1) % divisor == 0)),
+        )
         expect has_lost == (kept != model[cell])
         model[cell] = kept
       }
@@ -30,7 +32,6 @@ test "it behaves like lists of pieces that are copied at each mark" (steps: List
     for cell, pieces in model {
       expect piece_set.list(choices.at(cell)) == pieces
       expect piece_set.first(choices.at(cell)) == pieces.first()
-      expect piece_set.has(choices.at(cell), 127) == pieces.has(127)
     }
 
     fewest = model.map(pieces => pieces.size).filter(size => size > 1).min()

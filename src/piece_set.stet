@@ -1,33 +1,69 @@
 // A set of pieces as a slice of words, with one bit for each piece. Unlike a BitSet, it doesn't own
 // its words, so the sets of all of a grid's cells can share one list.
 
-pub fn empty(piece_count: Size) -> List<u64> { List.filled(piece_count.ceil_div(64), u64(0)) }
+pub spec fn has(set: [u64], piece: Size) -> Bool {
+  piece / 64 < set.size and has_bit(set[piece / 64], piece % 64)
+}
 
-// Returns the set of the pieces that pass a test.
-pub fn of(piece_count: Size, is_member: fn(Size) -> Bool) -> List<u64> {
-  var set = empty(piece_count)
-  for piece in 0..piece_count {
-    if is_member(piece) { add(edit set, piece) }
+pub fn word_count(piece_count: Size) -> Size { (piece_count + 63) / 64 }
+
+pub fn empty(piece_count: Size) -> List<u64> {
+  claim result.size == word_count(piece_count)
+  claim every piece: Size { not has(result, piece) }
+
+  List.filled(word_count(piece_count), u64(0))
+}
+
+// Returns the set of the positions that are true.
+pub fn of(members: [Bool]) -> List<u64> {
+  claim result.size == word_count(members.size)
+  claim every piece in 0..members.size {
+    if members[piece] { has(result, piece) }
+  }
+
+  var set = empty(members.size)
+  for piece, is_member in members {
+    invariant set.size == word_count(members.size)
+    invariant every earlier in 0..piece {
+      if members[earlier] { has(set, earlier) }
+    }
+
+    if is_member { add(edit set, piece) }
   }
 
   set
 }
 
 pub fn only(piece_count: Size, piece: Size) -> List<u64> {
+  claim result.size == word_count(piece_count)
+  claim every each: Size { has(result, each) == (each == piece) }
+
   var set = empty(piece_count)
   add(edit set, piece)
   set
 }
 
-pub fn has(set: [u64], piece: Size) -> Bool { set[piece / 64] & bit(piece) != 0 }
+pub fn add(edit set: [u64], piece: Size) {
+  claim every each: Size { has(set, each) == (has(old set, each) or each == piece) }
 
-pub fn add(edit set: [u64], piece: Size) { set[piece / 64] |= bit(piece) }
+  set[piece / 64] |= u64(1) << (piece % 64)
+}
 
 pub fn add_all(edit set: [u64], other: [u64]) {
+  require set.size == other.size
+  claim every piece: Size {
+    has(set, piece) == (has(old set, piece) or has(other, piece))
+  }
+
   for at in 0..set.size { set[at] |= other[at] }
 }
 
 pub fn remove_all(edit set: [u64], other: [u64]) {
+  require set.size == other.size
+  claim every piece: Size {
+    has(set, piece) == (has(old set, piece) and not has(other, piece))
+  }
+
   for at in 0..set.size { set[at] &= ~other[at] }
 }
 
@@ -35,6 +71,10 @@ pub fn count(set: [u64]) -> Size { set.sum(word => word.count_ones()) }
 
 // Returns the piece with the lowest number.
 pub fn first(set: [u64]) -> Size? {
+  claim if result is none {
+    every piece: Size { not has(set, piece) }
+  }
+
   at = try set.find_where(word => word != 0)
   at * 64 + set[at].trailing_zeros()
 }
@@ -52,5 +92,3 @@ pub fn list(set: [u64]) -> List<Size> {
 
   pieces
 }
-
-fn bit(piece: Size) -> u64 { u64(1) << (piece % 64) }
