@@ -26,26 +26,26 @@ fn Board.listing(self) -> List<List<Size>> {
 
 test "a loss spreads in both directions, and can be undone" {
   var board = shore([])
-  expect board.propagate() is none
+  expect board.propagate()
   mark = board.choices.mark()
 
   board.settle(1, 1)
-  expect board.propagate() is none
+  expect board.propagate()
   expect board.listing() == [[0], [1], [2], [2]]
 
   board.restore(mark)
   board.rule_out(1, 0)
-  expect board.propagate() is none
+  expect board.propagate()
   expect board.listing() == [[0, 1, 2], [1, 2], [2], [2]]
 }
 
 test "a pin limits the cells around it" {
   var board = shore([(2, "castle")])
-  expect board.propagate() is none
+  expect board.propagate()
   expect board.listing() == [[0, 1, 2], [1, 2], [3], [2]]
 }
 
 test "pins that can't be joined lead to a dead end" {
   var board = shore([(0, "land"), (3, "sea")])
-  expect board.propagate() is not none
+  expect not board.propagate()
 }

@@ -14,6 +14,8 @@ pub spec fn Choices.admits(self, pieces: [Size]) -> Bool { @admitted(@mark(), pi
 
 // Whether that was so when the mark was taken.
 pub spec fn Choices.admitted(self, mark: Size, pieces: [Size]) -> Bool {
+  opaque
+
   every cell, piece in pieces {
     piece / 64 < @stride and @had_bit(mark, cell * @stride + piece / 64, piece % 64)
   }

@@ -15,6 +15,34 @@ type Guess { cell: Size, piece: Size, mark: Size }
 // A search that hasn't ended. It's an ordinary value, so a copy can go on with other random
 // numbers.
 pub type Search { board: Board, guesses: List<Guess> = [], patience: Patience = Patience() }
+  claim loses_no_solution(@board, @guesses)
+
+// Every solution is still within reach. It's among the board's choices if it agrees with all the
+// guesses, and otherwise it will be when the first that it disagrees with is taken back.
+spec fn loses_no_solution(board: Board, guesses: [Guess]) -> Bool {
+  can_back_up(board, guesses) and every pieces: List<Size> {
+    if board.puzzle.is_solved_by(pieces) and agrees(pieces, guesses, guesses.size) {
+      board.choices.admits(pieces)
+    }
+  }
+}
+
+spec fn can_back_up(board: Board, guesses: [Guess]) -> Bool {
+  every depth, guess in guesses {
+    guess.mark <= board.choices.mark()
+      and (every earlier in 0..depth { guesses[earlier].mark <= guess.mark })
+      and every pieces: List<Size> {
+        if board.puzzle.is_solved_by(pieces) and agrees(pieces, guesses, depth) {
+          board.choices.admitted(guess.mark, pieces)
+        }
+      }
+  }
+}
+
+// Whether an arrangement agrees with the first `depth` guesses.
+spec fn agrees(pieces: [Size], guesses: [Guess], depth: Int) -> Bool {
+  every at, guess in guesses { at >= depth or pieces.get(guess.cell) == guess.piece }
+}
 
 pub type Outcome =
   | filled(Grid)
@@ -66,13 +94,18 @@ pub fn Search.repaint(
 // Takes at most this many steps. A step removes the choices that no longer fit, and then settles a
 // cell, backs up or ends the search. Each call of `next_random` should return 64 random bits.
 pub fn Search.run(take self, steps: Size, next_random: fn() -> u64) -> Outcome {
+  // A contradiction means that no arrangement exists.
+  claim if result is :contradiction {
+    every pieces: List<Size> { not (old self).puzzle().is_solved_by(pieces) }
+  }
+
   claim if result is :filled(grid) { identical(grid.puzzle, (old self).puzzle()) }
   claim if result is :paused(search) { identical(search.puzzle(), (old self).puzzle()) }
 
   for _ in 0..steps {
     invariant identical(@puzzle(), (old self).puzzle())
 
-    if @board.propagate() is not none {
+    if not @board.propagate() {
       if @guesses.is_empty() { return :contradiction }
       match @patience.note_dead_end(@guesses.size) {
         some(depth) => @retreat_to(depth)
@@ -99,6 +132,8 @@ pub fn Search.get(self, cell: Cell) -> read Placement? {
 internal spec fn Search.puzzle(self) -> Puzzle { @board.puzzle }
 
 fn Search.guess(edit self, cell: Size, random: u64) {
+  claim identical(@puzzle(), (old self).puzzle())
+
   piece = @board.puzzle.tileset.pick(piece_set.list(@board.choices.at(cell)), random)
   @guesses.push(Guess { cell, piece, mark: @board.choices.mark() })
   @board.settle(cell, piece)
@@ -106,6 +141,12 @@ fn Search.guess(edit self, cell: Size, random: u64) {
 
 // Takes back the last guess and rules it out.
 fn Search.back_up(edit self) {
+  proved require every pieces: List<Size> {
+    not (@puzzle().is_solved_by(pieces) and @board.choices.admits(pieces))
+  }
+
+  claim identical(@puzzle(), (old self).puzzle())
+
   guess = @guesses[@guesses.size - 1]
   @retreat_to(@guesses.size - 1)
   @board.rule_out(guess.cell, guess.piece)
@@ -113,6 +154,8 @@ fn Search.back_up(edit self) {
 
 // Takes back all but the first `depth` guesses.
 fn Search.retreat_to(edit self, depth: Size) {
+  claim identical(@puzzle(), (old self).puzzle()) and @guesses == (old @guesses)[..depth]
+
   @board.restore(@guesses[depth].mark)
   @guesses.truncate(depth)
 }
