@@ -4,7 +4,7 @@ import ./grid { Grid }
 import ./puzzle { Pin }
 import ./ranking { Order }
 import ./search { Search }
-import ./space { Cell, Shape }
+import ./space { Cell, Shape, Side }
 import ./space
 import ./tiles { Tileset }
 
@@ -76,4 +76,18 @@ pub fn repaint(
   }
 
   finish(Search.repaint(before, area, pins, order), turns, edit numbers)
+}
+
+// In any grid, two cells that are one step apart have matching sides.
+pub proof fn touching_sides_match(grid: Grid, cell: Cell, side: Side) {
+  require grid.shape().has(cell)
+
+  spec pieces = grid.puzzle.tileset.pieces.value
+  claim if grid.shape().index_of(cell) is some(here)
+      and grid.shape().index_of(cell.beside(side)) is some(there) {
+    pieces[grid.pieces[here]].labels[Int(side)]
+      == pieces[grid.pieces[there]].labels[Int(side.opposite())]
+  }
+
+  space.index_leads_back(grid.shape(), cell)
 }

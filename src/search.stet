@@ -86,6 +86,22 @@ pub fn Search.repaint(
   pins: [Pin] = [],
   order: Order = :most_constrained,
 ) -> Search fails SetupError {
+  claim if succeeds {
+    identical(result.puzzle().tileset, grid.puzzle.tileset)
+      and result.puzzle().shape == grid.shape()
+  }
+
+  // Every cell in the area is open, unless it has an old or a new pin.
+  claim if succeeds {
+    every cell, demand in result.puzzle().demands {
+      if area.any(place => grid.shape().index_of(place) == cell) {
+        demand is :open
+          or grid.puzzle.demands[cell] is :pinned(_)
+          or pins.any(pin => grid.shape().index_of(pin.cell) == cell)
+      }
+    }
+  }
+
   var puzzle = grid.puzzle.reopened(grid.pieces, area)
   puzzle.add_pins(pins)
   Search { board: Board(puzzle, order) }

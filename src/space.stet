@@ -77,13 +77,13 @@ pub fn Shape.index_of(self, cell: Cell) -> Size? {
 }
 
 // Returns the cell at a position in reading order.
-pub fn Shape.cell_at(self, index: Size) -> Cell {
+internal fn Shape.cell_at(self, index: Size) -> Cell {
   row = index / @width
   Cell { x: index % @width, y: row % @height, z: row / @height }
 }
 
 // Returns the position of the cell that touches this side, or none at the grid's edge.
-pub fn Shape.neighbor(self, index: Size, side: Side) -> Size? {
+internal fn Shape.neighbor(self, index: Size, side: Side) -> Size? {
   claim if result is some(other) { other < @cell_count }
 
   @index_of(@cell_at(index).beside(side))

@@ -1,5 +1,5 @@
 import collapse { Rotation, Search, Shape, Tile, Tileset }
-import ./helpers { fill, pin, run, square, turning }
+import ./helpers { fill, pin, run, run_in_slices, square, turning }
 import ./model { Case }
 
 // A square board inside a wall, with its northwest corner and one other cell cut out.
@@ -30,6 +30,13 @@ fn loops() -> List<Tile> {
 test "a search gets out of a trap that it set many guesses ago" {
   grid = fill(Search(Tileset(loops()), Shape(50, 50)), each(0..5))
   expect Case { tiles: loops(), width: 50, height: 50 }.accepts(grid.placements())
+}
+
+test "pausing between retreats makes no difference" {
+  search = Search(Tileset(loops()), Shape(40, 40))
+  expect run_in_slices(search, 1, 7) is :filled(grid)
+    and grid.placements() == fill(search, 1).placements()
+  expect run_in_slices(dominoes(6, 6, 6), 1, 1) is :contradiction
 }
 
 test "a sweep fills a large grid of loops in no more than a step for each cell" {

@@ -1,6 +1,6 @@
 import collapse { Order, Outcome, Pin, Placement, Rotation, Search, Shape, Side, Tile, Tileset }
 import random
-import ./helpers { fill, run }
+import ./helpers { fill, run, run_in_slices }
 import ./model { Case }
 
 fn random_tile(edit rng: random.Rng, name: Str, is_solid: Bool, has_arrows: Bool) -> Tile {
@@ -79,12 +79,6 @@ test "a grid is filled correctly if it can be, and otherwise there's a contradic
   // The test would show little if no contradiction took any guessing to find.
   expect filled > 2000
   expect hidden_contradictions > 20
-}
-
-fn run_in_slices(take start: Search, seed: Int, steps: Size) -> Outcome {
-  var rng = random.new(seed), outcome = Outcome.paused(start)
-  while outcome is :paused(search) { outcome = search.run(steps, () => rng.next()) }
-  outcome
 }
 
 fn placements(outcome: Outcome) -> List<Placement>? {
