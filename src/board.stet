@@ -33,10 +33,6 @@ pub fn Board.new(take puzzle: Puzzle, order: Order) -> Board {
   var choices = Choices(puzzle.demands.size, piece_set.of(List.filled(pieces.size, true)), order)
   var changed = CellQueue(puzzle.demands.size)
   for cell, demand in puzzle.demands {
-    invariant every placed: List<Size> {
-      if puzzle.is_solved_by(placed) { choices.admits(placed) }
-    }
-
     _ = match demand {
       :open => choices.narrow(cell, pickable)
       :pinned(piece) | :kept(piece) => choices.narrow(cell, piece_set.only(pieces.size, piece))

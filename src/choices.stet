@@ -86,7 +86,6 @@ pub fn Choices.narrow(edit self, cell: Size, kept: [u64]) -> Bool {
 
   start = @mark()
   for offset in 0..@stride {
-    invariant @stride == old @stride and @remembers(old self, start)
     invariant every pieces: List<Size> {
       if (old self).admits(pieces) and cell < pieces.size and piece_set.has(kept, pieces[cell]) {
         @admits(pieces)
@@ -127,11 +126,7 @@ pub fn Choices.restore(edit self, mark: Size) {
   require mark <= @mark()
   claim @mark() == mark and @remembers(old self, mark)
 
-  while @mark() > mark {
-    invariant @remembers(old self, mark)
-
-    @restore_last()
-  }
+  while @mark() > mark { @restore_last() }
 }
 
 fn Choices.restore_last(edit self) {

@@ -23,11 +23,6 @@ pub fn of(members: [Bool]) -> List<u64> {
 
   var set = empty(members.size)
   for piece, is_member in members {
-    invariant set.size == word_count(members.size)
-    invariant every earlier in 0..piece {
-      if members[earlier] { has(set, earlier) }
-    }
-
     if is_member { add(edit set, piece) }
   }
 

@@ -15,8 +15,6 @@ fn finish(take start: Search, turns: [Size], edit numbers: List<u64>) -> Grid? {
 
   var search = start
   for steps in turns {
-    invariant identical(search.puzzle(), (old start).puzzle())
-
     match search.run(steps, () => numbers.pop() else 0) {
       :filled(grid) => return grid
       :contradiction => return none

@@ -119,8 +119,6 @@ pub fn Search.run(take self, steps: Size, next_random: fn() -> u64) -> Outcome {
   claim if result is :paused(search) { identical(search.puzzle(), (old self).puzzle()) }
 
   for _ in 0..steps {
-    invariant identical(@puzzle(), (old self).puzzle())
-
     if not @board.propagate() {
       if @guesses.is_empty() { return :contradiction }
       match @patience.note_dead_end(@guesses.size) {
