@@ -4,6 +4,7 @@
 - **Does a weight belong to a tile, or to each of its rotations?** To the tile. Its rotations share the weight evenly, so allowing more of them doesn't make it more common.
 - **What does a weight of 0 mean?** The search never places that tile, but it can be pinned. So a contradiction says that there's no arrangement without such a tile in an open cell.
 - **Does a pin outlast a repaint?** Yes. A grid remembers its pins, and they hold inside a repainted area too.
+- **May the search settle cells in another order?** Only if the caller asks. The spec wants large arrangements, and its order stalls on some, so `order: :sweep` is offered beside it.
 
 ## Rules that must always hold
 1. Every pair of touching tiles in a finished grid has matching sides.
@@ -12,3 +13,13 @@
 4. I'm told of a contradiction only if no arrangement exists. Running out of steps gives me a paused search instead.
 5. A tile is only ever placed in a rotation that I allowed.
 6. The same tiles and random numbers give me the same grid, however often I pause.
+
+## Other rules
+- The most constrained cell is the one with the fewest choices, counting each rotation, whatever their weights. A tie goes to the first in reading order.
+- A step settles one cell, backs up or ends the search, so a run of no steps always pauses. Its time isn't fixed, since it may remove choices all over the grid.
+- After repeated dead ends, one step takes back many guesses, so a paused search may have fewer settled cells than it did earlier.
+- One random number is used for each guess.
+- A pin is refused if it's outside the grid, names an unknown tile or a rotation that isn't allowed, or disagrees with what its cell already has to hold. Pins that just don't fit their surroundings give a contradiction.
+- A tile is refused if its name is repeated, its weight is negative or not finite, or it has no rotations. A rotation that's listed twice counts once, but rotations with the same labels stay distinct, since their pictures may differ.
+- A repaint may give back the tiles that were there. It replaces any unpinned tile of weight 0 in its area.
+- A shape has at least one cell. Only memory limits its size in practice.

@@ -1,3 +1,78 @@
 # collapse
 
-A Stet package that fills a grid with weighted tiles, so that touching sides agree. SPEC.md describes it.
+A Stet package that fills a two- or three-dimensional grid with your weighted tiles, so that touching sides agree. It turns tiles, keeps pinned cells, backs up at dead ends, and repaints an area of your choice.
+
+To use it, run `stet add PATH/TO/THIS/FOLDER tiles/collapse` in your project.
+
+```stet
+import random
+import tiles/collapse { Cell, Pin, Placement, Rotation, Search, Shape, Tile, Tileset }
+
+fn main() {
+  // Two sides match if they have the same label. A side that you leave out has the label "".
+  rotations = Rotation.quarter_turns()
+  tileset = Tileset([
+    Tile { name: "grass", weight: 4.0 },
+    Tile { name: "road", north: "road", south: "road", rotations },
+    Tile { name: "bend", north: "road", east: "road", rotations },
+    Tile { name: "house", south: "road", weight: 0.2, rotations },
+  ])
+
+  shape = Shape(8, 6)  // Shape(8, 6, 3) would have three layers.
+  home = Pin { cell: Cell { x: 2, y: 1 }, placement: Placement { tile: "house" } }
+  var rng = random.new(7)
+  match Search(tileset, shape, [home]).run(10_000, () => rng.next()) {
+    :filled(grid) => for placement in grid.placements() {
+      Console.print("{placement.tile}, with its north side to the {placement.rotation.north.name}")
+    }
+    :contradiction => Console.print("No arrangement exists.")
+    :paused(_search) => Console.print("Out of steps. Run the paused search to go on.")
+  }
+}
+```
+
+demo/main.stet draws a map of coasts and roads, and repaints half of it. Build it with `stet build demo/main.stet -o tmp/demo`, and run `tmp/demo`, or `tmp/demo 2` for another map.
+
+## The calls
+| Call | What it does |
+|-|-|
+| `Tileset(tiles)` | Checks your tiles, and prepares them for any number of searches. |
+| `Search(tileset, shape, pins, order)` | Starts to fill a grid. The last two are optional. |
+| `Search.repaint(grid, area, pins, order)` | Starts to refill a list of cells, such as `shape.cells_between(a, b)`. Old pins still hold. The last two are optional. |
+| `search.run(steps, next_random)` | Returns `:filled(grid)`, `:contradiction` or `:paused(search)`. Without dead ends, it needs about one step for each cell. `next_random` returns 64 random bits. |
+| `search.get(cell)` | Returns what a paused search has in a cell so far. |
+| `grid.get(cell)`, `grid.placements()` | Return one cell's tile and rotation, or all of them in the order of `shape.cells()`. |
+| `Grid.of(tileset, shape, placements, pins)` | Checks and loads a grid that you saved or drew, with the pins that you want it to have. |
+
+**Directions.** x grows to the east, y to the south and z upward. Any side may face the grid's edge, so pin the border if that matters.
+
+**Rotations.** A tile isn't turned unless you list its rotations: `Rotation.half_turns()`, `Rotation.quarter_turns()`, all 24 of `Rotation.all()`, or your own. A rotation says where the tile's north and up sides end up, so `Rotation { north: :east }` is a quarter turn clockwise.
+
+**Weights.** A tile's weight is its chance against the others that still fit a cell, and its rotations share it. A tile with weight 0 is only placed where you pin it.
+
+**Lopsided sides.** If a side has land at one end and sea at the other, a label isn't enough once tiles can turn. Give that side an arrow in the tile's `arrows`, as the demo does. Two sides then match only if their arrows point the same way.
+
+**If a large grid keeps pausing, pass `order: :sweep`.** The search normally settles the cell with the fewest choices, which with some tiles keeps leaving pockets that nothing fits. A sweep goes row by row.
+
+## Speed
+bench/main.stet took these times on one core, with a limit of three million steps, in under 200 MB.
+
+| Tiles | Grid | Most constrained first | Sweep |
+|-|-|-|-|
+| Roads with forks | 1000 × 1000 | 0.9 s | |
+| Pipes, in all 24 rotations | 64 × 64 × 64 | 0.4 s | |
+| Lines that can't end or cross | 200 × 200 | 0.2 s | 0.05 s |
+| The same | 1000 × 1000 | paused | 1 s |
+
+A repaint only spends steps on its area, but it still prepares and checks the whole grid.
+
+## What's proved
+- **A contradiction means that no arrangement exists** which keeps the pins, keeps the cells outside a repainted area, and has tiles of positive weight everywhere else. So running out of steps is never passed off as one.
+- **In a finished grid, touching sides match, pinned cells hold their pins, and cells outside a repainted area are unchanged,** after any number of pauses and repaints. These rules are checked on every call: each grid is checked before it's returned, and the proof is that the check enforces them and can't be skipped. If the search did produce a bad grid, it would panic.
+
+Both start from the tileset's list of turned tiles and their labels. Making that list from your tiles, with only the rotations that you allowed, is only tested.
+
+## What's only tested
+- The search fills a grid that can be filled, and reaches a contradiction otherwise, without a panic. That's compared with brute force on 6,000 small cases, in both orders.
+- The most constrained cell is settled first, and tiles are picked by weight.
+- The same tiles and random numbers give the same grid, however often you pause.
