@@ -1,8 +1,7 @@
 // Works out which pieces can go beside which, a whole set at a time.
 
-import arrays
 import ./piece_set
-import ./space { Side }
+import ./space { Side, per_side }
 import ./tiles { Label, Piece }
 
 // Each label has a number. `showing[label][side]` is the set of pieces that have it on that side.
@@ -40,8 +39,8 @@ pub fn Adjacency.new(pieces: [Piece]) -> Adjacency {
     for label in piece.labels { _ = numbers.get_or_insert(label, numbers.size) }
   }
 
-  labels = pieces.map(piece => arrays.map(piece.labels, label => numbers[label]))
-  var showing = List.filled(numbers.size, arrays.map(Side.all, _ => piece_set.empty(pieces.size)))
+  labels = pieces.map(piece => per_side(side => numbers[piece.labels[Int(side)]]))
+  var showing = List.filled(numbers.size, per_side(_ => piece_set.empty(pieces.size)))
   for piece, sides in labels {
     invariant lists_sides(showing, labels, piece, 0)
 

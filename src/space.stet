@@ -23,6 +23,11 @@ pub fn Side.opposite(self) -> Side {
   }
 }
 
+// Makes a value for each side, in the order of Side.
+pub fn per_side<T: Owned>(make: fn(Side) -> T) -> [T; 6] {
+  [make(:north), make(:east), make(:south), make(:west), make(:up), make(:down)]
+}
+
 pub data Cell { x: Int, y: Int, z: Int = 0 }
 
 // Returns the cell that touches this side.

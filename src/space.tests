@@ -35,3 +35,5 @@ test "a box has the shape's cells between its corners" (a: Cell, b: Cell) {
 }
 
 fn is_between(a: Int, n: Int, b: Int) -> Bool { a <= n <= b or b <= n <= a }
+
+expect per_side(side => side) == Side.all

@@ -1,8 +1,7 @@
 // The user's tiles, and the pieces that they make: one for each tile in each allowed rotation.
 
-import arrays
 import ./rotation { Rotation }
-import ./space { Side }
+import ./space { Side, per_side }
 
 // A tile as it was drawn. Two sides match if they have the same label, and either neither has an
 // arrow or their arrows point the same way.
@@ -118,7 +117,7 @@ fn Tile.pieces(self) -> List<Piece> {
   rotations = Set.of(@rotations).keys()
   rotations.map(rotation => Piece {
     placement: Placement { tile: @name, rotation },
-    labels: arrays.map(Side.all, way => @label_facing(way, rotation)),
+    labels: per_side(way => @label_facing(way, rotation)),
     tile_weight: @weight,
     rotation_count: rotations.size,
   })
