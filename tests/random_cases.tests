@@ -3,8 +3,14 @@ import random
 import ./helpers { fill, run, run_in_slices }
 import ./model { Case }
 
-fn random_tile(edit rng: random.Rng, name: Str, is_solid: Bool, has_arrows: Bool) -> Tile {
-  labels = List.filled_by(6, _ => "{rng.below(3)}")
+fn random_tile(
+  edit rng: random.Rng,
+  name: Str,
+  is_solid: Bool,
+  has_arrows: Bool,
+  label_count: Size = 3,
+) -> Tile {
+  labels = List.filled_by(6, _ => "{rng.below(label_count)}")
   var arrows = Map<Side, Side>()
   for side in Side.all {
     if has_arrows and labels[Int(side)] == "0" { arrows[side] = Side.all[rng.below(6)] }
@@ -81,6 +87,78 @@ test "a grid is filled correctly if it can be, and otherwise there's a contradic
   expect hidden_contradictions > 20
 }
 
+// A cell's choices take a word for every 64 turned tiles, and these cases need two or three. Each
+// tile has one rotation, since a tile and its half turn would fill any flat grid.
+fn wide_case(seed: Int) -> Case {
+  var rng = random.new(seed)
+  count = rng.between(65, 150)
+  tiles = List.filled_by(count, number => {
+    tile = random_tile(edit rng, "t{number}", false, true, count / 2)
+    Tile { ..tile, rotations: tile.rotations[..1] }
+  })
+
+  Case { tiles, width: 3, height: rng.between(2, 3) }
+}
+
+test "that's also so with more turned tiles than a word has bits" {
+  set_time_limit(120s)
+  var filled = 0, contradictions = 0
+  for seed in 0..40 {
+    case = wide_case(seed)
+    can_be_filled = case.can_be_filled()
+    if can_be_filled { filled += 1 } else { contradictions += 1 }
+    for order in Order.all {
+      match run(start(case, order), seed) {
+        :filled(grid) => expect can_be_filled and case.accepts(grid.placements())
+        :contradiction => expect not can_be_filled
+        :paused(_) => panic("case {seed} is too small to take so long")
+      }
+    }
+  }
+
+  expect filled > 5 and contradictions > 5
+}
+
+// Scatters the tiles over three words, among copies of them. That can't change whether the case can
+// be filled, so brute force only has to try the original. Only one copy of each can be picked,
+// since every such copy multiplies the guesses that a contradiction takes.
+fn with_copies(case: Case, seed: Int) -> Case {
+  var tiles = copy case.tiles
+  while tiles.sum(tile => tile.rotations.size) <= 150 {
+    tile = case.tiles[tiles.size % case.tiles.size]
+    weight = if tiles.size < 2 * case.tiles.size { tile.weight } else { 0.0 }
+    tiles.push(Tile { ..tile, name: "copy {tiles.size}", weight })
+  }
+
+  var rng = random.new(seed)
+  rng.shuffle(edit tiles)
+  Case { ..case, tiles }
+}
+
+test "copies of the tiles make no difference, even where the search has to back up" {
+  set_time_limit(120s)
+  order = each(Order.all)
+  var backed_up = 0, hidden_contradictions = 0
+  for seed in 0..1500 {
+    case = random_case(seed)
+    wide = with_copies(case, seed)
+    search = start(wide, order)
+    match run(search, seed) {
+      :filled(grid) => {
+        expect wide.accepts(grid.placements())
+        if run(search, seed, case.cells().size + 1) is :paused(_) { backed_up += 1 }
+      }
+      :contradiction => {
+        expect not case.can_be_filled()
+        if run(search, seed, 1) is :paused(_) { hidden_contradictions += 1 }
+      }
+      :paused(_) => panic("case {seed} is too small to take so long")
+    }
+  }
+
+  expect backed_up > 10 and hidden_contradictions > 5
+}
+
 fn placements(outcome: Outcome) -> List<Placement>? {
   if outcome is :filled(grid) { grid.placements() } else { none }
 }
@@ -90,11 +168,40 @@ test "pausing makes no difference to the outcome" (seed: Int) {
   expect placements(run_in_slices(search, seed, each(1, 3))) == placements(run(search, seed))
 }
 
+// Pins up to two cells. One that has to stay as it is can only be pinned to what it holds.
+fn random_pins(edit rng: random.Rng, case: Case, fixed: [Pin]) -> List<Pin> {
+  rng.sample(case.cells(), rng.below(3)).map(cell => {
+    tile = case.tiles[rng.below(case.tiles.size)]
+    fixed.first_where(pin => pin.cell == cell)
+      else Pin { cell, placement: Placement { tile: tile.name, rotation: tile.rotations[0] } }
+  })
+}
+
 test "a repaint is like a fill in which every cell outside the area is pinned" (seed: Int) {
-  case = random_case(seed)
-  :filled(first) = run(start(case), seed) else return
-  var rng = random.new(seed), grid = first
-  for round in 0..3 {
+  _ = check_repaints(random_case(seed), seed, each(Order.all))
+}
+
+test "that's so in many small cases, with new pins that may not fit, and with many tiles" {
+  set_time_limit(120s)
+  order = each(Order.all)
+  is_wide = each(false, true)
+  var filled = 0, contradictions = 0
+  for seed in 0..200 {
+    case = if is_wide { with_copies(random_case(seed), seed) } else { random_case(seed) }
+    for is_filled in check_repaints(case, seed, order) {
+      if is_filled { filled += 1 } else { contradictions += 1 }
+    }
+  }
+
+  expect filled > 200 and contradictions > 40
+}
+
+// Fills a case if it can, and then repaints it a few times. Returns whether each repaint was
+// filled.
+fn check_repaints(take case: Case, seed: Int, order: Order) -> List<Bool> {
+  :filled(first) = run(start(case), seed) else return []
+  var rng = random.new(seed), grid = first, verdicts = List<Bool>()
+  for round in 0..4 {
     area = case.cells().filter(_ => rng.chance(0.7))
     var expected = copy case
     for at, cell in case.cells() {
@@ -103,7 +210,20 @@ test "a repaint is like a fill in which every cell outside the area is pinned" (
       }
     }
 
-    grid = fill(Search.repaint(grid, area), round)
-    expect expected.accepts(grid.placements())
+    pins = if round == 0 { [] } else { random_pins(edit rng, case, expected.pins) }
+    expected.pins.extend(pins)
+    outcome = run(Search.repaint(grid, area, pins, order), round)
+    verdicts.push(outcome is :filled(_))
+    match outcome {
+      :filled(repainted) => {
+        expect expected.accepts(repainted.placements())
+        grid = repainted
+        case.pins.extend(pins)
+      }
+      :contradiction => expect not pins.is_empty() and not expected.can_be_filled()
+      :paused(_) => panic("case {seed} is too small to take so long")
+    }
   }
+
+  verdicts
 }
