@@ -10,6 +10,8 @@ fn are_at_right_angles(a: Side, b: Side) -> Bool { a != b and a != b.opposite() 
 
 // The rotations by 0, 90, 180 and 270 degrees clockwise, which all keep a tile's top up.
 pub fn Rotation.quarter_turns() -> List<Rotation> {
+  claim every rotation: Rotation { result.has(rotation) == (rotation.up == :up) }
+
   [Side.north, Side.east, Side.south, Side.west].map(north => Rotation { north })
 }
 
@@ -18,6 +20,8 @@ pub fn Rotation.half_turns() -> List<Rotation> { [Rotation {}, Rotation { north:
 
 // All 24 rotations, including those that tip a tile over.
 pub fn Rotation.all() -> List<Rotation> {
+  claim every rotation: Rotation { result.has(rotation) }
+
   Side.all.flat_map(up => {
     Side.all.filter(north => are_at_right_angles(north, up)).map(north => Rotation { north, up })
   })
@@ -25,6 +29,8 @@ pub fn Rotation.all() -> List<Rotation> {
 
 // Returns the way that one of a tile's own sides faces once the tile is turned.
 pub fn Rotation.turn(self, side: Side) -> Side {
+  claim never panics
+
   match side {
     :north => @north
     :south => @north.opposite()
@@ -37,6 +43,9 @@ pub fn Rotation.turn(self, side: Side) -> Side {
 
 // Returns the tile's own side that faces this way once the tile is turned.
 pub fn Rotation.side_facing(self, way: Side) -> Side {
+  claim never panics
+  claim every side: Side { (@turn(side) == way) == (side == result) }
+
   Side.all.first_where(side => @turn(side) == way) else panic("one side faces each way")
 }
 
@@ -47,4 +56,20 @@ fn Rotation.east(self) -> Side {
   dz = @up.dx * @north.dy - @up.dy * @north.dx
   Side.all.first_where(side => (side.dx, side.dy, side.dz) == (dx, dy, dz))
     else panic("up and north are at right angles")
+}
+
+// A tile turns as a solid would, and is never mirrored. Just one way to turn it meets all this.
+pub proof fn turning_is_rigid(rotation: Rotation, side: Side) {
+  claim rotation.turn(:north) == rotation.north and rotation.turn(:up) == rotation.up
+  claim rotation.turn(side.opposite()) == rotation.turn(side).opposite()
+  claim handedness(rotation.turn(:east), rotation.turn(:north), rotation.turn(:up))
+    == handedness(:east, :north, :up)
+}
+
+// The determinant of three directions. It's 1 or -1 if they're at right angles, and a mirror flips
+// it.
+spec fn handedness(a: Side, b: Side, c: Side) -> Int {
+  a.dx * (b.dy * c.dz - b.dz * c.dy)
+    - a.dy * (b.dx * c.dz - b.dz * c.dx)
+    + a.dz * (b.dx * c.dy - b.dy * c.dx)
 }
