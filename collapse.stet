@@ -14,6 +14,8 @@ import ./src/search
 import ./src/space
 import ./src/tiles
 
+pub type Label = tiles.Label
+
 pub type Cell = space.Cell
 pub type Side = space.Side
 pub type Shape = space.Shape

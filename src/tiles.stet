@@ -51,19 +51,114 @@ pub type Tileset {
   claim every placement, number in @numbers.value {
     number < @pieces.size and @pieces[number].placement == placement
   }
+  // No placement is listed twice, and each can be looked up.
+  claim every number, piece in @pieces.value { @numbers.value.get(piece.placement) == number }
+
+// Whether the pieces are these tiles in all the rotations that they allow, and nothing else.
+pub spec fn Tileset.is_made_from(self, tiles: [Tile]) -> Bool {
+  (every piece in @pieces.value {
+    any tile in tiles { piece.is_turned(tile) }
+  })
+    and every tile in tiles {
+      every rotation in tile.rotations {
+        @number_of(Placement { tile: tile.name, rotation }) is some(number)
+          and @pieces[number].is_turned(tile)
+      }
+    }
+}
+
+// Whether the piece is this tile, in a rotation that it allows.
+pub spec fn Piece.is_turned(self, tile: Tile) -> Bool {
+  @placement.tile == tile.name
+    and tile.rotations.has(@placement.rotation)
+    and identical(@tile_weight, tile.weight)
+    and @rotation_count == Set.of(tile.rotations).size
+    and every side: Side {
+      @labels[Int(@placement.rotation.turn(side))] == tile.turned_label(side, @placement.rotation)
+    }
+}
+
+// The label on one of a tile's own sides, with its arrow pointing as it does once the tile is
+// turned.
+pub spec fn Tile.turned_label(self, side: Side, rotation: Rotation) -> Label {
+  Label {
+    name: [@north, @east, @south, @west, @up, @down][Int(side)],
+    arrow: if @arrows.get(side) is some(arrow) { some(rotation.turn(arrow)) } else { none },
+  }
+}
+
+spec fn are_usable(tiles: [Tile]) -> Bool {
+  tiles.all_distinct(tile => tile.name) and every tile in tiles {
+    tile.weight.is_finite() and not (tile.weight < 0.0) and tile.rotations.size > 0
+  }
+}
 
 pub fn Tileset.new(tiles: [Tile]) -> Tileset fails TileError {
+  claim succeeds == are_usable(tiles)
+  claim if succeeds { result.is_made_from(tiles) }
+
+  check_tiles(tiles)
+  pieces = all_pieces(tiles)
+  var numbers = Map<Placement, Size>()
+  for number, piece in pieces {
+    invariant every placement, found in numbers {
+      found < pieces.size and pieces[found].placement == placement
+    }
+
+    invariant every earlier in 0..number { numbers.get(pieces[earlier].placement) == earlier }
+
+    numbers[piece.placement] = number
+  }
+
+  Tileset { pieces: Frozen.of(pieces), numbers: Frozen.of(numbers) }
+}
+
+fn check_tiles(tiles: [Tile]) fails TileError {
+  claim succeeds == are_usable(tiles)
+
   var names = Set<Text>()
-  for tile in tiles {
+  for at, tile in tiles {
+    invariant are_usable(tiles[..at])
+    invariant every name: Text {
+      names.has(name) == any earlier in 0..at { tiles[earlier].name == name }
+    }
+
     if not names.add(tile.name) { fail :repeated_name(tile.name) }
     if not tile.weight.is_finite() or tile.weight < 0.0 { fail :bad_weight(tile.name) }
     if tile.rotations.is_empty() { fail :no_rotations(tile.name) }
   }
+}
 
-  pieces = tiles.flat_map(tile => tile.pieces())
-  var numbers = Map<Placement, Size>()
-  for number, piece in pieces { numbers[piece.placement] = number }
-  Tileset { pieces: Frozen.of(pieces), numbers: Frozen.of(numbers) }
+fn all_pieces(tiles: [Tile]) -> List<Piece> {
+  proved require tiles.all_distinct(tile => tile.name)
+  claim result.all_distinct(piece => piece.placement)
+  claim every piece in result {
+    any tile in tiles { piece.is_turned(tile) }
+  }
+
+  claim every tile in tiles { has_every_rotation(result, tile) }
+
+  var pieces = List<Piece>()
+  for at, tile in tiles {
+    invariant pieces.all_distinct(piece => piece.placement)
+    invariant every piece in pieces {
+      any earlier in 0..at { piece.is_turned(tiles[earlier]) }
+    }
+
+    invariant every earlier in 0..at { has_every_rotation(pieces, tiles[earlier]) }
+
+    pieces.append(tile.pieces())
+  }
+
+  pieces
+}
+
+spec fn has_every_rotation(pieces: [Piece], tile: Tile) -> Bool {
+  every rotation in tile.rotations {
+    any piece in pieces {
+      piece.is_turned(tile) and piece.placement.rotation == rotation
+    }
+  }
 }
 
 // Returns a placement's position in `pieces`, or none if there's no such tile or it can't be turned
@@ -71,6 +166,10 @@ pub fn Tileset.new(tiles: [Tile]) -> Tileset fails TileError {
 internal fn Tileset.number_of(self, placement: Placement) -> Size? {
   claim if result is some(number) {
     number < @pieces.size and @pieces[number].placement == placement
+  }
+
+  claim every number, piece in @pieces.value {
+    if piece.placement == placement { result == number }
   }
 
   @numbers.value.get(placement)
@@ -109,11 +208,19 @@ fn Tile.label_name(self, side: Side) -> Text {
 }
 
 fn Tile.label_facing(self, way: Side, rotation: Rotation) -> Label {
+  claim every side: Side {
+    if rotation.turn(side) == way { result == @turned_label(side, rotation) }
+  }
+
   side = rotation.side_facing(way)
   Label { name: @label_name(side), arrow: @arrows.get(side).map(arrow => rotation.turn(arrow)) }
 }
 
 fn Tile.pieces(self) -> List<Piece> {
+  claim every piece in result { piece.is_turned(self) }
+  claim has_every_rotation(result, self)
+  claim result.all_distinct(piece => piece.placement)
+
   rotations = Set.of(@rotations).keys()
   rotations.map(rotation => Piece {
     placement: Placement { tile: @name, rotation },
