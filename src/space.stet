@@ -61,6 +61,11 @@ ShapeError is Shown {
 }
 
 pub fn Shape.new(width: Int, height: Int, layers: Int = 1) -> Shape fails ShapeError {
+  claim succeeds == (min(width, min(height, layers)) >= 1 and width * height * layers <= max_cells)
+  claim if succeeds {
+    result.width == width and result.height == height and result.layers == layers
+  }
+
   if width < 1 or height < 1 or layers < 1 { fail :no_cells }
   area = width.checked_mul(height) else fail :too_many_cells
   cell_count = area.checked_mul(layers) else fail :too_many_cells
@@ -95,15 +100,37 @@ internal fn Shape.neighbor(self, index: Size, side: Side) -> Size? {
 }
 
 // Lists every cell in reading order.
-pub fn Shape.cells(self) -> List<Cell> { List.filled_by(@cell_count, index => @cell_at(index)) }
+pub fn Shape.cells(self) -> List<Cell> {
+  claim result.size == @cell_count
+  claim every index, cell in result { @index_of(cell) == index } by {
+    position_leads_back(self, index)
+  }
+
+  List.filled_by(@cell_count, index => @cell_at(index))
+}
 
 // Lists the shape's cells that are in a box, which has these two cells at opposite corners. The box
 // may hang over the edge, as a brush would.
 pub fn Shape.cells_between(self, a: Cell, b: Cell) -> List<Cell> {
+  claim every cell: Cell { result.has(cell) == (@has(cell) and is_in_box(cell, a, b)) }
+
   var cells = List<Cell>()
   for z in max(min(a.z, b.z), 0)..=min(max(a.z, b.z), @layers - 1) {
+    invariant every cell: Cell {
+      cells.has(cell) == (@has(cell) and is_in_box(cell, a, b) and cell.z < z)
+    }
+
     for y in max(min(a.y, b.y), 0)..=min(max(a.y, b.y), @height - 1) {
+      invariant every cell: Cell {
+        cells.has(cell) == (@has(cell) and is_in_box(cell, a, b) and (cell.z, cell.y) < (z, y))
+      }
+
       for x in max(min(a.x, b.x), 0)..=min(max(a.x, b.x), @width - 1) {
+        invariant every cell: Cell {
+          cells.has(cell)
+            == (@has(cell) and is_in_box(cell, a, b) and (cell.z, cell.y, cell.x) < (z, y, x))
+        }
+
         cells.push(Cell { x, y, z })
       }
     }
@@ -112,7 +139,19 @@ pub fn Shape.cells_between(self, a: Cell, b: Cell) -> List<Cell> {
   cells
 }
 
+spec fn is_in_box(cell: Cell, a: Cell, b: Cell) -> Bool {
+  (a.x <= cell.x <= b.x or b.x <= cell.x <= a.x)
+    and (a.y <= cell.y <= b.y or b.y <= cell.y <= a.y)
+    and (a.z <= cell.z <= b.z or b.z <= cell.z <= a.z)
+}
+
 // No two cells share a position.
 pub proof fn index_leads_back(shape: Shape, cell: Cell) {
   claim if shape.index_of(cell) is some(index) { shape.cell_at(index) == cell }
+}
+
+// Every position has a cell.
+pub proof fn position_leads_back(shape: Shape, index: Size) {
+  require index < shape.cell_count
+  claim shape.index_of(shape.cell_at(index)) == index
 }
