@@ -31,6 +31,10 @@ pub fn Grid.of(tileset: Tileset, shape: Shape, placements: [Placement], pins: [P
 
 pub fn Grid.shape(self) -> Shape { @puzzle.shape }
 
+internal spec fn Grid.is_pinned(self, cell: Cell) -> Bool {
+  @puzzle.shape.index_of(cell) is some(index) and @puzzle.demands[index] is :pinned(_)
+}
+
 // Returns what a cell holds, or none if it's outside the grid.
 pub fn Grid.get(self, cell: Cell) -> read Placement? {
   @puzzle.tileset.pieces[@pieces[try @puzzle.shape.index_of(cell)]].placement

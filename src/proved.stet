@@ -65,14 +65,7 @@ pub fn repaint(
     every cell: Cell { area.has(cell) or grid.get(cell) == before.get(cell) }
   }
 
-  prove every cell: Cell {
-    if before.puzzle.shape.index_of(cell) is some(index) {
-      before.puzzle.shape.cell_at(index) == cell
-    }
-  } by {
-    space.index_leads_back(before.puzzle.shape, cell)
-  }
-
+  proof space.index_leads_back(before.shape())
   finish(Search.repaint(before, area, pins, order), turns, edit numbers)
 }
 
@@ -87,5 +80,5 @@ pub proof fn touching_sides_match(grid: Grid, cell: Cell, side: Side) {
       == pieces[grid.pieces[there]].labels[Int(side.opposite())]
   }
 
-  space.index_leads_back(grid.shape(), cell)
+  space.index_leads_back(grid.shape())
 }

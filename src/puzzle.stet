@@ -1,6 +1,7 @@
 // What a search is asked to do, and what counts as having done it.
 
 import ./space { Cell, Shape, Side }
+import ./space
 import ./tiles { Placement, Tileset }
 
 // Says that a cell has to hold this tile, turned this way.
@@ -45,6 +46,7 @@ pub fn Puzzle.new(take tileset: Tileset, shape: Shape) -> Puzzle {
 // Returns a puzzle with the same pins, which keeps these pieces everywhere else outside the area.
 pub fn Puzzle.reopened(self, pieces: [Size], area: [Cell]) -> Puzzle fails SetupError {
   require pieces.size == @demands.size
+  claim succeeds == every place in area { @shape.has(place) }
   claim if succeeds {
     identical(result.tileset, @tileset) and result.shape == @shape
   }
@@ -75,8 +77,9 @@ pub fn Puzzle.reopened(self, pieces: [Size], area: [Cell]) -> Puzzle fails Setup
 
 pub fn Puzzle.add_pins(edit self, pins: [Pin]) fails SetupError {
   claim identical(@tileset, old @tileset) and @shape == old @shape
+  claim succeeds == (agree(pins) and every pin in pins { (old self).can_take(pin) })
   claim if succeeds {
-    every pin in pins { @has_pin(pin) }
+    every pin: Pin { @has_pin(pin) == ((old self).has_pin(pin) or pins.has(pin)) }
   }
 
   // A cell is only affected by its own pin, which can't change what it already has to hold.
@@ -85,7 +88,21 @@ pub fn Puzzle.add_pins(edit self, pins: [Pin]) fails SetupError {
       or (pins.any(pin => @shape.index_of(pin.cell) == cell) and can_become(demand, @demands[cell]))
   }
 
-  for pin in pins {
+  proof space.index_leads_back(@shape)
+  for at, pin in pins {
+    invariant identical(@tileset, old @tileset) and @shape == old @shape
+    invariant agree(pins[..at]) and every earlier in pins[..at] { (old self).can_take(earlier) }
+    invariant every other: Pin {
+      @has_pin(other) == ((old self).has_pin(other) or pins[..at].has(other))
+    }
+
+    invariant every other: Pin {
+      @can_take(other)
+        == ((old self).can_take(other) and every earlier in pins[..at] {
+          earlier.cell != other.cell or earlier.placement == other.placement
+        })
+    }
+
     cell = @shape.index_of(pin.cell) else fail :outside_grid(pin.cell)
     piece = @tileset.number_of(pin.placement) else fail :not_in_tileset(pin.placement)
     if @demands[cell] is (:pinned(other) | :kept(other)) and other != piece {
@@ -94,6 +111,21 @@ pub fn Puzzle.add_pins(edit self, pins: [Pin]) fails SetupError {
 
     @demands[cell] = :pinned(piece)
   }
+}
+
+// Whether no cell is pinned to two different things.
+pub spec fn agree(pins: [Pin]) -> Bool {
+  every a in pins {
+    every b in pins { a.cell != b.cell or a.placement == b.placement }
+  }
+}
+
+pub spec fn Puzzle.can_take(self, pin: Pin) -> Bool {
+  @shape.index_of(pin.cell) is some(cell)
+    and @tileset.number_of(pin.placement) is some(piece)
+    and (@demands[cell] is :open
+      or @demands[cell] == :pinned(piece)
+      or @demands[cell] == :kept(piece))
 }
 
 spec fn can_become(demand: Demand, next: Demand) -> Bool {

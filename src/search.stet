@@ -3,10 +3,11 @@
 import ./board { Board }
 import ./grid { Grid }
 import ./piece_set
-import ./puzzle { Pin, Puzzle, SetupError }
+import ./puzzle { Pin, Puzzle, SetupError, agree }
 import ./ranking { Order }
 import ./retreat { Patience }
 import ./space { Cell, Shape }
+import ./space
 import ./tiles { Placement, Tileset }
 
 // `mark` names the board as it was just before the guess.
@@ -58,12 +59,16 @@ pub fn Search.new(
   pins: [Pin] = [],
   order: Order = :most_constrained,
 ) -> Search fails SetupError {
+  // Pins are accepted if they're in the grid and the tileset, and give no cell two placements.
+  claim succeeds
+    == (agree(pins) and every pin in pins { shape.has(pin.cell) and tileset.has(pin.placement) })
+
   claim if succeeds {
     identical(result.puzzle().tileset, tileset) and result.puzzle().shape == shape
   }
 
   claim if succeeds {
-    every pin in pins { result.puzzle().has_pin(pin) }
+    every pin: Pin { result.puzzle().has_pin(pin) == pins.has(pin) }
   }
 
   // Every other cell is open.
@@ -86,9 +91,24 @@ pub fn Search.repaint(
   pins: [Pin] = [],
   order: Order = :most_constrained,
 ) -> Search fails SetupError {
+  // Any area of the grid is accepted, and so are pins that change nothing that has to stay.
+  claim succeeds
+    == (agree(pins) and (every cell in area { grid.shape().has(cell) }) and every pin in pins {
+      grid.get(pin.cell) == pin.placement
+        or (area.has(pin.cell)
+          and not grid.is_pinned(pin.cell)
+          and grid.puzzle.tileset.has(pin.placement))
+    })
+
   claim if succeeds {
     identical(result.puzzle().tileset, grid.puzzle.tileset)
       and result.puzzle().shape == grid.shape()
+  }
+
+  claim if succeeds {
+    every pin: Pin {
+      result.puzzle().has_pin(pin) == (grid.puzzle.has_pin(pin) or pins.has(pin))
+    }
   }
 
   // Every cell in the area is open, unless it has an old or a new pin.
@@ -102,6 +122,7 @@ pub fn Search.repaint(
     }
   }
 
+  proof space.index_leads_back(grid.shape())
   var puzzle = grid.puzzle.reopened(grid.pieces, area)
   puzzle.add_pins(pins)
   Search { board: Board(puzzle, order) }

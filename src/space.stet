@@ -146,8 +146,10 @@ spec fn is_in_box(cell: Cell, a: Cell, b: Cell) -> Bool {
 }
 
 // No two cells share a position.
-pub proof fn index_leads_back(shape: Shape, cell: Cell) {
-  claim if shape.index_of(cell) is some(index) { shape.cell_at(index) == cell }
+pub proof fn index_leads_back(shape: Shape) {
+  claim every cell: Cell {
+    if shape.index_of(cell) is some(index) { shape.cell_at(index) == cell }
+  }
 }
 
 // Every position has a cell.

@@ -54,6 +54,9 @@ pub type Tileset {
   // No placement is listed twice, and each can be looked up.
   claim every number, piece in @pieces.value { @numbers.value.get(piece.placement) == number }
 
+// Whether there's a tile of this name that may be turned this way.
+pub spec fn Tileset.has(self, placement: Placement) -> Bool { @number_of(placement) is not none }
+
 // Whether the pieces are these tiles in all the rotations that they allow, and nothing else.
 pub spec fn Tileset.is_made_from(self, tiles: [Tile]) -> Bool {
   (every piece in @pieces.value {
