@@ -1,7 +1,7 @@
 // A finished arrangement.
 
 import ./puzzle { Pin, Puzzle, SetupError }
-import ./space { Cell, Shape }
+import ./space { Cell, Shape, Side }
 import ./tiles { Placement, Tileset }
 
 pub type Grid { internal readonly puzzle: Puzzle, internal readonly pieces: List<Size> }
@@ -18,6 +18,21 @@ internal fn Grid.checked(take puzzle: Puzzle, take pieces: List<Size>) -> Grid {
 // repainted. The pins have to agree with the placements.
 pub fn Grid.of(tileset: Tileset, shape: Shape, placements: [Placement], pins: [Pin] = []) -> Grid
     fails SetupError {
+  // It's accepted if its tiles are in the tileset and fit together, and hold the pins.
+  claim succeeds
+    == (fit_together(tileset, shape, placements)
+      and every pin in pins { holds(shape, placements, pin) })
+
+  claim if succeeds {
+    identical(result.puzzle.tileset, tileset)
+      and result.shape() == shape
+      and result.placements() == placements
+  }
+
+  claim if succeeds {
+    every pin: Pin { result.puzzle.has_pin(pin) == pins.has(pin) }
+  }
+
   if placements.size != shape.cell_count { fail :wrong_count }
   pieces = placements.map(placement => {
     tileset.number_of(placement) else fail SetupError.not_in_tileset(placement)
@@ -29,6 +44,21 @@ pub fn Grid.of(tileset: Tileset, shape: Shape, placements: [Placement], pins: [P
   Grid { puzzle, pieces }
 }
 
+internal spec fn fit_together(tileset: Tileset, shape: Shape, placements: [Placement]) -> Bool {
+  placements.size == shape.cell_count and every cell, placement in placements {
+    tileset.has(placement) and every side: Side {
+      if shape.neighbor(cell, side) is some(other) {
+        tileset.fits(placement, side, placements[other])
+      }
+    }
+  }
+}
+
+// Whether a list of placements, in reading order, has this pin's in its cell.
+internal spec fn holds(shape: Shape, placements: [Placement], pin: Pin) -> Bool {
+  shape.index_of(pin.cell) is some(index) and placements.get(index) == pin.placement
+}
+
 pub fn Grid.shape(self) -> Shape { @puzzle.shape }
 
 internal spec fn Grid.is_pinned(self, cell: Cell) -> Bool {
@@ -37,10 +67,15 @@ internal spec fn Grid.is_pinned(self, cell: Cell) -> Bool {
 
 // Returns what a cell holds, or none if it's outside the grid.
 pub fn Grid.get(self, cell: Cell) -> read Placement? {
+  claim (result is not none) == @shape().has(cell)
+
   @puzzle.tileset.pieces[@pieces[try @puzzle.shape.index_of(cell)]].placement
 }
 
 // Lists what every cell holds, in the order of `Shape.cells`.
 pub fn Grid.placements(self) -> List<Placement> {
+  claim result.size == @shape().cells().size
+  claim every index, cell in @shape().cells() { @get(cell) == result[index] }
+
   @pieces.map(piece => @puzzle.tileset.pieces[piece].placement)
 }

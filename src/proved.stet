@@ -82,3 +82,14 @@ pub proof fn touching_sides_match(grid: Grid, cell: Cell, side: Side) {
 
   space.index_leads_back(grid.shape())
 }
+
+// A grid can always be saved and loaded, with any of its pins, and every cell comes back the same.
+pub fn save_and_load(saved: Grid, pins: [Pin]) -> Grid {
+  proved require every pin in pins { saved.puzzle.has_pin(pin) }
+  claim succeeds
+  claim if succeeds {
+    every cell: Cell { result.get(cell) == saved.get(cell) }
+  }
+
+  Grid.of(saved.puzzle.tileset, saved.shape(), saved.placements(), pins)
+}

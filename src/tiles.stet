@@ -57,6 +57,13 @@ pub type Tileset {
 // Whether there's a tile of this name that may be turned this way.
 pub spec fn Tileset.has(self, placement: Placement) -> Bool { @number_of(placement) is not none }
 
+// Whether it has both placements, and `other` may touch this side of the first.
+pub spec fn Tileset.fits(self, placement: Placement, side: Side, other: Placement) -> Bool {
+  @number_of(placement) is some(a)
+    and @number_of(other) is some(b)
+    and @pieces[a].fits(side, @pieces[b])
+}
+
 // Whether the pieces are these tiles in all the rotations that they allow, and nothing else.
 pub spec fn Tileset.is_made_from(self, tiles: [Tile]) -> Bool {
   (every piece in @pieces.value {
