@@ -1,6 +1,6 @@
 // A finished arrangement.
 
-import ./puzzle { Pin, Puzzle, SetupError }
+import ./puzzle { Demand, Pin, Puzzle, SetupError }
 import ./space { Cell, Shape, Side }
 import ./tiles { Placement, Tileset }
 
@@ -63,6 +63,25 @@ pub fn Grid.shape(self) -> Shape { @puzzle.shape }
 
 internal spec fn Grid.is_pinned(self, cell: Cell) -> Bool {
   @puzzle.shape.index_of(cell) is some(index) and @puzzle.demands[index] is :pinned(_)
+}
+
+// Whether a puzzle has the grid's pins and these new ones, which change nothing outside the area.
+// Each other cell has to be open if it's in the area, and kept as it is otherwise.
+internal spec fn Grid.is_reopened_as(self, puzzle: Puzzle, area: [Cell], pins: [Pin]) -> Bool {
+  identical(puzzle.tileset, @puzzle.tileset)
+    and puzzle.shape == @shape()
+    and (every pin: Pin {
+      puzzle.has_pin(pin) == (@puzzle.has_pin(pin) or pins.has(pin))
+    })
+    and (every pin in pins { area.has(pin.cell) or @get(pin.cell) == pin.placement })
+    and every cell: Cell {
+      if @shape().index_of(cell) is some(index)
+          and not @is_pinned(cell)
+          and not pins.any(pin => pin.cell == cell) {
+        puzzle.demands[index]
+          == if area.has(cell) { Demand.open } else { Demand.kept(@pieces[index]) }
+      }
+    }
 }
 
 // Returns what a cell holds, or none if it's outside the grid.

@@ -3,56 +3,109 @@
 import ./grid { Grid }
 import ./puzzle { Pin }
 import ./ranking { Order }
-import ./search { Search }
+import ./rules { is_fill, is_repaint, solves }
+import ./rules
+import ./search { Outcome, Search }
 import ./space { Cell, Shape, Side }
 import ./space
-import ./tiles { Tileset }
+import ./tiles { Placement, Tile, Tileset }
 
-// Runs a search for each of these numbers of steps in turn, and returns the grid if it's filled.
-// The list stands for any random numbers that a user could supply.
-fn finish(take start: Search, turns: [Size], edit numbers: List<u64>) -> Grid? {
-  claim if result is some(grid) { identical(grid.puzzle, (old start).puzzle()) }
+// Runs a search for each of these numbers of steps in turn, until it ends. The list stands for any
+// random numbers that a user could supply.
+fn finish(tiles: [Tile], take start: Search, turns: [Size], edit numbers: List<u64>) -> Outcome {
+  spec puzzle = (old start).puzzle()
+  proved require start.puzzle().tileset.is_made_from(tiles)
+  claim if result is :filled(grid) {
+    identical(grid.puzzle, puzzle) and solves(tiles, puzzle, grid.placements())
+  }
+
+  claim if result is :contradiction {
+    every placements: List<Placement> { not solves(tiles, puzzle, placements) }
+  }
 
   var search = start
   for steps in turns {
     match search.run(steps, () => numbers.pop() else 0) {
-      :filled(grid) => return grid
-      :contradiction => return none
+      :filled(grid) => {
+        proof rules.grid_solves_puzzle(tiles, grid)
+        return :filled(grid)
+      }
+      :contradiction => {
+        prove every placements: List<Placement> { not solves(tiles, puzzle, placements) } by {
+          rules.no_solution_is_missed(tiles, puzzle, placements)
+        }
+
+        return :contradiction
+      }
       :paused(paused) => search = paused
     }
   }
 
-  none
+  :paused(search)
 }
 
 pub fn fill(
-  tileset: Tileset,
+  tiles: [Tile],
   shape: Shape,
   pins: [Pin],
   order: Order,
   turns: [Size],
   edit numbers: List<u64>,
-) -> Grid? {
+) -> Outcome {
+  // A filled grid is an arrangement of the user's tiles.
+  claim if succeeds and result is :filled(grid) {
+    grid.puzzle.tileset.is_made_from(tiles)
+      and grid.shape() == shape
+      and is_fill(tiles, shape, pins, grid.placements())
+  }
+
+  // A contradiction means that there's none.
+  claim if succeeds and result is :contradiction {
+    every placements: List<Placement> { not is_fill(tiles, shape, pins, placements) }
+  }
+
   // A pinned cell holds what it was pinned to, and the grid remembers the pin.
-  claim if succeeds and result is some(grid) {
+  claim if succeeds and result is :filled(grid) {
     every pin in pins {
       grid.get(pin.cell) == pin.placement and grid.puzzle.has_pin(pin)
     }
   }
 
-  finish(Search(tileset, shape, pins, order), turns, edit numbers)
+  search = Search(Tileset(tiles), shape, pins, order)
+  spec puzzle = search.puzzle()
+  prove every placements: List<Placement> {
+    solves(tiles, puzzle, placements) == is_fill(tiles, shape, pins, placements)
+  }
+
+  finish(tiles, search, turns, edit numbers)
 }
 
+// `tiles` are the ones that the grid's tileset was made from.
 pub fn repaint(
+  tiles: [Tile],
   before: Grid,
   area: [Cell],
   pins: [Pin],
   order: Order,
   turns: [Size],
   edit numbers: List<u64>,
-) -> Grid? {
+) -> Outcome {
+  proved require before.puzzle.tileset.is_made_from(tiles)
+
+  // A filled grid is an arrangement of the user's tiles.
+  claim if succeeds and result is :filled(grid) {
+    grid.puzzle.tileset.is_made_from(tiles)
+      and grid.shape() == before.shape()
+      and is_repaint(tiles, before, area, pins, grid.placements())
+  }
+
+  // A contradiction means that there's none.
+  claim if succeeds and result is :contradiction {
+    every placements: List<Placement> { not is_repaint(tiles, before, area, pins, placements) }
+  }
+
   // Old and new pins hold and are remembered, so they hold after any number of repaints.
-  claim if succeeds and result is some(grid) {
+  claim if succeeds and result is :filled(grid) {
     every pin: Pin {
       if before.puzzle.has_pin(pin) or pins.has(pin) {
         grid.get(pin.cell) == pin.placement and grid.puzzle.has_pin(pin)
@@ -61,12 +114,20 @@ pub fn repaint(
   }
 
   // No cell outside the area changes.
-  claim if succeeds and result is some(grid) {
+  claim if succeeds and result is :filled(grid) {
     every cell: Cell { area.has(cell) or grid.get(cell) == before.get(cell) }
   }
 
   proof space.index_leads_back(before.shape())
-  finish(Search.repaint(before, area, pins, order), turns, edit numbers)
+  search = Search.repaint(before, area, pins, order)
+  spec puzzle = search.puzzle()
+  prove every placements: List<Placement> {
+    solves(tiles, puzzle, placements) == is_repaint(tiles, before, area, pins, placements)
+  } by {
+    rules.solving_is_repainting(tiles, before, area, pins, puzzle, placements)
+  }
+
+  finish(tiles, search, turns, edit numbers)
 }
 
 // In any grid, two cells that are one step apart have matching sides.

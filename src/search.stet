@@ -100,27 +100,7 @@ pub fn Search.repaint(
           and grid.puzzle.tileset.has(pin.placement))
     })
 
-  claim if succeeds {
-    identical(result.puzzle().tileset, grid.puzzle.tileset)
-      and result.puzzle().shape == grid.shape()
-  }
-
-  claim if succeeds {
-    every pin: Pin {
-      result.puzzle().has_pin(pin) == (grid.puzzle.has_pin(pin) or pins.has(pin))
-    }
-  }
-
-  // Every cell in the area is open, unless it has an old or a new pin.
-  claim if succeeds {
-    every cell, demand in result.puzzle().demands {
-      if area.any(place => grid.shape().index_of(place) == cell) {
-        demand is :open
-          or grid.puzzle.demands[cell] is :pinned(_)
-          or pins.any(pin => grid.shape().index_of(pin.cell) == cell)
-      }
-    }
-  }
+  claim if succeeds { grid.is_reopened_as(result.puzzle(), area, pins) }
 
   proof space.index_leads_back(grid.shape())
   var puzzle = grid.puzzle.reopened(grid.pieces, area)

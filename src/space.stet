@@ -102,9 +102,7 @@ internal fn Shape.neighbor(self, index: Size, side: Side) -> Size? {
 // Lists every cell in reading order.
 pub fn Shape.cells(self) -> List<Cell> {
   claim result.size == @cell_count
-  claim every index, cell in result { @index_of(cell) == index } by {
-    position_leads_back(self, index)
-  }
+  claim every index, cell in result { @index_of(cell) == index } by { position_leads_back(self) }
 
   List.filled_by(@cell_count, index => @cell_at(index))
 }
@@ -153,7 +151,6 @@ pub proof fn index_leads_back(shape: Shape) {
 }
 
 // Every position has a cell.
-pub proof fn position_leads_back(shape: Shape, index: Size) {
-  require index < shape.cell_count
-  claim shape.index_of(shape.cell_at(index)) == index
+pub proof fn position_leads_back(shape: Shape) {
+  claim every index in 0..shape.cell_count { shape.index_of(shape.cell_at(index)) == index }
 }

@@ -66,9 +66,10 @@ pub spec fn Tileset.fits(self, placement: Placement, side: Side, other: Placemen
 
 // Whether the pieces are these tiles in all the rotations that they allow, and nothing else.
 pub spec fn Tileset.is_made_from(self, tiles: [Tile]) -> Bool {
-  (every piece in @pieces.value {
-    any tile in tiles { piece.is_turned(tile) }
-  })
+  are_usable(tiles)
+    and (every piece in @pieces.value {
+      any tile in tiles { piece.is_turned(tile) }
+    })
     and every tile in tiles {
       every rotation in tile.rotations {
         @number_of(Placement { tile: tile.name, rotation }) is some(number)
