@@ -17,8 +17,8 @@ pub fn empty(piece_count: Size) -> List<u64> {
 // Returns the set of the positions that are true.
 pub fn of(members: [Bool]) -> List<u64> {
   claim result.size == word_count(members.size)
-  claim every piece in 0..members.size {
-    if members[piece] { has(result, piece) }
+  claim every piece: Size {
+    has(result, piece) == (piece < members.size and members[piece])
   }
 
   var set = empty(members.size)
@@ -62,10 +62,33 @@ pub fn remove_all(edit set: [u64], other: [u64]) {
   for at in 0..set.size { set[at] &= ~other[at] }
 }
 
-pub fn count(set: [u64]) -> Size { set.sum(word => word.count_ones()) }
+pub fn count(set: [u64]) -> Size {
+  claim result == size_of(set)
+
+  set.sum(word => word.count_ones())
+}
+
+pub spec fn size_of(set: [u64]) -> Int { set.sum(word => word.count_ones()) }
+
+// A set that has two different pieces counts as two or more.
+pub proof fn counts_both(set: [u64], a: Size, b: Size) {
+  require has(set, a) and has(set, b) and a != b
+  claim size_of(set) >= 2
+
+  prove set[a / 64].count_ones() >= 1 by bits
+  prove set[b / 64].count_ones() >= 1 by bits
+
+  if a / 64 == b / 64 { two_bits(set[a / 64], a % 64, b % 64) }
+}
+
+proof fn two_bits(word: u64, a: Int, b: Int) {
+  require has_bit(word, a) and has_bit(word, b) and a != b
+  claim word.count_ones() >= 2 by bits
+}
 
 // Returns the piece with the lowest number.
 pub fn first(set: [u64]) -> Size? {
+  claim if result is some(piece) { has(set, piece) }
   claim if result is none {
     every piece: Size { not has(set, piece) }
   }
@@ -76,14 +99,34 @@ pub fn first(set: [u64]) -> Size? {
 
 // Lists the pieces in order.
 pub fn list(set: [u64]) -> List<Size> {
+  claim every piece: Size { result.has(piece) == has(set, piece) }
+
   var pieces = List<Size>()
   for at, word in set {
+    invariant every piece: Size { pieces.has(piece) == (has(set, piece) and piece / 64 < at) }
+
     var rest = word
     while rest != 0 {
+      invariant rest & word == rest
+      invariant every piece: Size {
+        pieces.has(piece)
+          == (has(set, piece)
+            and (piece / 64 < at or (piece / 64 == at and not has_bit(rest, piece % 64))))
+      }
+
+      proof lowest_bit(rest)
       pieces.push(at * 64 + rest.trailing_zeros())
       rest &= rest - 1
     }
   }
 
   pieces
+}
+
+proof fn lowest_bit(word: u64) {
+  require word != 0
+  claim has_bit(word, word.trailing_zeros())
+  claim every bit in 0..64 {
+    has_bit(word & (word - 1), bit) == (has_bit(word, bit) and bit != word.trailing_zeros())
+  }
 }
