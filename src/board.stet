@@ -16,6 +16,7 @@ pub type Board {
   changed: CellQueue,
 }
   claim @adjacency.joins_all_that_fit(@puzzle.tileset.pieces.value)
+  claim @choices.sets().size == @puzzle.shape.cell_count
 
 // Whether this is a later state of the same board, from which `earlier` can still be restored.
 pub spec fn Board.follows(self, earlier: Board) -> Bool {
@@ -33,6 +34,11 @@ pub fn Board.new(take puzzle: Puzzle, order: Order) -> Board {
   var choices = Choices(puzzle.demands.size, piece_set.of(List.filled(pieces.size, true)), order)
   var changed = CellQueue(puzzle.demands.size)
   for cell, demand in puzzle.demands {
+    invariant choices.sets().size == puzzle.demands.size
+    invariant every placed: List<Size> {
+      if puzzle.is_solved_by(placed) { choices.admits(placed) }
+    }
+
     _ = match demand {
       :open => choices.narrow(cell, pickable)
       :pinned(piece) | :kept(piece) => choices.narrow(cell, piece_set.only(pieces.size, piece))
@@ -47,6 +53,7 @@ pub fn Board.new(take puzzle: Puzzle, order: Order) -> Board {
 
 // Leaves a cell with just this piece.
 pub fn Board.settle(edit self, cell: Size, piece: Size) {
+  require cell < @puzzle.shape.cell_count
   claim @follows(old self)
   claim every pieces: List<Size> {
     if (old @choices).admits(pieces) and pieces.get(cell) == piece { @choices.admits(pieces) }
@@ -124,6 +131,7 @@ pub fn Board.restore(edit self, mark: Size) {
 }
 
 fn Board.narrow(edit self, cell: Size, kept: [u64]) -> Bool {
+  proved require cell < @puzzle.shape.cell_count
   claim @follows(old self)
   claim every pieces: List<Size> {
     if (old @choices).admits(pieces) and cell < pieces.size and piece_set.has(kept, pieces[cell]) {

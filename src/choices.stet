@@ -8,49 +8,92 @@ type Loss { at: Size, bits: u64 }
 
 // `words` has each cell's piece set in turn, and each set is `stride` words long.
 pub type Choices { stride: Size, words: List<u64>, losses: List<Loss>, ranking: Ranking }
+  claim @words.size == @ranking.counts.size * @stride
+  claim every loss in @losses { loss.at < @words.size }
+  // The ranking is never out of date.
+  claim every cell, set in split(@words, @ranking.counts.size, @stride) {
+    @ranking.counts[cell] == piece_set.size_of(set)
+  }
+
+// Each cell's set of choices.
+pub spec fn Choices.sets(self) -> List<List<u64>> { split(@words, @ranking.counts.size, @stride) }
+
+// What they were when the mark was taken.
+pub spec fn Choices.sets_at(self, mark: Size) -> List<List<u64>> {
+  claim result.size == @sets().size
+  claim if mark == @mark() { result == @sets() }
+
+  split(rewound(@words, @losses, mark), @ranking.counts.size, @stride)
+}
 
 // Whether each cell still has its piece of this arrangement among its choices.
-pub spec fn Choices.admits(self, pieces: [Size]) -> Bool { @admitted(@mark(), pieces) }
+pub spec fn Choices.admits(self, pieces: [Size]) -> Bool { are_among(pieces, @sets()) }
 
-// Whether that was so when the mark was taken.
-pub spec fn Choices.admitted(self, mark: Size, pieces: [Size]) -> Bool {
+pub spec fn are_among(pieces: [Size], sets: [List<u64>]) -> Bool {
+  every cell, piece in pieces { cell < sets.size and piece_set.has(sets[cell], piece) }
+}
+
+// Whether going back to any mark up to this one would give just what it would in `earlier`.
+pub spec fn Choices.remembers(self, earlier: Choices, last_mark: Size) -> Bool {
+  last_mark <= @mark() and every mark in 0..=last_mark { @sets_at(mark) == earlier.sets_at(mark) }
+}
+
+// Whether `after` is `before` without the pieces of one cell that aren't in `kept`.
+pub spec fn is_narrowed(after: [List<u64>], before: [List<u64>], cell: Size, kept: [u64]) -> Bool {
+  after.size == before.size
+    and cell < after.size
+    and (every other, set in after { other == cell or set == before[other] })
+    and every piece: Size {
+      piece_set.has(after[cell], piece)
+        == (piece_set.has(before[cell], piece) and piece_set.has(kept, piece))
+    }
+}
+
+spec fn split(words: [u64], count: Int, stride: Size) -> List<List<u64>> {
   opaque
 
-  every cell, piece in pieces {
-    piece / 64 < @stride and @had_bit(mark, cell * @stride + piece / 64, piece % 64)
+  require count >= 0 and words.size == count * stride
+  claim result.size == count
+  claim every cell, set in result {
+    set.size == stride and set == words[cell * stride..(cell + 1) * stride]
   }
+
+  range_list(0, count).map(cell => words[cell * stride..(cell + 1) * stride])
 }
 
-// Whether going back to any mark that `earlier` could have would still admit what it did then.
-pub spec fn Choices.remembers(self, earlier: Choices, last_mark: Size) -> Bool {
-  last_mark <= @mark() and every mark in 0..=last_mark {
-    every pieces: List<Size> {
-      if earlier.admitted(mark, pieces) { @admitted(mark, pieces) }
-    }
-  }
+// The words with every loss since the mark given back.
+spec fn rewound(words: [u64], losses: [Loss], mark: Size) -> [u64] {
+  claim result.size == words.size
+
+  if losses.size <= mark { return words }
+  rewound(undone(words, losses[losses.size - 1]), losses[..losses.size - 1], mark)
 }
 
-spec fn Choices.had_bit(self, mark: Size, at: Int, bit: Int) -> Bool {
-  0 <= at < @words.size
-    and 0 <= bit < 64
-    and (has_bit(@words[at], bit) or any time in mark..@losses.size {
-      @losses[time].at == at and has_bit(@losses[time].bits, bit)
-    })
+spec fn undone(words: [u64], loss: Loss) -> [u64] {
+  if loss.at < words.size { words.with_item_at(loss.at, words[loss.at] | loss.bits) } else { words }
+}
+
+// A change to one cell's words leaves the other cells' sets alone.
+proof fn others_are_apart(after: [u64], before: [u64], count: Int, stride: Size, cell: Size) {
+  require cell < count and after.size == count * stride and before.size == after.size
+  require every at, word in after {
+    cell * stride <= at < (cell + 1) * stride or word == before[at]
+  }
+
+  claim every other in 0..count {
+    other == cell or split(after, count, stride)[other] == split(before, count, stride)[other]
+  }
 }
 
 // Every cell starts with all of these pieces.
 pub fn Choices.new(cell_count: Size, pieces: [u64], order: Order) -> Choices {
-  claim every placed: List<Size> {
-    if placed.size == cell_count and (every piece in placed { piece_set.has(pieces, piece) }) {
-      result.admits(placed)
-    }
-  }
+  claim result.sets().size == cell_count and every set in result.sets() { set == pieces }
 
   var words = List<u64>()
   for cell in 0..cell_count {
     invariant words.size == cell * pieces.size
     invariant every earlier in 0..cell {
-      every offset, word in pieces { words.get(earlier * pieces.size + offset) == word }
+      words[earlier * pieces.size..(earlier + 1) * pieces.size] == pieces
     }
 
     words.extend(pieces)
@@ -65,57 +108,81 @@ pub fn Choices.new(cell_count: Size, pieces: [u64], order: Order) -> Choices {
 }
 
 pub fn Choices.at(self, cell: Size) -> [u64] {
-  claim every pieces: List<Size> {
-    if @admits(pieces) and cell < pieces.size { piece_set.has(result, pieces[cell]) }
-  }
+  claim if cell < @sets().size { result == @sets()[cell] }
 
-  @words[cell * @stride..(cell + 1) * @stride]
+  set_in(@words, @stride, cell)
+}
+
+fn set_in(words: [u64], stride: Size, cell: Size) -> [u64] {
+  words[cell * stride..(cell + 1) * stride]
 }
 
 // Returns the cell to settle next, or none if no cell has a choice left to make.
-pub fn Choices.next_cell(self) -> Size? { @ranking.next_cell() }
+pub fn Choices.next_cell(self) -> Size? {
+  claim if result is none {
+    every set in @sets() { piece_set.size_of(set) <= 1 }
+  }
+
+  claim if result is some(cell) { cell < @sets().size and piece_set.size_of(@sets()[cell]) > 1 }
+  claim if result is some(cell) and @ranking.order is :most_constrained {
+    every set in @sets() {
+      piece_set.size_of(set) <= 1 or piece_set.size_of(@sets()[cell]) <= piece_set.size_of(set)
+    }
+  }
+
+  @ranking.next_cell()
+}
 
 // Removes a cell's choices that aren't in `kept`. Returns true if there were any.
 pub fn Choices.narrow(edit self, cell: Size, kept: [u64]) -> Bool {
+  proved require cell < @sets().size
   claim @remembers(old self, old @mark())
-  claim every pieces: List<Size> {
-    if (old self).admits(pieces) and cell < pieces.size and piece_set.has(kept, pieces[cell]) {
-      @admits(pieces)
-    }
-  }
+  claim is_narrowed(@sets(), old @sets(), cell, kept)
+  claim result or @sets() == old @sets()
 
   start = @mark()
   for offset in 0..@stride {
-    invariant every pieces: List<Size> {
-      if (old self).admits(pieces) and cell < pieces.size and piece_set.has(kept, pieces[cell]) {
-        @admits(pieces)
-      }
+    invariant @words.size == old @words.size and @losses.size >= start and offset <= kept.size
+    invariant every loss in @losses { loss.at < @words.size }
+    invariant every mark in 0..=start {
+      rewound(@words, @losses, mark) == rewound(old @words, old @losses, mark)
     }
 
-    @narrow_word(cell, offset, kept[offset])
+    invariant every at, word in @words {
+      word
+        == if cell * @stride <= at < cell * @stride + offset {
+          (old @words)[at] & kept[at - cell * @stride]
+        } else {
+          (old @words)[at]
+        }
+    }
+
+    narrow_word(edit @words, edit @losses, cell * @stride + offset, kept[offset])
   }
 
-  if @mark() == start { return false }
-  @rank(cell)
+  proof others_are_apart(@words, old @words, @ranking.counts.size, @stride, cell)
+  spec set = split(@words, @ranking.counts.size, @stride)[cell]
+  prove every offset in 0..@stride { set[offset] == (old @sets())[cell][offset] & kept[offset] }
+  if @losses.size == start { return false }
+  @ranking.update(cell, piece_set.count(set_in(@words, @stride, cell)))
   true
 }
 
-fn Choices.narrow_word(edit self, cell: Size, offset: Size, kept: u64) {
-  require offset < @stride
-  claim @stride == old @stride and @remembers(old self, old @mark())
-  claim every pieces: List<Size> {
-    if (old self).admits(pieces)
-        and cell < pieces.size
-        and (pieces[cell] / 64 != offset or has_bit(kept, pieces[cell] % 64)) {
-      @admits(pieces)
-    }
+fn narrow_word(edit words: [u64], edit losses: List<Loss>, at: Size, kept: u64) {
+  claim at < words.size and words == (old words).with_item_at(at, (old words)[at] & kept)
+  claim losses == old losses
+    or (losses.size == old losses.size + 1
+      and losses[..losses.size - 1] == old losses
+      and losses[losses.size - 1].at == at)
+  claim every mark in 0..=old losses.size {
+    rewound(words, losses, mark) == rewound(old words, old losses, mark)
   }
 
-  at = cell * @stride + offset
-  bits = @words[at] & ~kept
+  bits = words[at] & ~kept
   if bits == 0 { return }
-  @words[at] &= kept
-  @losses.push(Loss { at, bits })
+  words[at] &= kept
+  losses.push(Loss { at, bits })
+  prove undone(words, Loss { at, bits }) == old words
 }
 
 // Names this moment, for `restore`.
@@ -134,7 +201,7 @@ fn Choices.restore_last(edit self) {
 
   loss = @losses.pop() else panic("there's a loss after the mark")
   @words[loss.at] |= loss.bits
-  @rank(loss.at / @stride)
+  cell = loss.at / @stride
+  proof others_are_apart(@words, old @words, @ranking.counts.size, @stride, cell)
+  @ranking.update(cell, piece_set.count(set_in(@words, @stride, cell)))
 }
-
-fn Choices.rank(edit self, cell: Size) { @ranking.update(cell, piece_set.count(@at(cell))) }

@@ -1,6 +1,7 @@
 // The search: guess a piece for the most constrained cell, and back up at a dead end.
 
 import ./board { Board }
+import ./choices { are_among }
 import ./grid { Grid }
 import ./piece_set
 import ./puzzle { Pin, Puzzle, SetupError, agree }
@@ -34,7 +35,7 @@ spec fn can_back_up(board: Board, guesses: [Guess]) -> Bool {
       and (every earlier in 0..depth { guesses[earlier].mark <= guess.mark })
       and every pieces: List<Size> {
         if board.puzzle.is_solved_by(pieces) and agrees(pieces, guesses, depth) {
-          board.choices.admitted(guess.mark, pieces)
+          are_among(pieces, board.choices.sets_at(guess.mark))
         }
       }
   }
