@@ -21,22 +21,33 @@ pub spec fn Adjacency.joins(self, piece: Size, side: Side, other: Size) -> Bool 
     and @labels[piece][Int(side)] == @labels[other][Int(side.opposite())]
 }
 
-pub spec fn Adjacency.joins_all_that_fit(self, pieces: [Piece]) -> Bool {
-  every piece in 0..pieces.size {
+pub spec fn Adjacency.joins_just_what_fits(self, pieces: [Piece]) -> Bool {
+  @labels.size == pieces.size and every piece in 0..pieces.size {
     every other in 0..pieces.size {
       every side: Side {
-        if pieces[piece].fits(side, pieces[other]) { @joins(piece, side, other) }
+        pieces[piece].fits(side, pieces[other]) == @joins(piece, side, other)
       }
     }
   }
 }
 
+// Whether `other` may touch this side of one of the set's pieces.
+pub spec fn Adjacency.joins_any(self, set: [u64], side: Side, other: Size) -> Bool {
+  any piece in 0..@labels.size { piece_set.has(set, piece) and @joins(piece, side, other) }
+}
+
 pub fn Adjacency.new(pieces: [Piece]) -> Adjacency {
-  claim result.joins_all_that_fit(pieces)
+  claim result.joins_just_what_fits(pieces)
 
   var numbers = Map<Label, Size>()
   for piece in pieces {
-    for label in piece.labels { _ = numbers.get_or_insert(label, numbers.size) }
+    invariant are_numbered_apart(numbers)
+
+    for label in piece.labels {
+      invariant are_numbered_apart(numbers)
+
+      _ = numbers.get_or_insert(label, numbers.size)
+    }
   }
 
   labels = pieces.map(piece => per_side(side => numbers[piece.labels[Int(side)]]))
@@ -52,6 +63,13 @@ pub fn Adjacency.new(pieces: [Piece]) -> Adjacency {
   }
 
   Adjacency { labels, showing }
+}
+
+spec fn are_numbered_apart(numbers: Map<Label, Size>) -> Bool {
+  every label, number in numbers {
+    number < numbers.size
+      and every other, other_number in numbers { other_number != number or other == label }
+  }
 }
 
 // Whether `showing` has just the sides that come before this side of this piece.
@@ -83,8 +101,20 @@ pub fn Adjacency.find_fitting(self, edit pieces: [u64], side: Side, edit fitting
     }
   }
 
+  claim every other in 0..@labels.size {
+    if piece_set.has(fitting, other) { @joins_any(old pieces, side, other) }
+  }
+
   fitting.fill(0)
   while piece_set.first(pieces) is some(piece) {
+    invariant every each: Size {
+      if piece_set.has(pieces, each) { piece_set.has(old pieces, each) }
+    }
+
+    invariant every other in 0..@labels.size {
+      if piece_set.has(fitting, other) { @joins_any(old pieces, side, other) }
+    }
+
     invariant every each: Size {
       every other: Size {
         if piece_set.has(old pieces, each) and @joins(each, side, other) {

@@ -2,7 +2,9 @@
 // fit, and so on outward.
 
 import ./adjacency { Adjacency }
-import ./choices { Choices }
+import ./choices { Choices, is_narrowed }
+import ./consistency { are_allowed, is_consistent, is_passed_on, is_passed_to }
+import ./consistency
 import ./piece_set
 import ./puzzle { Puzzle }
 import ./ranking { Order }
@@ -15,8 +17,13 @@ pub type Board {
   // The cells whose losses haven't been passed on yet.
   changed: CellQueue,
 }
-  claim @adjacency.joins_all_that_fit(@puzzle.tileset.pieces.value)
-  claim @choices.sets().size == @puzzle.shape.cell_count
+  claim @adjacency.joins_just_what_fits(@puzzle.tileset.pieces.value)
+  claim are_allowed(@puzzle, @choices.sets())
+  // No loss is forgotten.
+  claim every cell in 0..@puzzle.demands.size {
+    @changed.items().has(cell) or is_passed_on(@puzzle, @choices.sets(), cell)
+  }
+  claim every cell in @changed.items() { cell < @puzzle.demands.size }
 
 // Whether this is a later state of the same board, from which `earlier` can still be restored.
 pub spec fn Board.follows(self, earlier: Board) -> Bool {
@@ -35,6 +42,15 @@ pub fn Board.new(take puzzle: Puzzle, order: Order) -> Board {
   var changed = CellQueue(puzzle.demands.size)
   for cell, demand in puzzle.demands {
     invariant choices.sets().size == puzzle.demands.size
+    invariant every each: Size { changed.items().has(each) == (each < cell) }
+    invariant every each, set in choices.sets() {
+      every piece: Size {
+        if piece_set.has(set, piece) {
+          piece < pieces.size and (each >= cell or puzzle.allows(each, piece))
+        }
+      }
+    }
+
     invariant every placed: List<Size> {
       if puzzle.is_solved_by(placed) { choices.admits(placed) }
     }
@@ -87,32 +103,83 @@ pub fn Board.propagate(edit self) -> Bool {
     if @puzzle.is_solved_by(placed) and @choices.admits(placed) { result }
   }
 
+  // And nothing is left that doesn't fit.
+  claim if result { is_consistent(@puzzle, @choices.sets()) }
+
   var pieces = piece_set.empty(@puzzle.tileset.pieces.size), fitting = copy pieces
-  while @changed.pop() is some(cell) {
+
+  // A cell stays in the queue until all its neighbors have heard from it.
+  while @changed.first() is some(cell) {
     invariant @follows(old self) and @keeps_solutions(old self)
 
     if @is_dead_end(cell) { return false }
 
-    for side in Side.all {
+    spec set = @choices.sets()[cell]
+    for at, side in Side.all {
       invariant @follows(old self) and @keeps_solutions(old self)
-
-      other = @puzzle.shape.neighbor(cell, side) else continue
-      pieces.copy_from(@choices.at(cell))
-      @adjacency.find_fitting(edit pieces, side, edit fitting)
-
-      // This is why it's safe: a solution's piece over there fits its piece here.
-      prove every placed: List<Size> {
-        if @puzzle.is_solved_by(placed) and @choices.admits(placed) {
-          @adjacency.joins(placed[cell], side, placed[other])
-            and piece_set.has(fitting, placed[other])
-        }
+      invariant @changed.first() == cell and @choices.sets()[cell] == set
+      invariant every done: Side {
+        if Int(done) < at { is_passed_to(@puzzle, @choices.sets(), cell, done) }
       }
 
-      if @narrow(other, fitting) and @is_dead_end(other) { return false }
+      if not @pass_on(cell, side, edit pieces, edit fitting) { return false }
     }
+
+    @changed.remove_first()
   }
 
   true
+}
+
+// Removes the choices beside a cell that no longer fit it, and returns false if none are left. The
+// two sets are scratch space.
+inline fn Board.pass_on(
+  edit self,
+  cell: Size,
+  side: Side,
+  edit pieces: [u64],
+  edit fitting: [u64],
+) -> Bool {
+  proved require cell < @puzzle.shape.cell_count
+  claim @follows(old self) and @keeps_solutions(old self)
+  claim every placed: List<Size> {
+    if @puzzle.is_solved_by(placed) and @choices.admits(placed) { result }
+  }
+
+  claim (old @changed).items().is_prefix_of(@changed.items())
+    and @choices.sets()[cell] == (old @choices).sets()[cell]
+  claim every each: Side {
+    if each == side or is_passed_to(@puzzle, old @choices.sets(), cell, each) {
+      is_passed_to(@puzzle, @choices.sets(), cell, each)
+    }
+  }
+
+  other = @puzzle.shape.neighbor(cell, side) else return true
+  pieces.copy_from(@choices.at(cell))
+  @adjacency.find_fitting(edit pieces, side, edit fitting)
+
+  // This is why it's safe: a solution's piece over there fits its piece here.
+  prove every placed: List<Size> {
+    if @puzzle.is_solved_by(placed) and @choices.admits(placed) {
+      @adjacency.joins(placed[cell], side, placed[other]) and piece_set.has(fitting, placed[other])
+    }
+  }
+
+  has_lost = @narrow(other, fitting)
+  proof consistency.narrowing_is_local(
+    @puzzle,
+    @choices.sets(),
+    old @choices.sets(),
+    other,
+    fitting,
+  )
+  prove consistency.supports(
+    @puzzle.tileset.pieces.value,
+    @choices.sets()[cell],
+    side,
+    @choices.sets()[other],
+  )
+  not (has_lost and @is_dead_end(other))
 }
 
 spec fn Board.keeps_solutions(self, earlier: Board) -> Bool {
@@ -123,6 +190,7 @@ spec fn Board.keeps_solutions(self, earlier: Board) -> Bool {
 
 // Goes back to a mark of `choices`, which must have been taken with no losses left to pass on.
 pub fn Board.restore(edit self, mark: Size) {
+  proved require is_consistent(@puzzle, @choices.sets_at(mark))
   claim identical(@puzzle, old @puzzle)
   claim @choices.mark() == mark and @choices.remembers(old @choices, mark)
 
@@ -132,14 +200,11 @@ pub fn Board.restore(edit self, mark: Size) {
 
 fn Board.narrow(edit self, cell: Size, kept: [u64]) -> Bool {
   proved require cell < @puzzle.shape.cell_count
-  claim @follows(old self)
-  claim every pieces: List<Size> {
-    if (old @choices).admits(pieces) and cell < pieces.size and piece_set.has(kept, pieces[cell]) {
-      @choices.admits(pieces)
-    }
-  }
+  claim @follows(old self) and (old @changed).items().is_prefix_of(@changed.items())
+  claim is_narrowed(@choices.sets(), old @choices.sets(), cell, kept)
 
   has_lost = @choices.narrow(cell, kept)
+  proof consistency.narrowing_is_local(@puzzle, @choices.sets(), old @choices.sets(), cell, kept)
   if has_lost { @changed.push(cell) }
   has_lost
 }
@@ -150,26 +215,47 @@ fn Board.is_dead_end(self, cell: Size) -> Bool {
     if pieces.size == @puzzle.shape.cell_count and @choices.admits(pieces) { not result }
   }
 
+  claim result == (piece_set.first(@choices.sets()[cell]) is none)
+
   piece_set.first(@choices.at(cell)) is none
 }
 
 // A queue that has no cell twice.
 type CellQueue { cells: Deque<Size>, is_queued: List<Bool> }
+  claim every cell, is_queued in @is_queued {
+    if is_queued { @cells.items().has(cell) }
+  }
+
+spec fn CellQueue.items(self) -> List<Size> { @cells.items() }
 
 fn CellQueue.new(cell_count: Size) -> CellQueue {
+  claim result.items().size == 0
+
   CellQueue { cells: Deque(), is_queued: List.filled(cell_count, false) }
 }
 
 fn CellQueue.push(edit self, cell: Size) {
+  claim @items().has(cell) and (@items() == old @items() or @items() == old @items() + [cell])
+
   if not replace(edit @is_queued[cell], true) { @cells.push_back(cell) }
 }
 
-fn CellQueue.pop(edit self) -> Size? {
-  cell = try @cells.pop_front()
+fn CellQueue.first(self) -> Size? {
+  claim result == @items().get(0)
+
+  try @cells.first()
+}
+
+fn CellQueue.remove_first(edit self) {
+  require @cells.size > 0
+  claim @items() == (old @items())[1..]
+
+  cell = @cells.pop_front() else never
   @is_queued[cell] = false
-  cell
 }
 
 fn CellQueue.clear(edit self) {
-  while @pop() is not none {}
+  claim @items().size == 0
+
+  while @cells.size > 0 { @remove_first() }
 }

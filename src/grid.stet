@@ -8,8 +8,10 @@ pub type Grid { internal readonly puzzle: Puzzle, internal readonly pieces: List
   // Touching sides match, and every pinned or kept cell holds what it has to.
   claim @puzzle.is_solved_by(@pieces)
 
-// The search's answer is checked, so that a bug there can't produce a grid that doesn't fit.
+// The search is proved to pass this check, which stays for builds that skip the proofs.
 internal fn Grid.checked(take puzzle: Puzzle, take pieces: List<Size>) -> Grid {
+  proved require puzzle.is_solved_by(pieces)
+
   if puzzle.find_misfit(pieces) is not none { panic("the search only places pieces that fit") }
   Grid { puzzle, pieces }
 }

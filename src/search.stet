@@ -2,6 +2,8 @@
 
 import ./board { Board }
 import ./choices { are_among }
+import ./consistency { is_consistent }
+import ./consistency
 import ./grid { Grid }
 import ./piece_set
 import ./puzzle { Pin, Puzzle, SetupError, agree }
@@ -18,6 +20,10 @@ type Guess { cell: Size, piece: Size, mark: Size }
 // numbers.
 pub type Search { board: Board, guesses: List<Guess> = [], patience: Patience = Patience() }
   claim loses_no_solution(@board, @guesses)
+  // Taking back a guess leaves no losses to pass on.
+  claim every guess in @guesses {
+    is_consistent(@board.puzzle, @board.choices.sets_at(guess.mark))
+  }
 
 // Every solution is still within reach. It's among the board's choices if it agrees with all the
 // guesses, and otherwise it will be when the first that it disagrees with is taken back.
@@ -148,6 +154,7 @@ pub fn Search.get(self, cell: Cell) -> read Placement? {
 internal spec fn Search.puzzle(self) -> Puzzle { @board.puzzle }
 
 fn Search.guess(edit self, cell: Size, random: u64) {
+  proved require is_consistent(@puzzle(), @board.choices.sets())
   claim identical(@puzzle(), (old self).puzzle())
 
   piece = @board.puzzle.tileset.pick(piece_set.list(@board.choices.at(cell)), random)
@@ -177,9 +184,15 @@ fn Search.retreat_to(edit self, depth: Size) {
 }
 
 fn Search.finished_grid(self) -> Grid {
+  proved require is_consistent(@puzzle(), @board.choices.sets())
+  proved require @board.choices.next_cell() is none
+
+  // Each cell has a choice left.
+  prove every set in @board.choices.sets() { piece_set.first(set) is not none }
   pieces = List.filled_by(@board.puzzle.shape.cell_count, cell => {
     piece_set.first(@board.choices.at(cell)) else panic("a cell with no choices is a dead end")
   })
 
+  proof consistency.last_choices_solve(@puzzle(), @board.choices.sets(), pieces)
   Grid.checked(@board.puzzle, pieces)
 }

@@ -94,8 +94,9 @@ internal fn Shape.cell_at(self, index: Size) -> Cell {
 
 // Returns the position of the cell that touches this side, or none at the grid's edge.
 internal fn Shape.neighbor(self, index: Size, side: Side) -> Size? {
-  claim if result is some(other) { other < @cell_count }
+  claim if result is some(other) { other < @cell_count and other != index }
 
+  proof index_leads_back(self)
   @index_of(@cell_at(index).beside(side))
 }
 

@@ -1,0 +1,98 @@
+// Says when a grid's sets of choices have no losses left to pass on. This file is only for proofs.
+
+import ./choices { are_among, is_narrowed }
+import ./piece_set
+import ./puzzle { Puzzle }
+import ./space { Side }
+import ./tiles { Piece }
+
+// Whether each cell has only choices that the puzzle allows there.
+pub spec fn are_allowed(puzzle: Puzzle, sets: [List<u64>]) -> Bool {
+  sets.size == puzzle.demands.size and every cell, set in sets {
+    every piece: Size {
+      if piece_set.has(set, piece) { puzzle.allows(cell, piece) }
+    }
+  }
+}
+
+// Whether each piece of `beside` fits this side of some piece of `set`.
+pub spec fn supports(pieces: [Piece], set: [u64], side: Side, beside: [u64]) -> Bool {
+  opaque
+
+  every other in 0..pieces.size {
+    if piece_set.has(beside, other) {
+      any piece in 0..pieces.size {
+        piece_set.has(set, piece) and pieces[piece].fits(side, pieces[other])
+      }
+    }
+  }
+}
+
+// Whether the neighbor on this side, if there is one, has lost all that doesn't fit the cell.
+pub spec fn is_passed_to(puzzle: Puzzle, sets: [List<u64>], cell: Size, side: Side) -> Bool {
+  if puzzle.shape.neighbor(cell, side) is some(other) {
+    cell < sets.size
+      and other < sets.size
+      and supports(puzzle.tileset.pieces.value, sets[cell], side, sets[other])
+  }
+}
+
+// Whether a cell has a choice left, and its neighbors have lost all that doesn't fit it.
+pub spec fn is_passed_on(puzzle: Puzzle, sets: [List<u64>], cell: Size) -> Bool {
+  cell < sets.size
+    and piece_set.first(sets[cell]) is not none
+    and every side: Side { is_passed_to(puzzle, sets, cell, side) }
+}
+
+pub spec fn is_consistent(puzzle: Puzzle, sets: [List<u64>]) -> Bool {
+  opaque
+
+  are_allowed(puzzle, sets) and every cell in 0..sets.size { is_passed_on(puzzle, sets, cell) }
+}
+
+// When a cell loses choices, only that cell has something new to pass on.
+pub proof fn narrowing_is_local(
+  puzzle: Puzzle,
+  after: [List<u64>],
+  before: [List<u64>],
+  cell: Size,
+  kept: [u64],
+) {
+  require is_narrowed(after, before, cell, kept)
+  claim every other in 0..after.size {
+    every side: Side {
+      if other != cell and is_passed_to(puzzle, before, other, side) {
+        is_passed_to(puzzle, after, other, side)
+      }
+    }
+  }
+}
+
+// Once that's so and no cell has two choices, the ones that are left solve the puzzle.
+pub proof fn last_choices_solve(puzzle: Puzzle, sets: [List<u64>], pieces: [Size]) {
+  require is_consistent(puzzle, sets) and every set in sets { piece_set.size_of(set) <= 1 }
+  require pieces.size == sets.size and are_among(pieces, sets)
+  claim puzzle.is_solved_by(pieces)
+
+  prove every cell, set in sets {
+    every piece: Size {
+      if piece_set.has(set, piece) and piece != pieces[cell] { false }
+    }
+  } by {
+    piece_set.counts_both(set, piece, pieces[cell])
+  }
+
+  prove every cell, piece in pieces {
+    every side: Side {
+      if puzzle.shape.neighbor(cell, side) is some(other) {
+        puzzle.tileset.pieces[piece].fits(side, puzzle.tileset.pieces[pieces[other]])
+      }
+    }
+  } by {
+    prove is_passed_on(puzzle, sets, cell) and is_passed_to(puzzle, sets, cell, side)
+    if puzzle.shape.neighbor(cell, side) is some(other) {
+      prove piece_set.has(sets[other], pieces[other]) and puzzle.allows(other, pieces[other])
+      prove supports(puzzle.tileset.pieces.value, sets[cell], side, sets[other])
+    }
+  }
+}
