@@ -6,6 +6,7 @@ import ./tiles { Label, Piece }
 
 // Each label has a number. `showing[label][side]` is the set of pieces that have it on that side.
 pub type Adjacency { labels: List<[Size; 6]>, showing: List<[List<u64>; 6]> }
+  claim has_room(@showing, @labels)
   claim every label, sides in @showing {
     every side in 0..6 {
       every piece in 0..@labels.size {
@@ -13,6 +14,17 @@ pub type Adjacency { labels: List<[Size; 6]>, showing: List<[List<u64>; 6]> }
       }
     }
   }
+
+spec fn has_room(showing: [[List<u64>; 6]], labels: [[Size; 6]]) -> Bool {
+  (every sides in labels {
+    every label in sides { label < showing.size }
+  })
+    and every sides in showing {
+      every set in sides { set.size == (labels.size + 63) / 64 }
+    }
+}
+
+pub spec fn Adjacency.piece_count(self) -> Size { @labels.size }
 
 // Whether `other` may touch this side of `piece`.
 pub spec fn Adjacency.joins(self, piece: Size, side: Side, other: Size) -> Bool {
@@ -53,10 +65,10 @@ pub fn Adjacency.new(pieces: [Piece]) -> Adjacency {
   labels = pieces.map(piece => per_side(side => numbers[piece.labels[Int(side)]]))
   var showing = List.filled(numbers.size, per_side(_ => piece_set.empty(pieces.size)))
   for piece, sides in labels {
-    invariant lists_sides(showing, labels, piece, 0)
+    invariant has_room(showing, labels) and lists_sides(showing, labels, piece, 0)
 
     for side, label in sides {
-      invariant lists_sides(showing, labels, piece, side)
+      invariant has_room(showing, labels) and lists_sides(showing, labels, piece, side)
 
       piece_set.add(edit showing[label][side], piece)
     }
@@ -93,6 +105,12 @@ spec fn lists_sides(
 // Sets `fitting` to the pieces that may touch this side of any of `pieces`, which it empties. The
 // work is done once for each label, however many pieces have it.
 pub fn Adjacency.find_fitting(self, edit pieces: [u64], side: Side, edit fitting: [u64]) {
+  proved require pieces.size == piece_set.word_count(@labels.size) and fitting.size == pieces.size
+  proved require every piece: Size {
+    if piece_set.has(pieces, piece) { piece < @labels.size }
+  }
+
+  claim never panics
   claim every piece: Size {
     every other: Size {
       if piece_set.has(old pieces, piece) and @joins(piece, side, other) {

@@ -23,7 +23,7 @@ pub type Board {
   claim every cell in 0..@puzzle.demands.size {
     @changed.items().has(cell) or is_passed_on(@puzzle, @choices.sets(), cell)
   }
-  claim every cell in @changed.items() { cell < @puzzle.demands.size }
+  claim @changed.is_queued.size == @puzzle.demands.size
 
 // Whether this is a later state of the same board, from which `earlier` can still be restored.
 pub spec fn Board.follows(self, earlier: Board) -> Bool {
@@ -42,6 +42,8 @@ pub fn Board.new(take puzzle: Puzzle, order: Order) -> Board {
   var changed = CellQueue(puzzle.demands.size)
   for cell, demand in puzzle.demands {
     invariant choices.sets().size == puzzle.demands.size
+      and changed.is_queued.size == puzzle.demands.size
+    invariant every set in choices.sets() { set.size == pickable.size }
     invariant every each: Size { changed.items().has(each) == (each < cell) }
     invariant every each, set in choices.sets() {
       every piece: Size {
@@ -69,6 +71,8 @@ pub fn Board.new(take puzzle: Puzzle, order: Order) -> Board {
 
 // Leaves a cell with just this piece.
 pub fn Board.settle(edit self, cell: Size, piece: Size) {
+  proved require piece < @puzzle.tileset.pieces.size
+  claim never panics
   require cell < @puzzle.shape.cell_count
   claim @follows(old self)
   claim every pieces: List<Size> {
@@ -80,6 +84,8 @@ pub fn Board.settle(edit self, cell: Size, piece: Size) {
 
 // Leaves a cell with its other pieces.
 pub fn Board.rule_out(edit self, cell: Size, piece: Size) {
+  proved require piece < @puzzle.tileset.pieces.size
+  claim never panics
   require cell < @puzzle.shape.cell_count
   claim @follows(old self)
   claim every pieces: List<Size> {
@@ -95,6 +101,7 @@ pub fn Board.rule_out(edit self, cell: Size, piece: Size) {
 
 // Passes on every loss. If that leaves some cell with no choices, it stops and returns false.
 pub fn Board.propagate(edit self) -> Bool {
+  claim never panics
   claim @follows(old self)
 
   // No solution is lost, and a dead end is only reported if there's none to lose.
@@ -140,6 +147,9 @@ inline fn Board.pass_on(
   edit pieces: [u64],
   edit fitting: [u64],
 ) -> Bool {
+  proved require pieces.size == piece_set.word_count(@puzzle.tileset.pieces.size)
+    and fitting.size == pieces.size
+  claim never panics
   proved require cell < @puzzle.shape.cell_count
   claim @follows(old self) and @keeps_solutions(old self)
   claim every placed: List<Size> {
@@ -190,6 +200,8 @@ spec fn Board.keeps_solutions(self, earlier: Board) -> Bool {
 
 // Goes back to a mark of `choices`, which must have been taken with no losses left to pass on.
 pub fn Board.restore(edit self, mark: Size) {
+  proved require mark <= @choices.mark()
+  claim never panics
   proved require is_consistent(@puzzle, @choices.sets_at(mark))
   claim identical(@puzzle, old @puzzle)
   claim @choices.mark() == mark and @choices.remembers(old @choices, mark)
@@ -199,6 +211,8 @@ pub fn Board.restore(edit self, mark: Size) {
 }
 
 fn Board.narrow(edit self, cell: Size, kept: [u64]) -> Bool {
+  proved require kept.size == piece_set.word_count(@puzzle.tileset.pieces.size)
+  claim never panics
   proved require cell < @puzzle.shape.cell_count
   claim @follows(old self) and (old @changed).items().is_prefix_of(@changed.items())
   claim is_narrowed(@choices.sets(), old @choices.sets(), cell, kept)
@@ -222,6 +236,7 @@ fn Board.is_dead_end(self, cell: Size) -> Bool {
 
 // A queue that has no cell twice.
 type CellQueue { cells: Deque<Size>, is_queued: List<Bool> }
+  claim every cell in @cells.items() { cell < @is_queued.size }
   claim every cell, is_queued in @is_queued {
     if is_queued { @cells.items().has(cell) }
   }
@@ -229,7 +244,7 @@ type CellQueue { cells: Deque<Size>, is_queued: List<Bool> }
 spec fn CellQueue.items(self) -> List<Size> { @cells.items() }
 
 fn CellQueue.new(cell_count: Size) -> CellQueue {
-  claim result.items().size == 0
+  claim result.items().size == 0 and result.is_queued.size == cell_count
 
   CellQueue { cells: Deque(), is_queued: List.filled(cell_count, false) }
 }
@@ -255,6 +270,7 @@ fn CellQueue.remove_first(edit self) {
 }
 
 fn CellQueue.clear(edit self) {
+  claim never panics
   claim @items().size == 0
 
   while @cells.size > 0 { @remove_first() }

@@ -1,7 +1,7 @@
 // The pieces that each cell could still hold, and a record of their loss so that it can be undone.
 
 import ./piece_set
-import ./ranking { Order, Ranking }
+import ./ranking { Order, Ranking, settled }
 
 // The bits that one word lost.
 type Loss { at: Size, bits: u64 }
@@ -9,6 +9,7 @@ type Loss { at: Size, bits: u64 }
 // `words` has each cell's piece set in turn, and each set is `stride` words long.
 pub type Choices { stride: Size, words: List<u64>, losses: List<Loss>, ranking: Ranking }
   claim @words.size == @ranking.counts.size * @stride
+  claim @stride * 64 < settled
   claim every loss in @losses { loss.at < @words.size }
   // The ranking is never out of date.
   claim every cell, set in split(@words, @ranking.counts.size, @stride) {
@@ -42,6 +43,7 @@ pub spec fn Choices.remembers(self, earlier: Choices, last_mark: Size) -> Bool {
 pub spec fn is_narrowed(after: [List<u64>], before: [List<u64>], cell: Size, kept: [u64]) -> Bool {
   after.size == before.size
     and cell < after.size
+    and after[cell].size == before[cell].size
     and (every other, set in after { other == cell or set == before[other] })
     and every piece: Size {
       piece_set.has(after[cell], piece)
@@ -87,6 +89,7 @@ proof fn others_are_apart(after: [u64], before: [u64], count: Int, stride: Size,
 
 // Every cell starts with all of these pieces.
 pub fn Choices.new(cell_count: Size, pieces: [u64], order: Order) -> Choices {
+  require pieces.size * 64 < settled
   claim result.sets().size == cell_count and every set in result.sets() { set == pieces }
 
   var words = List<u64>()
@@ -108,7 +111,9 @@ pub fn Choices.new(cell_count: Size, pieces: [u64], order: Order) -> Choices {
 }
 
 pub fn Choices.at(self, cell: Size) -> [u64] {
-  claim if cell < @sets().size { result == @sets()[cell] }
+  proved require cell < @sets().size
+  claim never panics
+  claim result == @sets()[cell]
 
   set_in(@words, @stride, cell)
 }
@@ -135,7 +140,8 @@ pub fn Choices.next_cell(self) -> Size? {
 
 // Removes a cell's choices that aren't in `kept`. Returns true if there were any.
 pub fn Choices.narrow(edit self, cell: Size, kept: [u64]) -> Bool {
-  proved require cell < @sets().size
+  proved require cell < @sets().size and kept.size == @sets()[cell].size
+  claim never panics
   claim @remembers(old self, old @mark())
   claim is_narrowed(@sets(), old @sets(), cell, kept)
   claim result or @sets() == old @sets()
@@ -190,6 +196,7 @@ pub fn Choices.mark(self) -> Size { @losses.size }
 
 // Gives back every choice that was removed since the mark was taken.
 pub fn Choices.restore(edit self, mark: Size) {
+  claim never panics
   require mark <= @mark()
   claim @mark() == mark and @remembers(old self, mark)
 
@@ -197,6 +204,8 @@ pub fn Choices.restore(edit self, mark: Size) {
 }
 
 fn Choices.restore_last(edit self) {
+  proved require @mark() > 0
+  claim never panics
   claim @mark() == old @mark() - 1 and @remembers(old self, @mark())
 
   loss = @losses.pop() else panic("there's a loss after the mark")

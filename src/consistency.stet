@@ -9,7 +9,7 @@ import ./tiles { Piece }
 // Whether each cell has only choices that the puzzle allows there.
 pub spec fn are_allowed(puzzle: Puzzle, sets: [List<u64>]) -> Bool {
   sets.size == puzzle.demands.size and every cell, set in sets {
-    every piece: Size {
+    set.size == piece_set.word_count(puzzle.tileset.pieces.size) and every piece: Size {
       if piece_set.has(set, piece) { puzzle.allows(cell, piece) }
     }
   }

@@ -63,7 +63,7 @@ pub fn remove_all(edit set: [u64], other: [u64]) {
 }
 
 pub fn count(set: [u64]) -> Size {
-  claim result == size_of(set)
+  claim result == size_of(set) and result <= set.size * 64
 
   set.sum(word => word.count_ones())
 }

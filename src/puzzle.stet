@@ -164,6 +164,7 @@ pub spec fn Puzzle.is_solved_by(self, pieces: [Size]) -> Bool {
 
 // Returns a cell whose piece isn't allowed there or doesn't match a neighbor, if there is one.
 pub fn Puzzle.find_misfit(self, pieces: [Size]) -> Size? {
+  claim never panics
   require pieces.size == @shape.cell_count
   claim (result is none) == @is_solved_by(pieces)
 

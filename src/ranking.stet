@@ -8,7 +8,8 @@ pub type Order =
   // on which the other order stalls.
   | sweep
 
-const settled = u32.max_value()
+// A cell must have fewer choices than this.
+pub const settled = u32.max_value()
 
 // A tournament tree. Node 1 is the root, and node n holds the lesser of nodes 2n and 2n + 1. The
 // second half of the list has the leaves: each cell's rank.

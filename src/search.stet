@@ -20,6 +20,9 @@ type Guess { cell: Size, piece: Size, mark: Size }
 // numbers.
 pub type Search { board: Board, guesses: List<Guess> = [], patience: Patience = Patience() }
   claim loses_no_solution(@board, @guesses)
+  claim every guess in @guesses {
+    guess.cell < @board.puzzle.shape.cell_count and guess.piece < @board.puzzle.tileset.pieces.size
+  }
   // Taking back a guess leaves no losses to pass on.
   claim every guess in @guesses {
     is_consistent(@board.puzzle, @board.choices.sets_at(guess.mark))
@@ -118,6 +121,9 @@ pub fn Search.repaint(
 // Takes at most this many steps. A step removes the choices that no longer fit, and then settles a
 // cell, backs up or ends the search. Each call of `next_random` should return 64 random bits.
 pub fn Search.run(take self, steps: Size, next_random: fn() -> u64) -> Outcome {
+  // Only its count of dead ends could overflow, after 2^56 of them.
+  claim never panics except [Patience.note_dead_end]
+
   // A contradiction means that no arrangement exists.
   claim if result is :contradiction {
     every pieces: List<Size> { not (old self).puzzle().is_solved_by(pieces) }
@@ -154,6 +160,8 @@ pub fn Search.get(self, cell: Cell) -> read Placement? {
 internal spec fn Search.puzzle(self) -> Puzzle { @board.puzzle }
 
 fn Search.guess(edit self, cell: Size, random: u64) {
+  proved require cell < @puzzle().shape.cell_count
+  claim never panics
   proved require is_consistent(@puzzle(), @board.choices.sets())
   claim identical(@puzzle(), (old self).puzzle())
 
@@ -164,6 +172,8 @@ fn Search.guess(edit self, cell: Size, random: u64) {
 
 // Takes back the last guess and rules it out.
 fn Search.back_up(edit self) {
+  proved require @guesses.size > 0
+  claim never panics
   proved require every pieces: List<Size> {
     not (@puzzle().is_solved_by(pieces) and @board.choices.admits(pieces))
   }
@@ -177,6 +187,8 @@ fn Search.back_up(edit self) {
 
 // Takes back all but the first `depth` guesses.
 fn Search.retreat_to(edit self, depth: Size) {
+  proved require depth < @guesses.size
+  claim never panics
   claim identical(@puzzle(), (old self).puzzle()) and @guesses == (old @guesses)[..depth]
 
   @board.restore(@guesses[depth].mark)
@@ -184,6 +196,7 @@ fn Search.retreat_to(edit self, depth: Size) {
 }
 
 fn Search.finished_grid(self) -> Grid {
+  claim never panics
   proved require is_consistent(@puzzle(), @board.choices.sets())
   proved require @board.choices.next_cell() is none
 
