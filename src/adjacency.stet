@@ -49,14 +49,16 @@ pub spec fn Adjacency.joins_any(self, set: [u64], side: Side, other: Size) -> Bo
 }
 
 pub fn Adjacency.new(pieces: [Piece]) -> Adjacency {
+  claim never panics
   claim result.joins_just_what_fits(pieces)
 
   var numbers = Map<Label, Size>()
-  for piece in pieces {
-    invariant are_numbered_apart(numbers)
+  for at, piece in pieces {
+    invariant are_numbered_apart(numbers) and has_labels(numbers, pieces[..at])
 
-    for label in piece.labels {
-      invariant are_numbered_apart(numbers)
+    for side, label in piece.labels {
+      invariant are_numbered_apart(numbers) and has_labels(numbers, pieces[..at])
+      invariant every earlier in 0..side { numbers.has(piece.labels[earlier]) }
 
       _ = numbers.get_or_insert(label, numbers.size)
     }
@@ -75,6 +77,12 @@ pub fn Adjacency.new(pieces: [Piece]) -> Adjacency {
   }
 
   Adjacency { labels, showing }
+}
+
+spec fn has_labels(numbers: Map<Label, Size>, pieces: [Piece]) -> Bool {
+  every piece in pieces {
+    every label in piece.labels { numbers.has(label) }
+  }
 }
 
 spec fn are_numbered_apart(numbers: Map<Label, Size>) -> Bool {

@@ -31,6 +31,7 @@ pub spec fn Board.follows(self, earlier: Board) -> Bool {
 }
 
 pub fn Board.new(take puzzle: Puzzle, order: Order) -> Board {
+  claim never panics
   claim identical(result.puzzle, old puzzle)
   claim every pieces: List<Size> {
     if result.puzzle.is_solved_by(pieces) { result.choices.admits(pieces) }
@@ -250,6 +251,8 @@ fn CellQueue.new(cell_count: Size) -> CellQueue {
 }
 
 fn CellQueue.push(edit self, cell: Size) {
+  proved require cell < @is_queued.size
+  claim never panics
   claim @items().has(cell) and (@items() == old @items() or @items() == old @items() + [cell])
 
   if not replace(edit @is_queued[cell], true) { @cells.push_back(cell) }

@@ -21,6 +21,8 @@ internal fn Grid.checked(take puzzle: Puzzle, take pieces: List<Size>) -> Grid {
 // repainted. The pins have to agree with the placements.
 pub fn Grid.of(tileset: Tileset, shape: Shape, placements: [Placement], pins: [Pin] = []) -> Grid
     fails SetupError {
+  claim never panics
+
   // It's accepted if its tiles are in the tileset and fit together, and hold the pins.
   claim succeeds
     == (fit_together(tileset, shape, placements)
@@ -89,6 +91,7 @@ internal spec fn Grid.is_reopened_as(self, puzzle: Puzzle, area: [Cell], pins: [
 
 // Returns what a cell holds, or none if it's outside the grid.
 pub fn Grid.get(self, cell: Cell) -> read Placement? {
+  claim never panics
   claim (result is not none) == @shape().has(cell)
 
   @puzzle.tileset.pieces[@pieces[try @puzzle.shape.index_of(cell)]].placement
@@ -96,6 +99,7 @@ pub fn Grid.get(self, cell: Cell) -> read Placement? {
 
 // Lists what every cell holds, in the order of `Shape.cells`.
 pub fn Grid.placements(self) -> List<Placement> {
+  claim never panics
   claim result.size == @shape().cells().size
   claim every index, cell in @shape().cells() { @get(cell) == result[index] }
 

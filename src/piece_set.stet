@@ -16,6 +16,7 @@ pub fn empty(piece_count: Size) -> List<u64> {
 
 // Returns the set of the positions that are true.
 pub fn of(members: [Bool]) -> List<u64> {
+  claim never panics
   claim result.size == word_count(members.size)
   claim every piece: Size {
     has(result, piece) == (piece < members.size and members[piece])
@@ -30,6 +31,8 @@ pub fn of(members: [Bool]) -> List<u64> {
 }
 
 pub fn only(piece_count: Size, piece: Size) -> List<u64> {
+  proved require piece < piece_count
+  claim never panics
   claim result.size == word_count(piece_count)
   claim every each: Size { has(result, each) == (each == piece) }
 

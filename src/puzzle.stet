@@ -18,6 +18,9 @@ pub type Puzzle {
   pub readonly demands: List<Demand>,
 }
   claim @demands.size == @shape.cell_count
+  claim every demand in @demands {
+    if demand is (:pinned(piece) | :kept(piece)) { piece < @tileset.pieces.size }
+  }
 
 pub type SetupError =
   | outside_grid(Cell)
@@ -45,7 +48,9 @@ pub fn Puzzle.new(take tileset: Tileset, shape: Shape) -> Puzzle {
 
 // Returns a puzzle with the same pins, which keeps these pieces everywhere else outside the area.
 pub fn Puzzle.reopened(self, pieces: [Size], area: [Cell]) -> Puzzle fails SetupError {
+  claim never panics
   require pieces.size == @demands.size
+  proved require every piece in pieces { piece < @tileset.pieces.size }
   claim succeeds == every place in area { @shape.has(place) }
   claim if succeeds {
     identical(result.tileset, @tileset) and result.shape == @shape
@@ -76,6 +81,7 @@ pub fn Puzzle.reopened(self, pieces: [Size], area: [Cell]) -> Puzzle fails Setup
 }
 
 pub fn Puzzle.add_pins(edit self, pins: [Pin]) fails SetupError {
+  claim never panics
   claim identical(@tileset, old @tileset) and @shape == old @shape
   claim succeeds == (agree(pins) and every pin in pins { (old self).can_take(pin) })
   claim if succeeds {

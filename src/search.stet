@@ -69,6 +69,8 @@ pub fn Search.new(
   pins: [Pin] = [],
   order: Order = :most_constrained,
 ) -> Search fails SetupError {
+  claim never panics
+
   // Pins are accepted if they're in the grid and the tileset, and give no cell two placements.
   claim succeeds
     == (agree(pins) and every pin in pins { shape.has(pin.cell) and tileset.has(pin.placement) })
@@ -101,6 +103,8 @@ pub fn Search.repaint(
   pins: [Pin] = [],
   order: Order = :most_constrained,
 ) -> Search fails SetupError {
+  claim never panics
+
   // Any area of the grid is accepted, and so are pins that change nothing that has to stay.
   claim succeeds
     == (agree(pins) and (every cell in area { grid.shape().has(cell) }) and every pin in pins {
@@ -152,6 +156,15 @@ pub fn Search.run(take self, steps: Size, next_random: fn() -> u64) -> Outcome {
 // Returns what a cell holds so far, if it has just one choice left. That may change if the search
 // backs up.
 pub fn Search.get(self, cell: Cell) -> read Placement? {
+  claim never panics
+
+  // Even an unfinished grid shows nothing else in a pinned or kept cell.
+  claim if result is some(placement) {
+    @puzzle().shape.index_of(cell) is some(index)
+      and @puzzle().tileset.number_of(placement) is some(number)
+      and @puzzle().allows(index, number)
+  }
+
   [piece] =
     piece_set.list(@board.choices.at(try @board.puzzle.shape.index_of(cell))) else return none
   @board.puzzle.tileset.pieces[piece].placement

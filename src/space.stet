@@ -61,6 +61,7 @@ ShapeError is Shown {
 }
 
 pub fn Shape.new(width: Int, height: Int, layers: Int = 1) -> Shape fails ShapeError {
+  claim never panics
   claim succeeds == (min(width, min(height, layers)) >= 1 and width * height * layers <= max_cells)
   claim if succeeds {
     result.width == width and result.height == height and result.layers == layers
@@ -102,6 +103,7 @@ internal fn Shape.neighbor(self, index: Size, side: Side) -> Size? {
 
 // Lists every cell in reading order.
 pub fn Shape.cells(self) -> List<Cell> {
+  claim never panics
   claim result.size == @cell_count
   claim every index, cell in result { @index_of(cell) == index } by { position_leads_back(self) }
 

@@ -43,11 +43,15 @@ TileError is Shown {
   }
 }
 
+// The search counts a cell's choices in 32 bits, and keeps them in words of 64. Memory runs out
+// long before.
+const max_pieces = (1 << 32) - 64
+
 // Tiles that have been checked and indexed. Any number of grids can share one, and a copy is cheap.
 pub type Tileset {
   internal readonly pieces: Frozen<List<Piece>>,
   numbers: Frozen<Map<Placement, Size>>,
-}
+} where pieces.size <= max_pieces
   claim every placement, number in @numbers.value {
     number < @pieces.size and @pieces[number].placement == placement
   }
