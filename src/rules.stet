@@ -30,15 +30,23 @@ pub spec fn sides_match(tiles: [Tile], a: Placement, side: Side, b: Placement) -
   }
 }
 
+spec fn touches(cell: Cell, side: Side, other: Cell) -> Bool {
+  other.x - cell.x == side.dx and other.y - cell.y == side.dy and other.z - cell.z == side.dz
+}
+
 // An arrangement has an allowed placement for each cell in reading order, and its touching sides
 // match.
 pub spec fn is_arrangement(tiles: [Tile], shape: Shape, placements: [Placement]) -> Bool {
   placements.size == shape.cell_count
     and (every placement in placements { is_allowed(tiles, placement) })
     and every cell: Cell {
-      every side: Side {
-        if shape.index_of(cell) is some(here) and shape.index_of(cell.beside(side)) is some(there) {
-          sides_match(tiles, placements[here], side, placements[there])
+      every other: Cell {
+        every side: Side {
+          if touches(cell, side, other)
+              and shape.index_of(cell) is some(here)
+              and shape.index_of(other) is some(there) {
+            sides_match(tiles, placements[here], side, placements[there])
+          }
         }
       }
     }

@@ -87,7 +87,7 @@ pub spec fn Piece.is_turned(self, tile: Tile) -> Bool {
   @placement.tile == tile.name
     and tile.rotations.has(@placement.rotation)
     and identical(@tile_weight, tile.weight)
-    and @rotation_count == Set.of(tile.rotations).size
+    and @rotation_count == SpecSet.of(tile.rotations).size()
     and every side: Side {
       @labels[Int(@placement.rotation.turn(side))] == tile.turned_label(side, @placement.rotation)
     }
@@ -239,6 +239,7 @@ fn Tile.pieces(self) -> List<Piece> {
   claim result.all_distinct(piece => piece.placement)
 
   rotations = Set.of(@rotations).keys()
+  prove SpecSet.of(@rotations) == SpecSet.of(rotations)
   rotations.map(rotation => Piece {
     placement: Placement { tile: @name, rotation },
     labels: per_side(way => @label_facing(way, rotation)),
