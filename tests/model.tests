@@ -75,3 +75,30 @@ pub fn Case.can_be_filled(self, placed: [Placement] = []) -> Bool {
 
   false
 }
+
+// Each cell's options, once those that fit none of some neighbor's have all been removed.
+pub fn Case.choices(self) -> List<List<Placement>> {
+  cells = @cells()
+  steps: List<(Side, Side, Int, Int, Int)> = [
+    (:east, :west, 1, 0, 0),
+    (:west, :east, -1, 0, 0),
+    (:south, :north, 0, 1, 0),
+    (:north, :south, 0, -1, 0),
+    (:up, :down, 0, 0, 1),
+    (:down, :up, 0, 0, -1),
+  ]
+
+  var choices = cells.map(cell => @options(cell))
+  loop {
+    before = copy choices
+    for at, cell in cells {
+      for (way, back, dx, dy, dz) in steps {
+        other = cells.find(Cell { x: cell.x + dx, y: cell.y + dy, z: cell.z + dz }) else continue
+        labels = before[other].map(placement => @label(placement, back))
+        choices[at].retain(placement => labels.has(@label(placement, way)))
+      }
+    }
+
+    if choices == before { return choices }
+  }
+}

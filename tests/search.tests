@@ -53,6 +53,26 @@ test "tiles are picked by weight, which their rotations share" {
   }
 }
 
+test "a tile's chance is its share of the weight of those that still fit" {
+  tileset = Tileset([
+    Tile { name: "wall", east: "brick", weight: 0.0 },
+    Tile { name: "ivy", west: "brick", weight: 1.0 },
+    Tile { name: "grass", weight: 1000.0 },
+    Tile { name: "door", west: "brick", weight: 2.0 },
+    Tile { name: "statue", west: "brick", weight: 0.0 },
+    Tile { name: "shed", west: "brick", weight: 5.0 },
+  ])
+
+  // These 64 numbers are evenly spread, so the shares come out exactly.
+  search = Search(tileset, Shape(2, 1), [pin(0, 0, "wall")])
+  picked = List.filled_by(64, slot => {
+    :filled(grid) = search.run(2, () => u64(2 * slot + 1) << 57) else panic("three tiles fit")
+    grid.placements()[1].tile
+  })
+
+  expect ["ivy", "door", "shed"].map(name => picked.count(tile => tile == name)) == [8, 16, 40]
+}
+
 test "numbers that aren't random at all still fill a grid" {
   number = each(u64(0), u64.max_value())
   expect Search(roads(), Shape(8, 8)).run(1000, () => number) is :filled(_)
