@@ -137,10 +137,6 @@ pub fn Adjacency.find_fitting(self, edit pieces: [u64], side: Side, edit fitting
       if piece_set.has(pieces, each) { piece_set.has(old pieces, each) }
     }
 
-    invariant every other in 0..@labels.size {
-      if piece_set.has(fitting, other) { @joins_any(old pieces, side, other) }
-    }
-
     invariant every each: Size {
       every other: Size {
         if piece_set.has(old pieces, each) and @joins(each, side, other) {

@@ -149,11 +149,8 @@ pub fn Choices.narrow(edit self, cell: Size, kept: [u64]) -> Bool {
   start = @mark()
   for offset in 0..@stride {
     invariant @words.size == old @words.size and @losses.size >= start and offset <= kept.size
-    invariant every loss in @losses { loss.at < @words.size }
-    invariant every mark in 0..=start {
-      rewound(@words, @losses, mark) == rewound(old @words, old @losses, mark)
-    }
 
+    // Only the words before the offset have changed, and the changes can be undone.
     invariant every at, word in @words {
       word
         == if cell * @stride <= at < cell * @stride + offset {
@@ -161,6 +158,10 @@ pub fn Choices.narrow(edit self, cell: Size, kept: [u64]) -> Bool {
         } else {
           (old @words)[at]
         }
+    }
+
+    invariant every mark in 0..=start {
+      rewound(@words, @losses, mark) == rewound(old @words, old @losses, mark)
     }
 
     narrow_word(edit @words, edit @losses, cell * @stride + offset, kept[offset])

@@ -92,7 +92,6 @@ pub proof fn last_choices_solve(puzzle: Puzzle, sets: [List<u64>], pieces: [Size
     prove is_passed_on(puzzle, sets, cell) and is_passed_to(puzzle, sets, cell, side)
     if puzzle.shape.neighbor(cell, side) is some(other) {
       prove piece_set.has(sets[other], pieces[other]) and puzzle.allows(other, pieces[other])
-      prove supports(puzzle.tileset.pieces.value, sets[cell], side, sets[other])
     }
   }
 }

@@ -106,8 +106,6 @@ pub fn list(set: [u64]) -> List<Size> {
 
   var pieces = List<Size>()
   for at, word in set {
-    invariant every piece: Size { pieces.has(piece) == (has(set, piece) and piece / 64 < at) }
-
     var rest = word
     while rest != 0 {
       invariant rest & word == rest

@@ -168,6 +168,15 @@ pub spec fn Puzzle.is_solved_by(self, pieces: [Size]) -> Bool {
     }
 }
 
+spec fn Puzzle.matches_at(self, pieces: [Size], cell: Size, side: Side) -> Bool {
+  require cell < pieces.size and pieces.size == @shape.cell_count
+  require every piece in pieces { piece < @tileset.pieces.size }
+
+  if @shape.neighbor(cell, side) is some(other) {
+    @tileset.pieces[pieces[cell]].fits(side, @tileset.pieces[pieces[other]])
+  }
+}
+
 // Returns a cell whose piece isn't allowed there or doesn't match a neighbor, if there is one.
 pub fn Puzzle.find_misfit(self, pieces: [Size]) -> Size? {
   claim never panics
@@ -181,7 +190,15 @@ pub fn Puzzle.find_misfit(self, pieces: [Size]) -> Size? {
   }
 
   for cell, piece in pieces {
-    for side in Side.all {
+    // The prover can find these invariants, but only by a long search.
+    invariant every earlier in 0..cell {
+      every side: Side { @matches_at(pieces, earlier, side) }
+    }
+
+    for at, side in Side.all {
+      // The sides so far match too.
+      invariant every done: Side { Int(done) >= at or @matches_at(pieces, cell, done) }
+
       other = @shape.neighbor(cell, side) else continue
       if not @tileset.pieces[piece].fits(side, @tileset.pieces[pieces[other]]) { return cell }
     }

@@ -47,7 +47,6 @@ pub fn Ranking.new(cell_count: Size, choice_count: Size, order: Order) -> Rankin
   var nodes = List.filled(2 * leaf_count, settled)
   nodes[leaf_count..leaf_count + cell_count].fill(rank(order, choice_count))
   for node in reverse 1..leaf_count {
-    invariant nodes.size == 2 * leaf_count and has_leaves(nodes, order, counts)
     invariant every later in node..leaf_count { has_winner(nodes, later) }
 
     nodes[node] = min(nodes[2 * node], nodes[2 * node + 1])
@@ -65,9 +64,6 @@ pub fn Ranking.update(edit self, cell: Size, choice_count: Size) {
   var node = @nodes.size / 2 + cell
   @nodes[node] = rank(@order, choice_count)
   while node > 1 {
-    invariant 1 <= node < @nodes.size
-      and @nodes.size == old @nodes.size
-      and has_leaves(@nodes, @order, @counts)
     invariant every other in 1..@nodes.size / 2 { other == node / 2 or has_winner(@nodes, other) }
 
     node /= 2
@@ -111,10 +107,7 @@ proof fn root_is_least(nodes: [u32], node: Int) {
   decreases node
   claim nodes[1] <= nodes[node]
 
-  if node > 1 {
-    root_is_least(nodes, node / 2)
-    prove has_winner(nodes, node / 2)
-  }
+  if node > 1 { root_is_least(nodes, node / 2) }
 }
 
 fn rank(order: Order, choice_count: Size) -> u32 {

@@ -131,7 +131,6 @@ pub proof fn grid_solves_puzzle(tiles: [Tile], grid: Grid) {
   require grid.puzzle.tileset.is_made_from(tiles)
   claim solves(tiles, grid.puzzle, grid.placements())
 
-  tileset_follows_tiles(tiles, grid.puzzle.tileset)
   fitting_is_arranging(tiles, grid.puzzle.tileset, grid.shape(), grid.placements())
 }
 
@@ -160,7 +159,6 @@ pub proof fn solving_is_repainting(
   claim solves(tiles, puzzle, placements) == is_repaint(tiles, before, area, pins, placements)
 
   spec shape = before.shape()
-  space.index_leads_back(shape)
   space.position_leads_back(shape)
 
   prove every pin in pins { puzzle.has_pin(pin) }

@@ -105,7 +105,7 @@ internal fn Shape.neighbor(self, index: Size, side: Side) -> Size? {
 pub fn Shape.cells(self) -> List<Cell> {
   claim never panics
   claim result.size == @cell_count
-  claim every index, cell in result { @index_of(cell) == index } by { position_leads_back(self) }
+  claim every index, cell in result { @index_of(cell) == index }
 
   List.filled_by(@cell_count, index => @cell_at(index))
 }
@@ -117,15 +117,7 @@ pub fn Shape.cells_between(self, a: Cell, b: Cell) -> List<Cell> {
 
   var cells = List<Cell>()
   for z in max(min(a.z, b.z), 0)..=min(max(a.z, b.z), @layers - 1) {
-    invariant every cell: Cell {
-      cells.has(cell) == (@has(cell) and is_in_box(cell, a, b) and cell.z < z)
-    }
-
     for y in max(min(a.y, b.y), 0)..=min(max(a.y, b.y), @height - 1) {
-      invariant every cell: Cell {
-        cells.has(cell) == (@has(cell) and is_in_box(cell, a, b) and (cell.z, cell.y) < (z, y))
-      }
-
       for x in max(min(a.x, b.x), 0)..=min(max(a.x, b.x), @width - 1) {
         invariant every cell: Cell {
           cells.has(cell)

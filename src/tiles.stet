@@ -133,7 +133,6 @@ fn check_tiles(tiles: [Tile]) fails TileError {
 
   var names = Set<Text>()
   for at, tile in tiles {
-    invariant are_usable(tiles[..at])
     invariant every name: Text {
       names.has(name) == any earlier in 0..at { tiles[earlier].name == name }
     }
@@ -155,12 +154,9 @@ fn all_pieces(tiles: [Tile]) -> List<Piece> {
 
   var pieces = List<Piece>()
   for at, tile in tiles {
-    invariant pieces.all_distinct(piece => piece.placement)
     invariant every piece in pieces {
       any earlier in 0..at { piece.is_turned(tiles[earlier]) }
     }
-
-    invariant every earlier in 0..at { has_every_rotation(pieces, tiles[earlier]) }
 
     pieces.append(tile.pieces())
   }
