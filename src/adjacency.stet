@@ -24,8 +24,6 @@ spec fn has_room(showing: [[List<u64>; 6]], labels: [[Size; 6]]) -> Bool {
     }
 }
 
-pub spec fn Adjacency.piece_count(self) -> Size { @labels.size }
-
 // Whether `other` may touch this side of `piece`.
 pub spec fn Adjacency.joins(self, piece: Size, side: Side, other: Size) -> Bool {
   piece < @labels.size

@@ -73,8 +73,8 @@ pub fn Board.new(take puzzle: Puzzle, order: Order) -> Board {
 // Leaves a cell with just this piece.
 pub fn Board.settle(edit self, cell: Size, piece: Size) {
   proved require piece < @puzzle.tileset.pieces.size
-  claim never panics
   require cell < @puzzle.shape.cell_count
+  claim never panics
   claim @follows(old self)
   claim every pieces: List<Size> {
     if (old @choices).admits(pieces) and pieces.get(cell) == piece { @choices.admits(pieces) }
@@ -86,8 +86,8 @@ pub fn Board.settle(edit self, cell: Size, piece: Size) {
 // Leaves a cell with its other pieces.
 pub fn Board.rule_out(edit self, cell: Size, piece: Size) {
   proved require piece < @puzzle.tileset.pieces.size
-  claim never panics
   require cell < @puzzle.shape.cell_count
+  claim never panics
   claim @follows(old self)
   claim every pieces: List<Size> {
     if (old @choices).admits(pieces) and cell < pieces.size and pieces[cell] != piece {
@@ -150,8 +150,8 @@ inline fn Board.pass_on(
 ) -> Bool {
   proved require pieces.size == piece_set.word_count(@puzzle.tileset.pieces.size)
     and fitting.size == pieces.size
-  claim never panics
   proved require cell < @puzzle.shape.cell_count
+  claim never panics
   claim @follows(old self) and @keeps_solutions(old self)
   claim every placed: List<Size> {
     if @puzzle.is_solved_by(placed) and @choices.admits(placed) { result }
@@ -177,19 +177,9 @@ inline fn Board.pass_on(
   }
 
   has_lost = @narrow(other, fitting)
-  proof consistency.narrowing_is_local(
-    @puzzle,
-    @choices.sets(),
-    old @choices.sets(),
-    other,
-    fitting,
-  )
-  prove consistency.supports(
-    @puzzle.tileset.pieces.value,
-    @choices.sets()[cell],
-    side,
-    @choices.sets()[other],
-  )
+  spec sets = @choices.sets()
+  proof consistency.narrowing_is_local(@puzzle, sets, old @choices.sets(), other, fitting)
+  prove consistency.supports(@puzzle.tileset.pieces.value, sets[cell], side, sets[other])
   not (has_lost and @is_dead_end(other))
 }
 
@@ -202,8 +192,8 @@ spec fn Board.keeps_solutions(self, earlier: Board) -> Bool {
 // Goes back to a mark of `choices`, which must have been taken with no losses left to pass on.
 pub fn Board.restore(edit self, mark: Size) {
   proved require mark <= @choices.mark()
-  claim never panics
   proved require is_consistent(@puzzle, @choices.sets_at(mark))
+  claim never panics
   claim identical(@puzzle, old @puzzle)
   claim @choices.mark() == mark and @choices.remembers(old @choices, mark)
 
@@ -213,8 +203,8 @@ pub fn Board.restore(edit self, mark: Size) {
 
 fn Board.narrow(edit self, cell: Size, kept: [u64]) -> Bool {
   proved require kept.size == piece_set.word_count(@puzzle.tileset.pieces.size)
-  claim never panics
   proved require cell < @puzzle.shape.cell_count
+  claim never panics
   claim @follows(old self) and (old @changed).items().is_prefix_of(@changed.items())
   claim is_narrowed(@choices.sets(), old @choices.sets(), cell, kept)
 

@@ -197,8 +197,8 @@ pub fn Choices.mark(self) -> Size { @losses.size }
 
 // Gives back every choice that was removed since the mark was taken.
 pub fn Choices.restore(edit self, mark: Size) {
-  claim never panics
   require mark <= @mark()
+  claim never panics
   claim @mark() == mark and @remembers(old self, mark)
 
   while @mark() > mark { @restore_last() }

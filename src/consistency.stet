@@ -68,18 +68,19 @@ pub proof fn narrowing_is_local(
   }
 }
 
-// Once that's so and no cell has two choices, the ones that are left solve the puzzle.
+// Once every loss is passed on and no cell has two choices, the ones that are left solve the
+// puzzle.
 pub proof fn last_choices_solve(puzzle: Puzzle, sets: [List<u64>], pieces: [Size]) {
   require is_consistent(puzzle, sets) and every set in sets { piece_set.size_of(set) <= 1 }
   require pieces.size == sets.size and are_among(pieces, sets)
   claim puzzle.is_solved_by(pieces)
 
   prove every cell, set in sets {
-    every piece: Size {
-      if piece_set.has(set, piece) and piece != pieces[cell] { false }
-    }
+    every piece: Size { not (piece_set.has(set, piece) and piece != pieces[cell]) }
   } by {
-    piece_set.counts_both(set, piece, pieces[cell])
+    if piece_set.has(set, piece) and piece != pieces[cell] {
+      piece_set.counts_both(set, piece, pieces[cell])
+    }
   }
 
   prove every cell, piece in pieces {

@@ -10,8 +10,8 @@ pub type Grid { internal readonly puzzle: Puzzle, internal readonly pieces: List
 
 // The search is proved to pass this check, which stays for builds that skip the proofs.
 internal fn Grid.checked(take puzzle: Puzzle, take pieces: List<Size>) -> Grid {
-  claim never panics
   proved require puzzle.is_solved_by(pieces)
+  claim never panics
 
   if puzzle.find_misfit(pieces) is not none { panic("the search only places pieces that fit") }
   Grid { puzzle, pieces }

@@ -48,9 +48,9 @@ pub fn Puzzle.new(take tileset: Tileset, shape: Shape) -> Puzzle {
 
 // Returns a puzzle with the same pins, which keeps these pieces everywhere else outside the area.
 pub fn Puzzle.reopened(self, pieces: [Size], area: [Cell]) -> Puzzle fails SetupError {
-  claim never panics
   require pieces.size == @demands.size
   proved require every piece in pieces { piece < @tileset.pieces.size }
+  claim never panics
   claim succeeds == every place in area { @shape.has(place) }
   claim if succeeds {
     identical(result.tileset, @tileset) and result.shape == @shape
@@ -179,8 +179,8 @@ spec fn Puzzle.matches_at(self, pieces: [Size], cell: Size, side: Side) -> Bool 
 
 // Returns a cell whose piece isn't allowed there or doesn't match a neighbor, if there is one.
 pub fn Puzzle.find_misfit(self, pieces: [Size]) -> Size? {
-  claim never panics
   require pieces.size == @shape.cell_count
+  claim never panics
   claim (result is none) == @is_solved_by(pieces)
 
   for cell, piece in pieces {

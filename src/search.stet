@@ -174,8 +174,8 @@ internal spec fn Search.puzzle(self) -> Puzzle { @board.puzzle }
 
 fn Search.guess(edit self, cell: Size, random: u64) {
   proved require cell < @puzzle().shape.cell_count
-  claim never panics
   proved require is_consistent(@puzzle(), @board.choices.sets())
+  claim never panics
   claim identical(@puzzle(), (old self).puzzle())
 
   piece = @board.puzzle.tileset.pick(piece_set.list(@board.choices.at(cell)), random)
@@ -186,11 +186,11 @@ fn Search.guess(edit self, cell: Size, random: u64) {
 // Takes back the last guess and rules it out.
 fn Search.back_up(edit self) {
   proved require @guesses.size > 0
-  claim never panics
   proved require every pieces: List<Size> {
     not (@puzzle().is_solved_by(pieces) and @board.choices.admits(pieces))
   }
 
+  claim never panics
   claim identical(@puzzle(), (old self).puzzle())
 
   guess = @guesses[@guesses.size - 1]
@@ -209,9 +209,9 @@ fn Search.retreat_to(edit self, depth: Size) {
 }
 
 fn Search.finished_grid(self) -> Grid {
-  claim never panics
   proved require is_consistent(@puzzle(), @board.choices.sets())
   proved require @board.choices.next_cell() is none
+  claim never panics
 
   // Each cell has a choice left.
   prove every set in @board.choices.sets() { piece_set.first(set) is not none }

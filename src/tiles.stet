@@ -189,8 +189,8 @@ internal fn Tileset.number_of(self, placement: Placement) -> Size? {
 // Picks one of these pieces by weight. They must all be pieces that can be picked.
 internal fn Tileset.pick(self, candidates: [Size], random: u64) -> Size {
   proved require every number in candidates { number < @pieces.size }
-  claim never panics
   require candidates.size > 0
+  claim never panics
   claim candidates.has(result)
 
   // Weights are taken relative to the heaviest, so that their total can't overflow or round to 0.
