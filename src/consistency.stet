@@ -59,7 +59,7 @@ pub proof fn narrowing_is_local(
   kept: [u64],
 ) {
   require is_narrowed(after, before, cell, kept)
-  claim every other in 0..after.size {
+  claim every other: Size {
     every side: Side {
       if other != cell and is_passed_to(puzzle, before, other, side) {
         is_passed_to(puzzle, after, other, side)
