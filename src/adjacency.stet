@@ -110,7 +110,7 @@ spec fn lists_sides(
 
 // Sets `fitting` to the pieces that may touch this side of any of `pieces`, which it empties. The
 // work is done once for each label, however many pieces have it.
-pub fn Adjacency.find_fitting(self, edit pieces: [u64], side: Side, edit fitting: [u64]) {
+internal fn Adjacency.find_fitting(self, edit pieces: [u64], side: Side, edit fitting: [u64]) {
   proved require pieces.size == piece_set.word_count(@labels.size) and fitting.size == pieces.size
   proved require every piece: Size {
     if piece_set.has(pieces, piece) { piece < @labels.size }

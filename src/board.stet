@@ -71,7 +71,7 @@ pub fn Board.new(take puzzle: Puzzle, order: Order) -> Board {
 }
 
 // Leaves a cell with just this piece.
-pub fn Board.settle(edit self, cell: Size, piece: Size) {
+internal fn Board.settle(edit self, cell: Size, piece: Size) {
   proved require piece < @puzzle.tileset.pieces.size
   require cell < @puzzle.shape.cell_count
   claim never panics
@@ -84,7 +84,7 @@ pub fn Board.settle(edit self, cell: Size, piece: Size) {
 }
 
 // Leaves a cell with its other pieces.
-pub fn Board.rule_out(edit self, cell: Size, piece: Size) {
+internal fn Board.rule_out(edit self, cell: Size, piece: Size) {
   proved require piece < @puzzle.tileset.pieces.size
   require cell < @puzzle.shape.cell_count
   claim never panics
@@ -190,7 +190,7 @@ spec fn Board.keeps_solutions(self, earlier: Board) -> Bool {
 }
 
 // Goes back to a mark of `choices`, which must have been taken with no losses left to pass on.
-pub fn Board.restore(edit self, mark: Size) {
+internal fn Board.restore(edit self, mark: Size) {
   proved require mark <= @choices.mark()
   proved require is_consistent(@puzzle, @choices.sets_at(mark))
   claim never panics

@@ -110,7 +110,7 @@ pub fn Choices.new(cell_count: Size, pieces: [u64], order: Order) -> Choices {
   }
 }
 
-pub fn Choices.at(self, cell: Size) -> [u64] {
+internal fn Choices.at(self, cell: Size) -> [u64] {
   proved require cell < @sets().size
   claim never panics
   claim result == @sets()[cell]
@@ -139,7 +139,7 @@ pub fn Choices.next_cell(self) -> Size? {
 }
 
 // Removes a cell's choices that aren't in `kept`. Returns true if there were any.
-pub fn Choices.narrow(edit self, cell: Size, kept: [u64]) -> Bool {
+internal fn Choices.narrow(edit self, cell: Size, kept: [u64]) -> Bool {
   proved require cell < @sets().size and kept.size == @sets()[cell].size
   claim never panics
   claim @remembers(old self, old @mark())

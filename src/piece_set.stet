@@ -30,7 +30,7 @@ pub fn of(members: [Bool]) -> List<u64> {
   set
 }
 
-pub fn only(piece_count: Size, piece: Size) -> List<u64> {
+internal fn only(piece_count: Size, piece: Size) -> List<u64> {
   proved require piece < piece_count
   claim never panics
   claim result.size == word_count(piece_count)

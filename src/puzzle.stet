@@ -47,7 +47,7 @@ pub fn Puzzle.new(take tileset: Tileset, shape: Shape) -> Puzzle {
 }
 
 // Returns a puzzle with the same pins, which keeps these pieces everywhere else outside the area.
-pub fn Puzzle.reopened(self, pieces: [Size], area: [Cell]) -> Puzzle fails SetupError {
+internal fn Puzzle.reopened(self, pieces: [Size], area: [Cell]) -> Puzzle fails SetupError {
   require pieces.size == @demands.size
   proved require every piece in pieces { piece < @tileset.pieces.size }
   claim never panics

@@ -55,7 +55,7 @@ pub fn Ranking.new(cell_count: Size, choice_count: Size, order: Order) -> Rankin
   Ranking { order, nodes, counts: proof_only(counts) }
 }
 
-pub fn Ranking.update(edit self, cell: Size, choice_count: Size) {
+internal fn Ranking.update(edit self, cell: Size, choice_count: Size) {
   require choice_count < settled
   proved require cell < @counts.size
   claim @order == old @order and @counts == (old @counts).with_item_at(cell, choice_count)
