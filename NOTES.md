@@ -11,8 +11,9 @@
 2. A cell that I pinned never changes.
 3. A repaint never changes a cell outside the area that I chose.
 4. I'm told of a contradiction only if no arrangement exists. Running out of steps gives me a paused search instead.
-5. A tile is only ever placed in a rotation that I allowed.
+5. A tile is only ever placed in a rotation that I allowed, and is never mirrored.
 6. The same tiles and random numbers give me the same grid, however often I pause.
+7. A grid that I save by `placements()` can be loaded by `Grid.of`, and every cell is as it was.
 
 ## Other rules
 - The most constrained cell is the one with the fewest choices, counting each rotation, whatever their weights. A tie goes to the first in reading order.
@@ -21,5 +22,6 @@
 - One random number is used for each guess.
 - A pin is refused if it's outside the grid, names an unknown tile or a rotation that isn't allowed, or disagrees with what its cell already has to hold. Pins that just don't fit their surroundings give a contradiction.
 - A tile is refused if its name is repeated, its weight is negative or not finite, or it has no rotations. A rotation that's listed twice counts once, but rotations with the same labels stay distinct, since their pictures may differ.
+- An area is refused if one of its cells is outside the grid. It may be empty, or list a cell twice.
 - A repaint may give back the tiles that were there. It replaces any unpinned tile of weight 0 in its area.
-- A shape has at least one cell. Only memory limits its size in practice.
+- A shape has at least one cell. Only memory limits its size in practice, or the number of tiles.

@@ -67,12 +67,25 @@ bench/main.stet took these times on one core, with a limit of three million step
 A repaint only spends steps on its area, but it still prepares and checks the whole grid.
 
 ## What's proved
-- **A contradiction means that no arrangement exists** which keeps the pins, keeps the cells outside a repainted area, and has tiles of positive weight everywhere else. So running out of steps is never passed off as one.
-- **In a finished grid, touching sides match, pinned cells hold their pins, and cells outside a repainted area are unchanged,** after any number of pauses and repaints. These rules are checked on every call: each grid is checked before it's returned, and the proof is that the check enforces them and can't be skipped. If the search did produce a bad grid, it would panic.
+These hold in either order, for any random numbers, after any number of pauses and repaints. They start from your tiles as you wrote them. src/rules.stet defines a right answer, and src/proved.stet has the laws.
 
-Both start from the tileset's list of turned tiles and their labels. Making that list from your tiles, with only the rotations that you allowed, is only tested.
+- **A finished grid has only your tiles, in rotations that you allowed, and its touching sides match.** Labels and arrows turn with their tile, which is never mirrored.
+- **Pinned cells hold their pins, and cells outside a repainted area are unchanged.** Every other cell has a tile of positive weight. A paused search never shows anything else in those cells either.
+- **A contradiction means that no such grid exists,** with any of your tiles in any of their allowed rotations. So running out of steps is never passed off as one.
+- **Valid input is accepted, and nothing else is.** That covers tiles, shapes, pins and areas, by the rules in NOTES.md.
+- **A grid can always be saved and loaded.** `placements()` agrees with `get`, in the order of `cells()`. `Grid.of` accepts just the placements that make an arrangement and agree with your pins, and its grid has exactly those placements and pins.
+- **`cells()` has each cell once, and `cells_between` has just the shape's cells in its box.**
+- **Starting, running or reading a search never panics, and nor does loading or reading a grid.** Each finished grid is still checked before it's returned, but the search is proved to pass that check.
+
+Where the proofs stop:
+- They don't say that a search ever ends, or that one of its steps does.
+- They don't cover running out of memory, a panic in your `next_random`, or the code that counts dead ends, which would overflow after 2^56 of them.
+- For `Tileset(tiles)` and `cells_between`, they only cover calls that return. A tileset's limit of about four billion turned tiles is checked at run time.
+- They take the six directions from the table in src/space.stet, which is only tested.
 
 ## What's only tested
-- The search fills a grid that can be filled, and reaches a contradiction otherwise, without a panic. That's compared with brute force on 6,000 small cases, in both orders.
-- The most constrained cell is settled first, and tiles are picked by weight.
+- The search ends, by filling a grid that can be filled and reaching a contradiction otherwise. That's compared with brute force in both orders: on 6,000 small cases, on 1,540 with 65 to about 150 turned tiles, and on repaints with new pins.
+- Each guess settles the cell that the order asks for, and uses one random number. That's compared with a plain model, up to the first dead end.
+- Tiles are picked by weight.
 - The same tiles and random numbers give the same grid, however often you pause.
+- A refusal names the right reason, and the tile or cell at fault.
