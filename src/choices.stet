@@ -150,7 +150,7 @@ internal fn Choices.narrow(edit self, cell: Size, kept: [u64]) -> Bool {
   for offset in 0..@stride {
     invariant @words.size == old @words.size and @losses.size >= start and offset <= kept.size
 
-    // Only the words before the offset have changed, and the changes can be undone.
+    // Only the words before the offset have changed.
     invariant every at, word in @words {
       word
         == if cell * @stride <= at < cell * @stride + offset {
@@ -160,6 +160,7 @@ internal fn Choices.narrow(edit self, cell: Size, kept: [u64]) -> Bool {
         }
     }
 
+    // Undoing those changes gives back just what was there.
     invariant every mark in 0..=start {
       rewound(@words, @losses, mark) == rewound(old @words, old @losses, mark)
     }

@@ -97,7 +97,6 @@ internal fn Shape.cell_at(self, index: Size) -> Cell {
 internal fn Shape.neighbor(self, index: Size, side: Side) -> Size? {
   claim if result is some(other) { other < @cell_count and other != index }
 
-  proof index_leads_back(self)
   @index_of(@cell_at(index).beside(side))
 }
 
