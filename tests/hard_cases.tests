@@ -2,9 +2,11 @@ import collapse { Rotation, Search, Shape, Tile, Tileset }
 import ./helpers { fill, pin, run, run_in_slices, square, turning }
 import ./model { Case }
 
-// A square board inside a wall, with its northwest corner and one other cell cut out.
-fn dominoes(length: Int, x: Int, y: Int) -> Search {
-  tileset = Tileset([Tile { ..square("wall", "...."), weight: 0.0 }, turning("half", "d...")])
+// A square board inside a wall, with its northwest corner and one other cell cut out. Half a domino
+// comes in this many pictures.
+fn dominoes(length: Int, x: Int, y: Int, pictures: Size = 1) -> Search {
+  halves = List.filled_by(pictures, picture => turning("half {picture}", "d..."))
+  tileset = Tileset([Tile { ..square("wall", "...."), weight: 0.0 }] + halves)
 
   shape = Shape(length + 2, length + 2)
   border = shape.cells().filter(cell => cell.x % (length + 1) == 0 or cell.y % (length + 1) == 0)
@@ -15,6 +17,10 @@ fn dominoes(length: Int, x: Int, y: Int) -> Search {
 test "dominoes can't cover a board without two opposite corners, which takes many steps to show" {
   expect run(dominoes(6, 6, 6), 1, 100) is :paused(_)
   expect run(dominoes(6, 6, 6), 1) is :contradiction
+}
+
+test "that's still shown if a tile comes in several pictures" {
+  expect run(dominoes(6, 6, 6, each(2, 20)), 1, 1_000_000) is :contradiction
 }
 
 test "dominoes can cover a board without two neighboring corners" (seed: Int) {
