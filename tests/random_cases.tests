@@ -120,18 +120,27 @@ test "that's also so with more turned tiles than a word has bits" {
 }
 
 // Scatters the tiles over three words, among copies of them. That can't change whether the case can
-// be filled, so brute force only has to try the original. Only one copy of each can be picked,
-// since every such copy multiplies the guesses that a contradiction takes.
+// be filled, so brute force only has to try the original. In a flat grid nothing touches a tile's
+// top, so there each copy has a label of its own.
 fn with_copies(case: Case, seed: Int) -> Case {
   var tiles = copy case.tiles
   while tiles.sum(tile => tile.rotations.size) <= 150 {
     tile = case.tiles[tiles.size % case.tiles.size]
-    weight = if tiles.size < 2 * case.tiles.size { tile.weight } else { 0.0 }
-    tiles.push(Tile { ..tile, name: "copy {tiles.size}", weight })
+    name = "copy {tiles.size}"
+    tiles.push(Tile { ..tile, name, up: if case.layers == 1 { name } else { tile.up } })
   }
 
   var rng = random.new(seed)
   rng.shuffle(edit tiles)
+  Case { ..case, tiles }
+}
+
+// Leaves the copies for pins alone, so that brute force needn't try each of them.
+fn picking_originals(case: Case) -> Case {
+  tiles = case.tiles.map(tile => {
+    Tile { ..tile, weight: if tile.name.starts_with("copy") { 0.0 } else { tile.weight } }
+  })
+
   Case { ..case, tiles }
 }
 
@@ -143,7 +152,9 @@ test "copies of the tiles make no difference, even where the search has to back 
     case = random_case(seed)
     wide = with_copies(case, seed)
     search = start(wide, order)
-    match run(search, seed) {
+
+    // A copy may cost a guess in each cell, but doesn't multiply the arrangements to try.
+    match run(search, seed, 2 * case.cells().size * count_steps(start(case, order), seed)) {
       :filled(grid) => {
         expect wide.accepts(grid.placements())
         if run(search, seed, case.cells().size + 1) is :paused(_) { backed_up += 1 }
@@ -152,11 +163,21 @@ test "copies of the tiles make no difference, even where the search has to back 
         expect not case.can_be_filled()
         if run(search, seed, 1) is :paused(_) { hidden_contradictions += 1 }
       }
-      :paused(_) => panic("case {seed} is too small to take so long")
+      :paused(_) => panic("case {seed} takes far longer with copies")
     }
   }
 
   expect backed_up > 10 and hidden_contradictions > 5
+}
+
+fn count_steps(take search: Search, seed: Int) -> Size {
+  var rng = random.new(seed), outcome = Outcome.paused(search), steps = 0
+  while outcome is :paused(paused) {
+    outcome = paused.run(1, () => rng.next())
+    steps += 1
+  }
+
+  steps
 }
 
 fn placements(outcome: Outcome) -> List<Placement>? {
@@ -220,7 +241,8 @@ fn check_repaints(take case: Case, seed: Int, order: Order) -> List<Bool> {
         grid = repainted
         case.pins.extend(pins)
       }
-      :contradiction => expect not pins.is_empty() and not expected.can_be_filled()
+      :contradiction =>
+        expect not pins.is_empty() and not picking_originals(expected).can_be_filled()
       :paused(_) => panic("case {seed} is too small to take so long")
     }
   }
