@@ -18,6 +18,7 @@
 ## Other rules
 - The most constrained cell is the one with the fewest choices, counting each rotation, whatever their weights. A tie goes to the first in reading order.
 - A step settles one cell, backs up or ends the search, so a run of no steps always pauses. Its time isn't fixed, since it may remove choices all over the grid.
+- Backing up rules out every choice that shows the cell's neighbors the same labels as the guess did. So more pictures of a tile don't multiply the arrangements to try.
 - After repeated dead ends, one step takes back many guesses, so a paused search may have fewer settled cells than it did earlier.
 - One random number is used for each guess.
 - A pin is refused if it's outside the grid, names an unknown tile or a rotation that isn't allowed, or disagrees with what its cell already has to hold. Pins that just don't fit their surroundings give a contradiction.

@@ -83,20 +83,29 @@ internal fn Board.settle(edit self, cell: Size, piece: Size) {
   _ = @narrow(cell, piece_set.only(@puzzle.tileset.pieces.size, piece))
 }
 
-// Leaves a cell with its other pieces.
+// Removes this piece from a cell's choices, and every piece that's alike there.
 internal fn Board.rule_out(edit self, cell: Size, piece: Size) {
   proved require piece < @puzzle.tileset.pieces.size
   require cell < @puzzle.shape.cell_count
   claim never panics
   claim @follows(old self)
   claim every pieces: List<Size> {
-    if (old @choices).admits(pieces) and cell < pieces.size and pieces[cell] != piece {
-      @choices.admits(pieces)
+    if (old @choices).admits(pieces) and cell < pieces.size {
+      @choices.admits(pieces) == not @puzzle.are_alike(cell, piece, pieces[cell])
     }
   }
 
-  var others = copy @choices.at(cell)
-  piece_set.remove_all(edit others, piece_set.only(@puzzle.tileset.pieces.size, piece))
+  var others = piece_set.empty(@puzzle.tileset.pieces.size)
+  choices = piece_set.list(@choices.at(cell))
+  for at, other in choices {
+    invariant every each: Size {
+      piece_set.has(others, each)
+        == (choices[..at].has(each) and not @puzzle.are_alike(cell, piece, each))
+    }
+
+    if not @puzzle.are_alike(cell, piece, other) { piece_set.add(edit others, other) }
+  }
+
   _ = @narrow(cell, others)
 }
 

@@ -2,7 +2,7 @@
 
 import ./choices { are_among, is_narrowed }
 import ./piece_set
-import ./puzzle { Puzzle }
+import ./puzzle { Puzzle, alike_piece_solves }
 import ./space { Side }
 import ./tiles { Piece }
 
@@ -64,6 +64,27 @@ pub proof fn narrowing_is_local(
       if other != cell and is_passed_to(puzzle, before, other, side) {
         is_passed_to(puzzle, after, other, side)
       }
+    }
+  }
+}
+
+// If no solution among the choices has this piece in the cell, then none has one that's alike.
+pub proof fn alike_pieces_fail(puzzle: Puzzle, sets: [List<u64>], cell: Size, piece: Size) {
+  require is_consistent(puzzle, sets) and cell < sets.size and piece_set.has(sets[cell], piece)
+  require piece < puzzle.tileset.pieces.size
+  require every pieces: List<Size> {
+    not (puzzle.is_solved_by(pieces) and are_among(pieces, sets) and pieces.get(cell) == piece)
+  }
+
+  claim every pieces: List<Size> {
+    if puzzle.is_solved_by(pieces) and are_among(pieces, sets) {
+      cell < pieces.size and not puzzle.are_alike(cell, piece, pieces[cell])
+    }
+  } by {
+    prove cell < pieces.size and puzzle.allows(cell, piece)
+    if puzzle.are_alike(cell, piece, pieces[cell]) {
+      alike_piece_solves(puzzle, pieces, cell, piece)
+      prove are_among(pieces.with_item_at(cell, piece), sets)
     }
   }
 }

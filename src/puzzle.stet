@@ -168,6 +168,24 @@ pub spec fn Puzzle.is_solved_by(self, pieces: [Size]) -> Bool {
     }
 }
 
+// Whether two pieces would show the same labels to all of a cell's neighbors, as two pictures of
+// one tile do.
+pub fn Puzzle.are_alike(self, cell: Size, a: Size, b: Size) -> Bool {
+  require a < @tileset.pieces.size and b < @tileset.pieces.size
+
+  Side.all.all(side => {
+    @tileset.pieces[a].labels[Int(side)] == @tileset.pieces[b].labels[Int(side)]
+      or @shape.neighbor(cell, side) is none
+  })
+}
+
+// A solution is still one if a piece is swapped for one that's alike.
+pub proof fn alike_piece_solves(puzzle: Puzzle, pieces: [Size], cell: Size, piece: Size) {
+  require puzzle.is_solved_by(pieces) and cell < pieces.size
+  require puzzle.allows(cell, piece) and puzzle.are_alike(cell, piece, pieces[cell])
+  claim puzzle.is_solved_by(pieces.with_item_at(cell, piece))
+}
+
 spec fn Puzzle.matches_at(self, pieces: [Size], cell: Size, side: Side) -> Bool {
   require cell < pieces.size and pieces.size == @shape.cell_count
   require every piece in pieces { piece < @tileset.pieces.size }

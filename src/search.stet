@@ -27,12 +27,17 @@ pub type Search { board: Board, guesses: List<Guess> = [], patience: Patience = 
   claim every guess in @guesses {
     is_consistent(@board.puzzle, @board.choices.sets_at(guess.mark))
   }
+  // Each guess was one of its cell's choices.
+  claim every guess in @guesses {
+    @board.choices.sets_at(guess.mark).get(guess.cell) is some(set)
+      and piece_set.has(set, guess.piece)
+  }
 
-// Every solution is still within reach. It's among the board's choices if it agrees with all the
-// guesses, and otherwise it will be when the first that it disagrees with is taken back.
+// Every solution is still within reach. It's among the board's choices if it survives all the
+// guesses, and otherwise it will be when the first that it doesn't survive is taken back.
 spec fn loses_no_solution(board: Board, guesses: [Guess]) -> Bool {
   can_back_up(board, guesses) and every pieces: List<Size> {
-    if board.puzzle.is_solved_by(pieces) and agrees(pieces, guesses, guesses.size) {
+    if board.puzzle.is_solved_by(pieces) and survives(pieces, board, guesses, guesses.size) {
       board.choices.admits(pieces)
     }
   }
@@ -43,16 +48,18 @@ spec fn can_back_up(board: Board, guesses: [Guess]) -> Bool {
     guess.mark <= board.choices.mark()
       and (every earlier in 0..depth { guesses[earlier].mark <= guess.mark })
       and every pieces: List<Size> {
-        if board.puzzle.is_solved_by(pieces) and agrees(pieces, guesses, depth) {
+        if board.puzzle.is_solved_by(pieces) and survives(pieces, board, guesses, depth) {
           are_among(pieces, board.choices.sets_at(guess.mark))
         }
       }
   }
 }
 
-// Whether an arrangement agrees with the first `depth` guesses.
-spec fn agrees(pieces: [Size], guesses: [Guess], depth: Int) -> Bool {
-  every at, guess in guesses { at >= depth or pieces.get(guess.cell) == guess.piece }
+// Whether an arrangement was still among the choices just after the first `depth` guesses.
+spec fn survives(pieces: [Size], board: Board, guesses: [Guess], depth: Int) -> Bool {
+  if guesses.get(depth - 1) is some(guess) {
+    are_among(pieces, board.choices.sets_at(guess.mark)) and pieces.get(guess.cell) == guess.piece
+  }
 }
 
 pub type Outcome =
@@ -183,7 +190,8 @@ fn Search.guess(edit self, cell: Size, random: u64) {
   @board.settle(cell, piece)
 }
 
-// Takes back the last guess and rules it out.
+// Takes back the last guess and rules it out, along with the pieces that would fail in just the
+// same way.
 fn Search.back_up(edit self) {
   proved require @guesses.size > 0
   proved require every pieces: List<Size> {
@@ -194,6 +202,8 @@ fn Search.back_up(edit self) {
   claim identical(@puzzle(), (old self).puzzle())
 
   guess = @guesses[@guesses.size - 1]
+  spec sets = @board.choices.sets_at(guess.mark)
+  proof consistency.alike_pieces_fail(@puzzle(), sets, guess.cell, guess.piece)
   @retreat_to(@guesses.size - 1)
   @board.rule_out(guess.cell, guess.piece)
 }
