@@ -77,7 +77,9 @@ internal fn Board.settle(edit self, cell: Size, piece: Size) {
   claim never panics
   claim @follows(old self)
   claim every pieces: List<Size> {
-    if (old @choices).admits(pieces) and pieces.get(cell) == piece { @choices.admits(pieces) }
+    if (old @choices).admits(pieces) and cell < pieces.size {
+      @choices.admits(pieces) == (pieces[cell] == piece)
+    }
   }
 
   _ = @narrow(cell, piece_set.only(@puzzle.tileset.pieces.size, piece))

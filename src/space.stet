@@ -112,6 +112,7 @@ pub fn Shape.cells(self) -> List<Cell> {
 // Lists the shape's cells that are in a box, which has these two cells at opposite corners. The box
 // may hang over the edge, as a brush would.
 pub fn Shape.cells_between(self, a: Cell, b: Cell) -> List<Cell> {
+  claim never panics
   claim every cell: Cell { result.has(cell) == (@has(cell) and is_in_box(cell, a, b)) }
 
   var cells = List<Cell>()

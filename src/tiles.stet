@@ -109,6 +109,8 @@ spec fn are_usable(tiles: [Tile]) -> Bool {
 }
 
 pub fn Tileset.new(tiles: [Tile]) -> Tileset fails TileError {
+  // Only the limit on the number of pieces is left to a guard.
+  claim never panics except [Tileset.new]
   claim succeeds == are_usable(tiles)
   claim if succeeds { result.is_made_from(tiles) }
 
