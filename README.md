@@ -76,11 +76,12 @@ These hold in either order, for any random numbers, after any number of pauses a
 - **A grid can always be saved and loaded.** `placements()` agrees with `get`, in the order of `cells()`. `Grid.of` accepts just the placements that make an arrangement and agree with your pins, and its grid has exactly those placements and pins.
 - **`cells()` has each cell once, and `cells_between` has just the shape's cells in its box.**
 - **Starting, running or reading a search never panics, and nor does loading or reading a grid.** Each finished grid is still checked before it's returned, but the search is proved to pass that check.
+- **A call of `run` always returns,** if your `next_random` does.
 
 Where the proofs stop:
-- They don't say that a search ever ends, or that one of its steps does.
+- They don't say how long a step takes, or that a search ever stops pausing.
 - They don't cover running out of memory, a panic in your `next_random`, or the code that counts dead ends, which would overflow after 2^56 of them.
-- For `Tileset(tiles)` and `cells_between`, they only cover calls that return. A tileset's limit of about four billion turned tiles is checked at run time.
+- `Tileset(tiles)` would panic on more than about four billion turned tiles.
 - They take the six directions from the table in src/space.stet, which is only tested.
 
 ## What's only tested

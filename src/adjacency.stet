@@ -131,6 +131,7 @@ internal fn Adjacency.find_fitting(self, edit pieces: [u64], side: Side, edit fi
 
   fitting.fill(0)
   while piece_set.first(pieces) is some(piece) {
+    decreases piece_set.size_of(pieces)
     invariant every each: Size {
       if piece_set.has(pieces, each) { piece_set.has(old pieces, each) }
     }

@@ -129,13 +129,16 @@ pub fn Board.propagate(edit self) -> Bool {
 
   // A cell stays in the queue until all its neighbors have heard from it.
   while @changed.first() is some(cell) {
+    decreases (@choices.total(), @changed.items().size)
     invariant @follows(old self) and @keeps_solutions(old self)
 
     if @is_dead_end(cell) { return false }
 
     spec set = @choices.sets()[cell]
+    spec before = self
     for at, side in Side.all {
       invariant @follows(old self) and @keeps_solutions(old self)
+      invariant @only_queues_losses(before)
       invariant @changed.first() == cell and @choices.sets()[cell] == set
       invariant every done: Side {
         if Int(done) < at { is_passed_to(@puzzle, @choices.sets(), cell, done) }
@@ -163,7 +166,7 @@ inline fn Board.pass_on(
     and fitting.size == pieces.size
   proved require cell < @puzzle.shape.cell_count
   claim never panics
-  claim @follows(old self) and @keeps_solutions(old self)
+  claim @follows(old self) and @keeps_solutions(old self) and @only_queues_losses(old self)
   claim every placed: List<Size> {
     if @puzzle.is_solved_by(placed) and @choices.admits(placed) { result }
   }
@@ -200,6 +203,13 @@ spec fn Board.keeps_solutions(self, earlier: Board) -> Bool {
   }
 }
 
+// The queue only grows when a choice is lost, so it can't keep growing.
+spec fn Board.only_queues_losses(self, earlier: Board) -> Bool {
+  @choices.total() < earlier.choices.total()
+    or (@choices.total() == earlier.choices.total()
+      and @changed.items().size == earlier.changed.items().size)
+}
+
 // Goes back to a mark of `choices`, which must have been taken with no losses left to pass on.
 internal fn Board.restore(edit self, mark: Size) {
   proved require mark <= @choices.mark()
@@ -218,6 +228,7 @@ fn Board.narrow(edit self, cell: Size, kept: [u64]) -> Bool {
   claim never panics
   claim @follows(old self) and (old @changed).items().is_prefix_of(@changed.items())
   claim is_narrowed(@choices.sets(), old @choices.sets(), cell, kept)
+  claim @only_queues_losses(old self)
 
   has_lost = @choices.narrow(cell, kept)
   proof consistency.narrowing_is_local(@puzzle, @choices.sets(), old @choices.sets(), cell, kept)

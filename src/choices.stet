@@ -27,6 +27,9 @@ pub spec fn Choices.sets_at(self, mark: Size) -> List<List<u64>> {
   split(rewound(@words, @losses, mark), @ranking.counts.size, @stride)
 }
 
+// The number of choices that all the cells have between them.
+pub spec fn Choices.total(self) -> Int { piece_set.size_of(@words) }
+
 // Whether each cell still has its piece of this arrangement among its choices.
 pub spec fn Choices.admits(self, pieces: [Size]) -> Bool { are_among(pieces, @sets()) }
 
@@ -145,10 +148,17 @@ internal fn Choices.narrow(edit self, cell: Size, kept: [u64]) -> Bool {
   claim @remembers(old self, old @mark())
   claim is_narrowed(@sets(), old @sets(), cell, kept)
   claim result or @sets() == old @sets()
+  claim if result { @total() < old @total() } else { @total() == old @total() }
 
   start = @mark()
   for offset in 0..@stride {
     invariant @words.size == old @words.size and @losses.size >= start and offset <= kept.size
+
+    invariant if @losses.size > start {
+      piece_set.size_of(@words) < piece_set.size_of(old @words)
+    } else {
+      @words == old @words
+    }
 
     // Only the words before the offset have changed.
     invariant every at, word in @words {
@@ -186,8 +196,15 @@ fn narrow_word(edit words: [u64], edit losses: List<Loss>, at: Size, kept: u64) 
     rewound(words, losses, mark) == rewound(old words, old losses, mark)
   }
 
+  claim if losses.size > old losses.size {
+    piece_set.size_of(words) < piece_set.size_of(old words)
+  } else {
+    words == old words
+  }
+
   bits = words[at] & ~kept
   if bits == 0 { return }
+  proof piece_set.masking_shrinks(words, at, kept)
   words[at] &= kept
   losses.push(Loss { at, bits })
   prove undone(words, Loss { at, bits }) == old words

@@ -62,7 +62,20 @@ pub fn remove_all(edit set: [u64], other: [u64]) {
     has(set, piece) == (has(old set, piece) and not has(other, piece))
   }
 
-  for at in 0..set.size { set[at] &= ~other[at] }
+  claim every piece: Size {
+    if has(old set, piece) and has(other, piece) { size_of(set) < size_of(old set) }
+  }
+
+  for at in 0..set.size {
+    invariant every each, word in set {
+      word == if each < at { (old set)[each] & ~other[each] } else { (old set)[each] }
+    }
+
+    invariant set == old set or size_of(set) < size_of(old set)
+
+    proof masking_shrinks(set, at, ~other[at])
+    set[at] &= ~other[at]
+  }
 }
 
 pub fn count(set: [u64]) -> Size {
@@ -87,6 +100,18 @@ pub proof fn counts_both(set: [u64], a: Size, b: Size) {
 proof fn two_bits(word: u64, a: Int, b: Int) {
   require has_bit(word, a) and has_bit(word, b) and a != b
   claim word.count_ones() >= 2 by bits
+}
+
+// A set that loses some of a word's pieces counts as less.
+pub proof fn masking_shrinks(set: [u64], at: Size, kept: u64) {
+  require at < set.size
+  claim set[at] & kept == set[at] or size_of(set.with_item_at(at, set[at] & kept)) < size_of(set)
+
+  fewer_bits(set[at], kept)
+}
+
+proof fn fewer_bits(word: u64, kept: u64) {
+  claim word & kept == word or (word & kept).count_ones() < word.count_ones() by bits
 }
 
 // Returns the piece with the lowest number.

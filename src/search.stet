@@ -134,6 +134,7 @@ pub fn Search.repaint(
 pub fn Search.run(take self, steps: Size, next_random: fn() -> u64) -> Outcome {
   // Only its count of dead ends could overflow, after 2^56 of them.
   claim never panics except [Patience.note_dead_end]
+  claim terminates
 
   // A contradiction means that no arrangement exists.
   claim if result is :contradiction {
