@@ -179,8 +179,6 @@ internal fn Choices.narrow(edit self, cell: Size, kept: [u64]) -> Bool {
   }
 
   proof others_are_apart(@words, old @words, @ranking.counts.size, @stride, cell)
-  spec set = split(@words, @ranking.counts.size, @stride)[cell]
-  prove every offset in 0..@stride { set[offset] == (old @sets())[cell][offset] & kept[offset] }
   if @losses.size == start { return false }
   @ranking.update(cell, piece_set.count(set_in(@words, @stride, cell)))
   true

@@ -81,10 +81,8 @@ pub proof fn alike_pieces_fail(puzzle: Puzzle, sets: [List<u64>], cell: Size, pi
       cell < pieces.size and not puzzle.are_alike(cell, piece, pieces[cell])
     }
   } by {
-    prove cell < pieces.size and puzzle.allows(cell, piece)
     if puzzle.are_alike(cell, piece, pieces[cell]) {
       alike_piece_solves(puzzle, pieces, cell, piece)
-      prove are_among(pieces.with_item_at(cell, piece), sets)
     }
   }
 }

@@ -67,10 +67,6 @@ pub fn remove_all(edit set: [u64], other: [u64]) {
   }
 
   for at in 0..set.size {
-    invariant every each, word in set {
-      word == if each < at { (old set)[each] & ~other[each] } else { (old set)[each] }
-    }
-
     invariant set == old set or size_of(set) < size_of(old set)
 
     proof masking_shrinks(set, at, ~other[at])
