@@ -5,6 +5,9 @@
 - **What does a weight of 0 mean?** The search never places that tile, but it can be pinned. So a contradiction says that there's no arrangement without such a tile in an open cell.
 - **Does a pin outlast a repaint?** Yes. A grid remembers its pins, and they hold inside a repainted area too.
 - **May the search settle cells in another order?** Only if the caller asks. The spec wants large arrangements, and its order stalls on some, so `order: :sweep` is offered beside it.
+- **How soon must a contradiction be found?** No limit is promised. A walled 3 × 3 room that dominoes can't cover, in a 10 × 10 grid, can still be paused after a million steps in either order. The alternative is to track which guesses caused each dead end, and jump back past the rest.
+- **Should a saved grid carry its pins?** It doesn't. The caller saves them and passes them to `Grid.of`, or else a later repaint can change those cells. The alternative is a `grid.pins()`, with the pins required in `Grid.of`.
+- **Must the same random numbers give the same grid in later versions?** No, since that would forbid any change to the search. To keep a grid, save its placements.
 
 ## Rules that must always hold
 1. Every pair of touching tiles in a finished grid has matching sides.

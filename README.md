@@ -42,7 +42,7 @@ demo/main.stet draws a map of coasts and roads, and repaints half of it. Build i
 | `search.run(steps, next_random)` | Returns `:filled(grid)`, `:contradiction` or `:paused(search)`. Without dead ends, it needs about one step for each cell. `next_random` returns 64 random bits. |
 | `search.get(cell)` | Returns what a paused search has in a cell so far. |
 | `grid.get(cell)`, `grid.placements()` | Return one cell's tile and rotation, or all of them in the order of `shape.cells()`. |
-| `Grid.of(tileset, shape, placements, pins)` | Checks and loads a grid that you saved or drew, with the pins that you want it to have. |
+| `Grid.of(tileset, shape, placements, pins)` | Checks and loads a grid that you saved or drew. It has just the pins that you pass, and `placements()` doesn't include those, so save them too. |
 
 **Directions.** x grows to the east, y to the south and z upward. Any side may face the grid's edge, so pin the border if that matters.
 
@@ -54,6 +54,8 @@ demo/main.stet draws a map of coasts and roads, and repaints half of it. Build i
 
 **If a large grid keeps pausing, pass `order: :sweep`.** The search normally settles the cell with the fewest choices, which with some tiles keeps leaving pockets that nothing fits. A sweep goes row by row.
 
+**A search may go on pausing where there's no arrangement,** so set a limit on its steps in all. If one spot takes guesses to rule out, the search tries it again for every way to fill the cells that it settled first. To check a spot that you suspect, search a grid of just that spot.
+
 ## Speed
 bench/main.stet took these times on one core, with a limit of three million steps, in under 200 MB.
 
@@ -64,7 +66,9 @@ bench/main.stet took these times on one core, with a limit of three million step
 | Lines that can't end or cross | 200 × 200 | 0.2 s | 0.05 s |
 | The same | 1000 × 1000 | paused | 1 s |
 
-A repaint only spends steps on its area, but it still prepares and checks the whole grid.
+A repaint only spends steps on its area, but it still prepares and checks the whole grid. That takes about 0.3 s for a million cells.
+
+Each search also builds a table that grows with the number of turned tiles times the number of labels. With a different label for each join, as in a jigsaw, a search took 170 MB for 10,000 tiles and 2.4 GB for 40,000.
 
 ## What's proved
 These hold in either order, for any random numbers, after any number of pauses and repaints. They start from your tiles as you wrote them. src/rules.stet defines a right answer, and src/proved.stet has the laws.
@@ -85,8 +89,9 @@ Where the proofs stop:
 - They take the six directions from the table in src/space.stet, which is only tested.
 
 ## What's only tested
-- The search ends, by filling a grid that can be filled and reaching a contradiction otherwise. That's compared with brute force in both orders: on 6,000 small cases, on 1,540 with 65 to about 150 turned tiles, and on repaints with new pins.
+- On small grids, the search ends, by filling a grid that can be filled and reaching a contradiction otherwise. That's compared with brute force in both orders: on 6,000 small cases, on 1,540 with 65 to about 150 turned tiles, and on repaints with new pins.
 - Each guess settles the cell that the order asks for, and uses one random number. That's compared with a plain model, up to the first dead end.
+- More pictures of a tile, with the same labels, don't multiply the arrangements that a search tries.
 - Tiles are picked by weight.
 - The same tiles and random numbers give the same grid, however often you pause.
 - A refusal names the right reason, and the tile or cell at fault.
