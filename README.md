@@ -42,7 +42,38 @@ demo/main.stet draws a map of coasts and roads, and repaints half of it. Build i
 | `search.run(steps, next_random)` | Returns `:filled(grid)`, `:contradiction` or `:paused(search)`. Without dead ends, it needs about one step for each cell. `next_random` returns 64 random bits. |
 | `search.get(cell)` | Returns what a paused search has in a cell so far. |
 | `grid.get(cell)`, `grid.placements()` | Return one cell's tile and rotation, or all of them in the order of `shape.cells()`. |
-| `Grid.of(tileset, shape, placements, pins)` | Checks and loads a grid that you saved or drew. It has just the pins that you pass, and `placements()` doesn't include those, so save them too. |
+| `grid.pins()` | Lists each pinned cell once, in that order too, whether it was pinned in the fill, at loading or in a repaint. |
+| `Grid.of(tileset, shape, placements, pins)` | Checks and loads a grid that you saved or drew. The pins are optional, and it has just those that you pass. |
+
+**Saving and loading.** Save both lists, or a later repaint can change the cells that you pinned.
+
+```stet
+import json { Json }
+import tiles/collapse { Cell, Grid, Pin, Placement, Shape, Tile, Tileset }
+
+data Saved { width: Int, height: Int, layers: Int, placements: List<Placement>, pins: List<Pin> }
+
+Saved is Json
+
+fn save(grid: Grid) -> Text {
+  Shape { width, height, layers, .. } = grid.shape()
+  json.encode(Saved { width, height, layers, placements: grid.placements(), pins: grid.pins() })
+}
+
+fn load(tileset: Tileset, text: Str) -> Grid {
+  saved = json.decode<Saved>(text)
+  Grid.of(tileset, Shape(saved.width, saved.height, saved.layers), saved.placements, saved.pins)
+}
+
+fn main() {
+  tileset = Tileset([Tile { name: "grass" }])
+  grass = Placement { tile: "grass" }
+  lawn = Pin { cell: Cell { x: 1, y: 0 }, placement: grass }
+  drawn = Grid.of(tileset, Shape(2, 1), [grass, grass], [lawn])
+  loaded = load(tileset, save(drawn))
+  for pin in loaded.pins() { Console.print("{pin.placement.tile} is pinned at x = {pin.cell.x}") }
+}
+```
 
 **Directions.** x grows to the east, y to the south and z upward. Any side may face the grid's edge, so pin the border if that matters.
 
@@ -77,7 +108,8 @@ These hold in either order, for any random numbers, after any number of pauses a
 - **Pinned cells hold their pins, and cells outside a repainted area are unchanged.** Every other cell has a tile of positive weight. A paused search never shows anything else in those cells either.
 - **A contradiction means that no such grid exists,** with any of your tiles in any of their allowed rotations. So running out of steps is never passed off as one.
 - **Valid input is accepted, and nothing else is.** That covers tiles, shapes, pins and areas, by the rules in NOTES.md.
-- **A grid can always be saved and loaded.** `placements()` agrees with `get`, in the order of `cells()`. `Grid.of` accepts just the placements that make an arrangement and agree with your pins, and its grid has exactly those placements and pins.
+- **A grid can always be saved and loaded.** `placements()` agrees with `get`, in the order of `cells()`. `Grid.of` accepts just the placements that make an arrangement and agree with your pins, and its grid has exactly those placements and pins. So one that's loaded from `placements()` and `pins()` gives the same two lists.
+- **`pins()` has just the pins that you gave,** in the fill or the loading and in each repaint since. Each is listed once, in reading order.
 - **`cells()` has each cell once, and `cells_between` has just the shape's cells in its box.**
 - **Starting, running or reading a search never panics, and nor does loading or reading a grid.** Each finished grid is still checked before it's returned, but the search is proved to pass that check.
 - **A call of `run` always returns,** if your `next_random` does.

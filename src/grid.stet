@@ -1,7 +1,8 @@
 // A finished arrangement.
 
 import ./puzzle { Demand, Pin, Puzzle, SetupError }
-import ./space { Cell, Shape, Side }
+import ./space { Cell, Shape, Side, reads_before }
+import ./space
 import ./tiles { Placement, Tileset }
 
 pub type Grid { internal readonly puzzle: Puzzle, internal readonly pieces: List<Size> }
@@ -17,8 +18,8 @@ internal fn Grid.checked(take puzzle: Puzzle, take pieces: List<Size>) -> Grid {
   Grid { puzzle, pieces }
 }
 
-// Rebuilds a grid from its `placements`, so that one which was saved or drawn by hand can be
-// repainted. The pins have to agree with the placements.
+// Rebuilds a grid from its `placements` and `pins`, so that one which was saved or drawn by hand
+// can be repainted. The pins have to agree with the placements.
 pub fn Grid.of(tileset: Tileset, shape: Shape, placements: [Placement], pins: [Pin] = []) -> Grid
     fails SetupError {
   claim never panics
@@ -104,4 +105,32 @@ pub fn Grid.placements(self) -> List<Placement> {
   claim every index, cell in @shape().cells() { @get(cell) == result[index] }
 
   @pieces.map(piece => @puzzle.tileset.pieces[piece].placement)
+}
+
+// Lists each pinned cell once, in the order of `Shape.cells`. That covers the pins from the grid's
+// fill or loading, and from every repaint that led to it.
+pub fn Grid.pins(self) -> List<Pin> {
+  claim never panics
+  claim every pin: Pin { result.has(pin) == @puzzle.has_pin(pin) }
+  claim result.strictly_sorted((a, b) => reads_before(a.cell, b.cell))
+
+  proof space.index_leads_back(@shape())
+  proof space.position_leads_back(@shape())
+  var pins = List<Pin>()
+  for index, demand in @puzzle.demands {
+    invariant every pin: Pin {
+      pins.has(pin)
+        == (@puzzle.has_pin(pin) and @shape().index_of(pin.cell) is some(at) and at < index)
+    }
+
+    invariant pins.strictly_sorted((a, b) => reads_before(a.cell, b.cell))
+
+    :pinned(piece) = demand else continue
+    pins.push(Pin {
+      cell: @shape().cell_at(index),
+      placement: @puzzle.tileset.pieces[piece].placement,
+    })
+  }
+
+  pins
 }

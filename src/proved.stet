@@ -71,6 +71,11 @@ pub fn fill(
     }
   }
 
+  // It lists those pins, and no others.
+  claim if succeeds and result is :filled(grid) {
+    every pin: Pin { grid.pins().has(pin) == pins.has(pin) }
+  }
+
   search = Search(Tileset(tiles), shape, pins, order)
   spec puzzle = search.puzzle()
   prove every placements: List<Placement> {
@@ -110,6 +115,13 @@ pub fn repaint(
       if before.puzzle.has_pin(pin) or pins.has(pin) {
         grid.get(pin.cell) == pin.placement and grid.puzzle.has_pin(pin)
       }
+    }
+  }
+
+  // It lists those pins and no others, so a cell that was merely left alone isn't one.
+  claim if succeeds and result is :filled(grid) {
+    every pin: Pin {
+      grid.pins().has(pin) == (before.pins().has(pin) or pins.has(pin))
     }
   }
 
@@ -153,4 +165,21 @@ pub fn save_and_load(saved: Grid, pins: [Pin]) -> Grid {
   }
 
   Grid.of(saved.puzzle.tileset, saved.shape(), saved.placements(), pins)
+}
+
+// A grid that's loaded from its placements and its list of pins has just the cells and pins that it
+// had.
+pub fn save_and_load_with_pins(saved: Grid) -> Grid {
+  claim succeeds
+  claim if succeeds {
+    result.placements() == saved.placements() and result.pins() == saved.pins()
+  }
+
+  loaded = Grid.of(saved.puzzle.tileset, saved.shape(), saved.placements(), saved.pins())
+  proof same_members_sorted(
+    loaded.pins(),
+    saved.pins(),
+    (a, b) => space.reads_before(a.cell, b.cell),
+  )
+  loaded
 }

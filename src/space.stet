@@ -35,6 +35,9 @@ pub fn Cell.beside(self, side: Side) -> Cell {
   Cell { x: @x + side.dx, y: @y + side.dy, z: @z + side.dz }
 }
 
+// Whether `a` comes before `b` in reading order.
+pub spec fn reads_before(a: Cell, b: Cell) -> Bool { (a.z, a.y, a.x) < (b.z, b.y, b.x) }
+
 // This is the most items that a list can have. Memory runs out long before.
 const max_cells = 1 << 48
 

@@ -1,5 +1,5 @@
 #!/bin/sh
-# Adds the package to a new project, and releases and runs the README's example and the demo there.
+# Adds the package to a new project, and releases and runs the README's examples and the demo there.
 set -eu
 package=$PWD
 work=$(mktemp -d)
@@ -22,9 +22,17 @@ release_and_run() {
   out/main > "$work/output"
 }
 
-sed -n '/^```stet/,/^```$/p' "$package/README.md" | sed '1d;$d' > src/main.stet
+readme_example() {
+  awk -v wanted="$1" '/^```/ { inside = /stet/ && ++count == wanted; next } inside' "$package/README.md"
+}
+
+readme_example 1 > src/main.stet
 release_and_run
 test "$(grep -c 'with its north side' "$work/output")" = 48
+
+readme_example 2 > src/main.stet
+release_and_run
+test "$(cat "$work/output")" = 'grass is pinned at x = 1'
 
 sed 's|^import collapse|import tiles/collapse|' "$package/demo/main.stet" > src/main.stet
 release_and_run

@@ -14,6 +14,11 @@ pub fn roads() -> Tileset {
   Tileset([square("grass", "...."), turning("bend", "rr.."), turning("fork", "rrr.")])
 }
 
+// There's no fork or end among these, so a road that goes into a walled yard has to come out.
+pub fn endless_roads() -> List<Tile> {
+  [turning("grass", "...."), turning("straight", "r.r."), turning("bend", "rr..")]
+}
+
 pub fn pin(x: Int, y: Int, tile: Str) -> Pin {
   Pin { cell: Cell { x, y }, placement: Placement { tile } }
 }

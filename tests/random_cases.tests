@@ -240,6 +240,8 @@ fn check_repaints(take case: Case, seed: Int, order: Order) -> List<Bool> {
         expect expected.accepts(repainted.placements())
         grid = repainted
         case.pins.extend(pins)
+        expect grid.pins()
+          == case.cells().filter_map(cell => case.pins.first_where(pin => pin.cell == cell))
       }
       :contradiction =>
         expect not pins.is_empty() and not picking_originals(expected).can_be_filled()
