@@ -1,4 +1,5 @@
-import collapse { Cell, Grid, Order, Pin, Placement, Rotation, Search, Shape, Tile, Tileset }
+import collapse { Cell, Grid, Order, Pin, Placement, Rotation, Search, Shape, Side, Tile, Tileset }
+import random
 import ./helpers { endless_roads, pin, run, turning }
 
 fn box(shape: Shape, from: (Int, Int), to: (Int, Int)) -> List<Cell> {
@@ -58,4 +59,108 @@ test "a spot that the cells outside a repaint wall off is ruled out" (seed: Int)
   area = box(shape, (0, 0), (9, 29)) + box(shape, (20, 20), (22, 22)) + [Cell { x: 20, y: 19 }]
   search = Search.repaint(lawn, area, [pin(20, 19, "gate")], each(Order.all))
   expect run(search, seed) is :contradiction
+}
+
+// A spot of any outline, inside a wall of grass with a few gates that each send a road into it.
+type Spot { tileset: Tileset, shape: Shape, cells: List<Cell>, wall: List<Pin> }
+
+fn random_spot(seed: Int, is_solid: Bool) -> Spot {
+  var rng = random.new(seed)
+  shape = if is_solid { Shape(8, 8, 6) } else { Shape(20, 20) }
+  rotations = if is_solid and rng.chance(0.7) { Rotation.all() } else { Rotation.quarter_turns() }
+  tiles = endless_roads() + [Tile { ..turning("gate", "r..."), weight: 0.0 }]
+  tileset = Tileset(tiles.map(tile => Tile { ..tile, up: ".", down: ".", rotations }))
+
+  corner = shape.cells()[rng.below(shape.cell_count)]
+  reach = if is_solid { 1 } else { 3 }
+  opposite = Cell { x: corner.x + 2, y: corner.y + reach, z: corner.z + 1 }
+  cells = shape.cells_between(corner, opposite).filter(_ => rng.chance(0.9))
+
+  var wall = List<Pin>()
+  for cell in shape.cells() {
+    if cells.has(cell) { continue }
+    inward = Side.all.first_where(side => cells.has(cell.beside(side))) else continue
+    placement = match rotations.first_where(rotation => rotation.north == inward) {
+      some(rotation) if rng.chance(0.1) => Placement { tile: "gate", rotation }
+      else => Placement { tile: "grass" }
+    }
+
+    wall.push(Pin { cell, placement })
+  }
+
+  Spot { tileset, shape, cells, wall }
+}
+
+// Repaints a map of grass: the spot, its gates, and those of the other cells outside its wall.
+fn Spot.repaint(self, others: [Cell], order: Order) -> Search {
+  lawn = Grid.of(@tileset, @shape, List.filled(@shape.cell_count, Placement { tile: "grass" }))
+  gates = @wall.filter(each => each.placement.tile == "gate")
+  outside = others.filter(cell => not @wall.any(each => each.cell == cell))
+  Search.repaint(lawn, @cells + gates.map(gate => gate.cell) + outside, gates, order)
+}
+
+test "a spot that's quick to rule out alone only adds to the steps of any map that it's in" {
+  set_time_limit(120s)
+  order = each(Order.all)
+  is_solid = each(false, true)
+  is_repaint = each(false, true)
+  var filled = 0, hidden_contradictions = 0
+  for seed in 0..200 {
+    spot = random_spot(seed, is_solid)
+    alone = spot.repaint([], order)
+    map = if is_repaint {
+      // The columns that are left out part the rest into several regions.
+      spot.repaint(spot.shape.cells().filter(cell => cell.x % 7 != 3), order)
+    } else {
+      Search(spot.tileset, spot.shape, spot.wall, order)
+    }
+
+    match run(alone, seed, 300) {
+      :contradiction => {
+        expect run(map, seed, 4 * (spot.shape.cell_count + 300)) is :contradiction
+        if run(alone, seed, 1) is :paused(_) { hidden_contradictions += 1 }
+      }
+      // Grass fits everywhere outside the wall.
+      :filled(_) => {
+        expect run(map, seed) is :filled(_)
+        filled += 1
+      }
+      :paused(_) => {}
+    }
+  }
+
+  expect filled > 10 and hidden_contradictions > 5
+}
+
+// Walls in a row of rooms, each given by its width and height. A square one of even size loses two
+// opposite corners, which is slow to rule out.
+fn domino_rooms(rooms: [(Int, Int)], order: Order) -> Search {
+  shape = Shape(rooms.sum(room => room.0 + 1) + 1, (rooms.map(room => room.1).max() else 0) + 2)
+  var open = List<Cell>(), x = 1
+  for (width, height) in rooms {
+    cells = box(shape, (x, 1), (x + width - 1, height))
+    open.extend(if width == height and width % 2 == 0 { cells[1..cells.size - 1] } else { cells })
+    x += width + 1
+  }
+
+  walls = shape.cells().filter(cell => not open.has(cell)).map(cell => pin(cell.x, cell.y, "wall"))
+  Search(dominoes(), shape, walls, order)
+}
+
+test "a spot is ruled out even if another room would take for ever" {
+  order = each(Order.all)
+  endless = (12, 12)
+  expect run(domino_rooms([endless], order), 1, 20_000) is :paused(_)
+
+  spot = each((3, 3), (5, 3))
+  rooms = each([endless, spot, (4, 3)], [spot, (4, 3), endless], [(4, 3), endless, spot])
+  expect run(domino_rooms(rooms, order), 1, 20_000) is :contradiction
+}
+
+test "a spot is ruled out even if the sweep stalls before it gets there" {
+  set_time_limit(120s)
+  shape = Shape(200, 200)
+  tileset = Tileset(endless_roads() + [turning("river", "w.w."), turning("oxbow", "ww..")])
+  pins = ring(shape, (0, 0), (199, 199), "grass") + yard(shape, 190, [(191, 190)])
+  expect run(Search(tileset, shape, pins, :sweep), 1, 200_000) is :contradiction
 }
