@@ -8,6 +8,7 @@ import ./consistency
 import ./piece_set
 import ./puzzle { Puzzle }
 import ./ranking { Order }
+import ./region { Region }
 import ./space { Side }
 
 pub type Board {
@@ -220,6 +221,11 @@ internal fn Board.restore(edit self, mark: Size) {
 
   @choices.restore(mark)
   @changed.clear()
+}
+
+// Has `choices.next_cell` look only in this region.
+internal fn Board.focus_on(edit self, take region: Region) {
+  @choices.focus_on(region, @puzzle.shape.cell_count)
 }
 
 fn Board.narrow(edit self, cell: Size, kept: [u64]) -> Bool {

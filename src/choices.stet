@@ -2,18 +2,26 @@
 
 import ./piece_set
 import ./ranking { Order, Ranking, settled }
+import ./region { Region }
 
 // The bits that one word lost.
 type Loss { at: Size, bits: u64 }
 
 // `words` has each cell's piece set in turn, and each set is `stride` words long.
-pub type Choices { stride: Size, words: List<u64>, losses: List<Loss>, ranking: Ranking }
+pub type Choices {
+  stride: Size,
+  words: List<u64>,
+  losses: List<Loss>,
+  ranking: Ranking,
+  // Where `next_cell` looks. The ranking is told that every other cell has no choices.
+  pub readonly focus: Region = :whole_grid,
+}
   claim @words.size == @ranking.counts.size * @stride
   claim @stride * 64 < settled
   claim every loss in @losses { loss.at < @words.size }
   // The ranking is never out of date.
   claim every cell, set in split(@words, @ranking.counts.size, @stride) {
-    @ranking.counts[cell] == piece_set.size_of(set)
+    @ranking.counts[cell] == if @focus.has(cell) { piece_set.size_of(set) } else { 0 }
   }
 
 // Each cell's set of choices.
@@ -125,7 +133,19 @@ fn set_in(words: [u64], stride: Size, cell: Size) -> [u64] {
   words[cell * stride..(cell + 1) * stride]
 }
 
-// Returns the cell to settle next, or none if no cell has a choice left to make.
+fn count_in(focus: Region, cell: Size, set: [u64]) -> Size {
+  if focus.has(cell) { piece_set.count(set) } else { 0 }
+}
+
+internal fn Choices.focus_on(edit self, take focus: Region, cell_count: Size) {
+  cells = @focus.cells(cell_count) + focus.cells(cell_count)
+  @focus = focus
+  for cell in cells {
+    @ranking.update(cell, count_in(@focus, cell, set_in(@words, @stride, cell)))
+  }
+}
+
+// Returns the cell to settle next, or none if no cell in focus has a choice left to make.
 pub fn Choices.next_cell(self) -> Size? {
   claim if result is none {
     every set in @sets() { piece_set.size_of(set) <= 1 }
@@ -180,7 +200,7 @@ internal fn Choices.narrow(edit self, cell: Size, kept: [u64]) -> Bool {
 
   proof others_are_apart(@words, old @words, @ranking.counts.size, @stride, cell)
   if @losses.size == start { return false }
-  @ranking.update(cell, piece_set.count(set_in(@words, @stride, cell)))
+  @ranking.update(cell, count_in(@focus, cell, set_in(@words, @stride, cell)))
   true
 }
 
@@ -229,5 +249,5 @@ fn Choices.restore_last(edit self) {
   @words[loss.at] |= loss.bits
   cell = loss.at / @stride
   proof others_are_apart(@words, old @words, @ranking.counts.size, @stride, cell)
-  @ranking.update(cell, piece_set.count(set_in(@words, @stride, cell)))
+  @ranking.update(cell, count_in(@focus, cell, set_in(@words, @stride, cell)))
 }

@@ -9,6 +9,7 @@ import ./piece_set
 import ./puzzle { Pin, Puzzle, SetupError, agree }
 import ./ranking { Order }
 import ./retreat { Patience }
+import ./schedule { Schedule }
 import ./space { Cell, Shape }
 import ./space
 import ./tiles { Placement, Tileset }
@@ -18,7 +19,13 @@ type Guess { cell: Size, piece: Size, mark: Size }
 
 // A search that hasn't ended. It's an ordinary value, so a copy can go on with other random
 // numbers.
-pub type Search { board: Board, guesses: List<Guess> = [], patience: Patience = Patience() }
+pub type Search {
+  board: Board,
+  // Those of the region in focus.
+  guesses: List<Guess> = [],
+  patience: Patience = Patience(),
+  schedule: Schedule = Schedule(),
+}
   claim loses_no_solution(@board, @guesses)
   claim every guess in @guesses {
     guess.cell < @board.puzzle.shape.cell_count and guess.piece < @board.puzzle.tileset.pieces.size
@@ -130,7 +137,8 @@ pub fn Search.repaint(
 }
 
 // Takes at most this many steps. A step removes the choices that no longer fit, and then settles a
-// cell, backs up or ends the search. Each call of `next_random` should return 64 random bits.
+// cell, backs up, moves on to another region or ends the search. Each call of `next_random` should
+// return 64 random bits.
 pub fn Search.run(take self, steps: Size, next_random: fn() -> u64) -> Outcome {
   // Only its count of dead ends could overflow, after 2^56 of them.
   claim never panics except [Patience.note_dead_end]
@@ -145,14 +153,22 @@ pub fn Search.run(take self, steps: Size, next_random: fn() -> u64) -> Outcome {
   claim if result is :paused(search) { identical(search.puzzle(), (old self).puzzle()) }
 
   for _ in 0..steps {
+    @schedule.note_step()
     if not @board.propagate() {
       if @guesses.is_empty() { return :contradiction }
-      match @patience.note_dead_end(@guesses.size) {
-        some(depth) => @retreat_to(depth)
-        none => @back_up()
+      if @schedule.gives_up(@board.puzzle, @guesses.size) {
+        @retreat_to(0)
+        @start_next_region()
+      } else if @patience.note_dead_end(@guesses.size) is some(depth) {
+        @retreat_to(depth)
+      } else {
+        @back_up()
       }
     } else if @board.choices.next_cell() is some(cell) {
       @guess(cell, next_random())
+    } else if @board.choices.focus is :part(_) {
+      @keep_guesses()
+      @start_next_region()
     } else {
       return :filled(@finished_grid())
     }
@@ -217,6 +233,14 @@ fn Search.retreat_to(edit self, depth: Size) {
 
   @board.restore(@guesses[depth].mark)
   @guesses.truncate(depth)
+}
+
+// Makes a filled region final. No dead end elsewhere can be its fault.
+fn Search.keep_guesses(edit self) { @guesses.clear() }
+
+fn Search.start_next_region(edit self) {
+  @board.focus_on(@schedule.next_region(@board.puzzle))
+  @patience = Patience()
 }
 
 fn Search.finished_grid(self) -> Grid {

@@ -1,6 +1,7 @@
 import collapse { Cell, Grid, Order, Pin, Placement, Rotation, Search, Shape, Side, Tile, Tileset }
 import random
-import ./helpers { endless_roads, pin, run, turning }
+import ./helpers { endless_roads, fill, pin, run, run_in_slices, turning }
+import ./model { Case }
 
 fn box(shape: Shape, from: (Int, Int), to: (Int, Int)) -> List<Cell> {
   shape.cells_between(Cell { x: from.0, y: from.1 }, Cell { x: to.0, y: to.1 })
@@ -163,4 +164,19 @@ test "a spot is ruled out even if the sweep stalls before it gets there" {
   tileset = Tileset(endless_roads() + [turning("river", "w.w."), turning("oxbow", "ww..")])
   pins = ring(shape, (0, 0), (199, 199), "grass") + yard(shape, 190, [(191, 190)])
   expect run(Search(tileset, shape, pins, :sweep), 1, 200_000) is :contradiction
+}
+
+test "rooms that each need backing up are all filled, however often the search pauses" (seed: Int) {
+  shape = Shape(25, 25)
+  walls = shape.cells().filter(cell => cell.x % 8 == 0 or cell.y % 8 == 0)
+  pins = walls.map(cell => pin(cell.x, cell.y, "grass"))
+  tiles = endless_roads() + [turning("river", "w.w."), turning("oxbow", "ww..")]
+  search = Search(Tileset(tiles), shape, pins, each(Order.all))
+  placements = fill(search, seed).placements()
+  expect Case { tiles, width: 25, height: 25, pins }.accepts(placements)
+  expect run_in_slices(search, seed, 1) is :filled(grid) and grid.placements() == placements
+}
+
+test "a room that's slow to rule out is ruled out in the end, beside one that's far slower" {
+  expect run(domino_rooms([(12, 12), (6, 6)], each(Order.all)), 1) is :contradiction
 }
