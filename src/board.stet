@@ -33,7 +33,7 @@ pub spec fn Board.follows(self, earlier: Board) -> Bool {
 
 pub fn Board.new(take puzzle: Puzzle, order: Order) -> Board {
   claim never panics
-  claim identical(result.puzzle, old puzzle)
+  claim identical(result.puzzle, old puzzle) and result.choices.focus is :whole_grid
   claim every pieces: List<Size> {
     if result.puzzle.is_solved_by(pieces) { result.choices.admits(pieces) }
   }
@@ -46,6 +46,7 @@ pub fn Board.new(take puzzle: Puzzle, order: Order) -> Board {
     invariant choices.sets().size == puzzle.demands.size
       and changed.is_queued.size == puzzle.demands.size
     invariant every set in choices.sets() { set.size == pickable.size }
+    invariant choices.focus is :whole_grid
     invariant every each: Size { changed.items().has(each) == (each < cell) }
     invariant every each, set in choices.sets() {
       every piece: Size {
@@ -81,6 +82,10 @@ internal fn Board.settle(edit self, cell: Size, piece: Size) {
     if (old @choices).admits(pieces) and cell < pieces.size {
       @choices.admits(pieces) == (pieces[cell] == piece)
     }
+  }
+
+  claim every other: Size {
+    other == piece or not piece_set.has(@choices.sets()[cell], other)
   }
 
   _ = @narrow(cell, piece_set.only(@puzzle.tileset.pieces.size, piece))
@@ -225,6 +230,11 @@ internal fn Board.restore(edit self, mark: Size) {
 
 // Has `choices.next_cell` look only in this region.
 internal fn Board.focus_on(edit self, take region: Region) {
+  proved require region.is_within(@puzzle.shape.cell_count)
+  claim never panics
+  claim identical(@puzzle, old @puzzle) and identical(@choices.focus, old region)
+  claim @choices.sets() == old @choices.sets()
+
   @choices.focus_on(region, @puzzle.shape.cell_count)
 }
 

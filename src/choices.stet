@@ -19,6 +19,7 @@ pub type Choices {
   claim @words.size == @ranking.counts.size * @stride
   claim @stride * 64 < settled
   claim every loss in @losses { loss.at < @words.size }
+  claim @focus.is_within(@ranking.counts.size)
   // The ranking is never out of date.
   claim every cell, set in split(@words, @ranking.counts.size, @stride) {
     @ranking.counts[cell] == if @focus.has(cell) { piece_set.size_of(set) } else { 0 }
@@ -47,7 +48,32 @@ pub spec fn are_among(pieces: [Size], sets: [List<u64>]) -> Bool {
 
 // Whether going back to any mark up to this one would give just what it would in `earlier`.
 pub spec fn Choices.remembers(self, earlier: Choices, last_mark: Size) -> Bool {
-  last_mark <= @mark() and every mark in 0..=last_mark { @sets_at(mark) == earlier.sets_at(mark) }
+  identical(@focus, earlier.focus)
+    and last_mark <= @mark()
+    and every mark in 0..=last_mark { @sets_at(mark) == earlier.sets_at(mark) }
+}
+
+// Every choice that's left was there at any earlier mark too.
+pub proof fn choices_only_shrink(choices: Choices, mark: Size) {
+  claim every cell, set in choices.sets() {
+    every piece: Size {
+      if piece_set.has(set, piece) { piece_set.has(choices.sets_at(mark)[cell], piece) }
+    }
+  }
+
+  rewinding_adds(choices.words, choices.losses, mark)
+}
+
+proof fn rewinding_adds(words: [u64], losses: [Loss], mark: Size) {
+  claim every at, word in words {
+    every bit in 0..64 {
+      if has_bit(word, bit) { has_bit(rewound(words, losses, mark)[at], bit) }
+    }
+  }
+
+  if losses.size > mark {
+    rewinding_adds(undone(words, losses[losses.size - 1]), losses[..losses.size - 1], mark)
+  }
 }
 
 // Whether `after` is `before` without the pieces of one cell that aren't in `kept`.
@@ -102,6 +128,7 @@ proof fn others_are_apart(after: [u64], before: [u64], count: Int, stride: Size,
 pub fn Choices.new(cell_count: Size, pieces: [u64], order: Order) -> Choices {
   require pieces.size * 64 < settled
   claim result.sets().size == cell_count and every set in result.sets() { set == pieces }
+  claim result.focus is :whole_grid
 
   var words = List<u64>()
   for cell in 0..cell_count {
@@ -134,13 +161,27 @@ fn set_in(words: [u64], stride: Size, cell: Size) -> [u64] {
 }
 
 fn count_in(focus: Region, cell: Size, set: [u64]) -> Size {
+  claim result == if focus.has(cell) { piece_set.size_of(set) } else { 0 }
+  claim result <= set.size * 64
+
   if focus.has(cell) { piece_set.count(set) } else { 0 }
 }
 
 internal fn Choices.focus_on(edit self, take focus: Region, cell_count: Size) {
+  proved require cell_count == @sets().size and focus.is_within(cell_count)
+  claim never panics
+  claim identical(@focus, old focus) and @mark() == old @mark()
+  claim @sets() == old @sets()
+
   cells = @focus.cells(cell_count) + focus.cells(cell_count)
   @focus = focus
-  for cell in cells {
+  for at, cell in cells {
+    invariant @ranking.counts.size == cell_count
+    invariant every each, set in split(@words, cell_count, @stride) {
+      cells[at..].has(each)
+        or @ranking.counts[each] == if @focus.has(each) { piece_set.size_of(set) } else { 0 }
+    }
+
     @ranking.update(cell, count_in(@focus, cell, set_in(@words, @stride, cell)))
   }
 }
@@ -148,13 +189,18 @@ internal fn Choices.focus_on(edit self, take focus: Region, cell_count: Size) {
 // Returns the cell to settle next, or none if no cell in focus has a choice left to make.
 pub fn Choices.next_cell(self) -> Size? {
   claim if result is none {
-    every set in @sets() { piece_set.size_of(set) <= 1 }
+    every each, set in @sets() { not @focus.has(each) or piece_set.size_of(set) <= 1 }
   }
 
-  claim if result is some(cell) { cell < @sets().size and piece_set.size_of(@sets()[cell]) > 1 }
+  claim if result is some(cell) {
+    cell < @sets().size and @focus.has(cell) and piece_set.size_of(@sets()[cell]) > 1
+  }
+
   claim if result is some(cell) and @ranking.order is :most_constrained {
-    every set in @sets() {
-      piece_set.size_of(set) <= 1 or piece_set.size_of(@sets()[cell]) <= piece_set.size_of(set)
+    every each, set in @sets() {
+      not @focus.has(each)
+        or piece_set.size_of(set) <= 1
+        or piece_set.size_of(@sets()[cell]) <= piece_set.size_of(set)
     }
   }
 

@@ -3,7 +3,9 @@
 import ./choices { are_among, is_narrowed }
 import ./piece_set
 import ./puzzle { Puzzle, alike_piece_solves }
+import ./region { Region }
 import ./space { Side }
+import ./space
 import ./tiles { Piece }
 
 // Whether each cell has only choices that the puzzle allows there.
@@ -112,6 +114,79 @@ pub proof fn last_choices_solve(puzzle: Puzzle, sets: [List<u64>], pieces: [Size
     prove is_passed_on(puzzle, sets, cell) and is_passed_to(puzzle, sets, cell, side)
     if puzzle.shape.neighbor(cell, side) is some(other) {
       prove piece_set.has(sets[other], pieces[other]) and puzzle.allows(other, pieces[other])
+    }
+  }
+}
+
+// An arrangement with each of a region's cells changed to its first choice.
+pub spec fn grafted(pieces: [Size], sets: [List<u64>], region: Region) -> List<Size> {
+  opaque
+
+  require pieces.size == sets.size
+  claim result.size == pieces.size
+  claim every cell, piece in result {
+    piece == if region.has(cell) { piece_set.first(sets[cell]) else 0 } else { pieces[cell] }
+  }
+
+  range_list(0, pieces.size).map(cell => {
+    if region.has(cell) { piece_set.first(sets[cell]) else 0 } else { pieces[cell] }
+  })
+}
+
+// Once a walled-off region is filled, that filling can take the place of any solution's own.
+pub proof fn graft_solves(puzzle: Puzzle, sets: [List<u64>], region: Region, pieces: [Size]) {
+  require is_consistent(puzzle, sets) and region.is_walled_off(puzzle)
+  require every cell, set in sets { not region.has(cell) or piece_set.size_of(set) <= 1 }
+  require puzzle.is_solved_by(pieces)
+  claim puzzle.is_solved_by(grafted(pieces, sets, region))
+  claim every cell, piece in grafted(pieces, sets, region) {
+    if region.has(cell) { piece_set.has(sets[cell], piece) }
+  }
+
+  spec graft = grafted(pieces, sets, region)
+  prove every cell, piece in graft {
+    puzzle.allows(cell, piece)
+      and if region.has(cell) or puzzle.demands[cell] is not :open {
+        piece_set.has(sets[cell], piece)
+      }
+  } by {
+    prove is_passed_on(puzzle, sets, cell)
+  }
+
+  prove every cell, set in sets {
+    every piece: Size {
+      not (region.has(cell) and piece_set.has(set, piece) and piece != graft[cell])
+    }
+  } by {
+    if region.has(cell) and piece_set.has(set, piece) and piece != graft[cell] {
+      piece_set.counts_both(set, piece, graft[cell])
+    }
+  }
+
+  prove every cell, piece in graft {
+    every side: Side {
+      if region.has(cell) and puzzle.shape.neighbor(cell, side) is some(other) {
+        puzzle.tileset.pieces[piece].fits(side, puzzle.tileset.pieces[graft[other]])
+      }
+    }
+  } by {
+    prove is_passed_on(puzzle, sets, cell) and is_passed_to(puzzle, sets, cell, side)
+    if region.has(cell) and puzzle.shape.neighbor(cell, side) is some(other) {
+      prove region.has(other) or puzzle.demands[other] is not :open
+      prove piece_set.has(sets[other], graft[other]) and puzzle.allows(other, graft[other])
+    }
+  }
+
+  prove every cell, piece in graft {
+    every side: Side {
+      if puzzle.shape.neighbor(cell, side) is some(other) {
+        puzzle.tileset.pieces[piece].fits(side, puzzle.tileset.pieces[graft[other]])
+      }
+    }
+  } by {
+    space.neighbor_leads_back(puzzle.shape, cell, side)
+    if puzzle.shape.neighbor(cell, side) is some(other) and region.has(other) {
+      prove puzzle.tileset.pieces[graft[other]].fits(side.opposite(), puzzle.tileset.pieces[piece])
     }
   }
 }

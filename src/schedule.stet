@@ -19,6 +19,12 @@ type Turn = opening | limited(Entry) | last
 // `steps` counts those of this turn.
 pub type Schedule { turn: Turn = :opening, steps: Int = 0, waiting: Heap<Entry> = Heap() }
 
+// Whether each region's first cell is in a grid that has this many.
+pub spec fn Schedule.is_within(self, cell_count: Int) -> Bool {
+  (if @turn is :limited(entry) { entry.start < cell_count })
+    and every entry in @waiting.items() { entry.start < cell_count }
+}
+
 pub fn Schedule.new() -> Schedule { Schedule {} }
 
 // A count that has reached the largest Int is as good as any larger one.
@@ -27,6 +33,9 @@ pub fn Schedule.note_step(edit self) { @steps = @steps.saturating_add(1) }
 // Notes a dead end that came after this many guesses. Returns true if the turn is over, and they
 // should all be taken back.
 pub fn Schedule.gives_up(edit self, puzzle: Puzzle, depth: Size) -> Bool {
+  claim never panics
+  claim if (old self).is_within(puzzle.shape.cell_count) { @is_within(puzzle.shape.cell_count) }
+
   // A turn goes on while at least half of its steps made guesses that still stand. So giving up
   // never throws away more work than has been wasted already.
   if @steps <= 2 * depth { return false }
@@ -53,7 +62,12 @@ pub fn Schedule.gives_up(edit self, puzzle: Puzzle, depth: Size) -> Bool {
 }
 
 // Starts the next turn, once a region is filled or given up, and returns where to search.
-pub fn Schedule.next_region(edit self, puzzle: Puzzle) -> Region {
+internal fn Schedule.next_region(edit self, puzzle: Puzzle) -> Region {
+  proved require @is_within(puzzle.shape.cell_count)
+  claim never panics
+  claim @is_within(puzzle.shape.cell_count)
+  claim result.is_within(puzzle.shape.cell_count) and result.is_walled_off(puzzle)
+
   @steps = 0
   if @waiting.pop(goes_first) is some(entry) and not @waiting.is_empty() {
     @turn = :limited(entry)

@@ -1,8 +1,8 @@
 // The search: guess a piece for the most constrained cell, and back up at a dead end.
 
 import ./board { Board }
-import ./choices { are_among }
-import ./consistency { is_consistent }
+import ./choices { Choices, are_among, choices_only_shrink }
+import ./consistency { grafted, is_consistent }
 import ./consistency
 import ./grid { Grid }
 import ./piece_set
@@ -26,7 +26,11 @@ pub type Search {
   patience: Patience = Patience(),
   schedule: Schedule = Schedule(),
 }
+  claim keeps_a_solution(@board.puzzle, unguessed(@board, @guesses))
   claim loses_no_solution(@board, @guesses)
+  claim @board.choices.focus.is_walled_off(@board.puzzle)
+  claim are_in_force(@guesses, @board.choices)
+  claim @schedule.is_within(@board.puzzle.shape.cell_count)
   claim every guess in @guesses {
     guess.cell < @board.puzzle.shape.cell_count and guess.piece < @board.puzzle.tileset.pieces.size
   }
@@ -40,8 +44,26 @@ pub type Search {
       and piece_set.has(set, guess.piece)
   }
 
-// Every solution is still within reach. It's among the board's choices if it survives all the
-// guesses, and otherwise it will be when the first that it doesn't survive is taken back.
+// The choices that there were before the first guess.
+spec fn unguessed(board: Board, guesses: [Guess]) -> List<List<u64>> {
+  if guesses.get(0) is some(first) {
+    board.choices.sets_at(first.mark)
+  } else {
+    board.choices.sets()
+  }
+}
+
+// Keeping a region's filling loses the solutions that fill it otherwise, but never all of them.
+spec fn keeps_a_solution(puzzle: Puzzle, sets: [List<u64>]) -> Bool {
+  if any pieces: List<Size> { puzzle.is_solved_by(pieces) } { has_solution(puzzle, sets) }
+}
+
+spec fn has_solution(puzzle: Puzzle, sets: [List<u64>]) -> Bool {
+  any pieces: List<Size> { puzzle.is_solved_by(pieces) and are_among(pieces, sets) }
+}
+
+// The guesses lose no solution for good. One that survives them all is among the board's choices,
+// and any other will be when the first that it doesn't survive is taken back.
 spec fn loses_no_solution(board: Board, guesses: [Guess]) -> Bool {
   can_back_up(board, guesses) and every pieces: List<Size> {
     if board.puzzle.is_solved_by(pieces) and survives(pieces, board, guesses, guesses.size) {
@@ -64,8 +86,60 @@ spec fn can_back_up(board: Board, guesses: [Guess]) -> Bool {
 
 // Whether an arrangement was still among the choices just after the first `depth` guesses.
 spec fn survives(pieces: [Size], board: Board, guesses: [Guess], depth: Int) -> Bool {
-  if guesses.get(depth - 1) is some(guess) {
-    are_among(pieces, board.choices.sets_at(guess.mark)) and pieces.get(guess.cell) == guess.piece
+  guesses.get(depth - 1) is some(guess)
+    and are_among(pieces, board.choices.sets_at(guess.mark))
+    and pieces.get(guess.cell) == guess.piece
+}
+
+// Each guess is in the focus, and its cell has had no other choice since.
+spec fn are_in_force(guesses: [Guess], choices: Choices) -> Bool {
+  every depth, guess in guesses {
+    choices.focus.has(guess.cell)
+      and leaves_just(guess, choices.sets())
+      and every later in depth + 1..guesses.size {
+        leaves_just(guess, choices.sets_at(guesses[later].mark))
+      }
+  }
+}
+
+spec fn leaves_just(guess: Guess, sets: [List<u64>]) -> Bool {
+  guess.cell < sets.size and every piece: Size {
+    piece == guess.piece or not piece_set.has(sets[guess.cell], piece)
+  }
+}
+
+// A solution that was among the first choices, and agrees with every guess, survives them.
+proof fn agreeing_survives(pieces: [Size], board: Board, guesses: [Guess], depth: Int) {
+  require can_back_up(board, guesses) and 1 <= depth <= guesses.size
+  require board.puzzle.is_solved_by(pieces) and are_among(pieces, unguessed(board, guesses))
+  require every guess in guesses { pieces.get(guess.cell) == guess.piece }
+  decreases depth
+  claim survives(pieces, board, guesses, depth)
+
+  if depth > 1 { agreeing_survives(pieces, board, guesses, depth - 1) }
+}
+
+// A solution that's given the filled region in focus is one that the board still admits.
+proof fn graft_is_admitted(board: Board, guesses: [Guess], pieces: [Size]) {
+  spec sets = board.choices.sets()
+
+  require board.puzzle.is_solved_by(pieces) and are_among(pieces, unguessed(board, guesses))
+  require loses_no_solution(board, guesses) and are_in_force(guesses, board.choices)
+  require is_consistent(board.puzzle, sets) and board.choices.focus.is_walled_off(board.puzzle)
+  require every cell, set in sets {
+    not board.choices.focus.has(cell) or piece_set.size_of(set) <= 1
+  }
+
+  claim has_solution(board.puzzle, sets)
+
+  spec graft = grafted(pieces, sets, board.choices.focus)
+  consistency.graft_solves(board.puzzle, sets, board.choices.focus, pieces)
+  if guesses.size > 0 {
+    choices_only_shrink(board.choices, guesses[0].mark)
+    prove are_among(graft, unguessed(board, guesses))
+    prove every guess in guesses { graft.get(guess.cell) == guess.piece }
+    agreeing_survives(graft, board, guesses, guesses.size)
+    prove board.puzzle.is_solved_by(graft) and are_among(graft, sets)
   }
 }
 
@@ -154,7 +228,7 @@ pub fn Search.run(take self, steps: Size, next_random: fn() -> u64) -> Outcome {
 
   for _ in 0..steps {
     @schedule.note_step()
-    if not @board.propagate() {
+    if not @propagate() {
       if @guesses.is_empty() { return :contradiction }
       if @schedule.gives_up(@board.puzzle, @guesses.size) {
         @retreat_to(0)
@@ -196,8 +270,22 @@ pub fn Search.get(self, cell: Cell) -> read Placement? {
 
 internal spec fn Search.puzzle(self) -> Puzzle { @board.puzzle }
 
+// Passes on every loss, and returns false at a dead end.
+fn Search.propagate(edit self) -> Bool {
+  claim never panics
+  claim identical(@puzzle(), (old self).puzzle())
+  claim if result { is_consistent(@puzzle(), @board.choices.sets()) }
+  claim every pieces: List<Size> {
+    if @puzzle().is_solved_by(pieces) and @board.choices.admits(pieces) { result }
+  }
+
+  is_alive = @board.propagate()
+  proof choices_only_shrink(@board.choices, old @board.choices.mark())
+  is_alive
+}
+
 fn Search.guess(edit self, cell: Size, random: u64) {
-  proved require cell < @puzzle().shape.cell_count
+  proved require cell < @puzzle().shape.cell_count and @board.choices.focus.has(cell)
   proved require is_consistent(@puzzle(), @board.choices.sets())
   claim never panics
   claim identical(@puzzle(), (old self).puzzle())
@@ -205,6 +293,7 @@ fn Search.guess(edit self, cell: Size, random: u64) {
   piece = @board.puzzle.tileset.pick(piece_set.list(@board.choices.at(cell)), random)
   @guesses.push(Guess { cell, piece, mark: @board.choices.mark() })
   @board.settle(cell, piece)
+  proof choices_only_shrink(@board.choices, old @board.choices.mark())
 }
 
 // Takes back the last guess and rules it out, along with the pieces that would fail in just the
@@ -223,6 +312,7 @@ fn Search.back_up(edit self) {
   proof consistency.alike_pieces_fail(@puzzle(), sets, guess.cell, guess.piece)
   @retreat_to(@guesses.size - 1)
   @board.rule_out(guess.cell, guess.piece)
+  proof choices_only_shrink(@board.choices, guess.mark)
 }
 
 // Takes back all but the first `depth` guesses.
@@ -236,16 +326,35 @@ fn Search.retreat_to(edit self, depth: Size) {
 }
 
 // Makes a filled region final. No dead end elsewhere can be its fault.
-fn Search.keep_guesses(edit self) { @guesses.clear() }
+fn Search.keep_guesses(edit self) {
+  proved require is_consistent(@puzzle(), @board.choices.sets())
+  proved require @board.choices.next_cell() is none
+  claim never panics
+  claim identical(@puzzle(), (old self).puzzle()) and @guesses.size == 0
+
+  prove every pieces: List<Size> {
+    if @puzzle().is_solved_by(pieces) and are_among(pieces, unguessed(@board, @guesses)) {
+      has_solution(@puzzle(), @board.choices.sets())
+    }
+  } by {
+    graft_is_admitted(@board, @guesses, pieces)
+  }
+
+  @guesses.clear()
+}
 
 fn Search.start_next_region(edit self) {
+  proved require @guesses.size == 0
+  claim never panics
+  claim identical(@puzzle(), (old self).puzzle())
+
   @board.focus_on(@schedule.next_region(@board.puzzle))
   @patience = Patience()
 }
 
 fn Search.finished_grid(self) -> Grid {
   proved require is_consistent(@puzzle(), @board.choices.sets())
-  proved require @board.choices.next_cell() is none
+  proved require @board.choices.next_cell() is none and @board.choices.focus is :whole_grid
   claim never panics
 
   // Each cell has a choice left.

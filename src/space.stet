@@ -148,6 +148,17 @@ pub proof fn index_leads_back(shape: Shape) {
   }
 }
 
+// A cell is its neighbor's neighbor.
+pub proof fn neighbor_leads_back(shape: Shape, index: Size, side: Side) {
+  require index < shape.cell_count
+  claim if shape.neighbor(index, side) is some(other) {
+    shape.neighbor(other, side.opposite()) == index
+  }
+
+  index_leads_back(shape)
+  position_leads_back(shape)
+}
+
 // Every position has a cell.
 pub proof fn position_leads_back(shape: Shape) {
   claim every index in 0..shape.cell_count { shape.index_of(shape.cell_at(index)) == index }
