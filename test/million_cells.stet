@@ -1,6 +1,7 @@
-// Fills a flat and a solid grid of a million cells each, and repaints part of both.
+// Fills a flat and a solid grid of a million cells each, loads them with every cell pinned, and
+// repaints part of both. Then rules out a yard in the far corner of a flat one.
 
-import collapse { Cell, Grid, Rotation, Search, Shape, Tile, Tileset }
+import collapse { Cell, Grid, Order, Pin, Placement, Rotation, Search, Shape, Tile, Tileset }
 import random
 
 fn fill(take search: Search, edit rng: random.Rng) -> Grid {
@@ -20,10 +21,37 @@ fn main() {
   var rng = random.new(1)
   for shape in [Shape(1000, 1000), Shape(100, 100, 100)] {
     before = fill(Search(tileset, shape), edit rng)
+    pins = shape.cells()
+      .map(cell => Pin { cell, placement: before.get(cell) else panic("no such cell") })
+    if Grid.of(tileset, shape, before.placements(), pins).pins() != pins { panic("a pin was lost") }
+
     area = shape.cells_between(Cell { x: 40, y: 40 }, Cell { x: 49, y: 49, z: 9 })
     after = fill(Search.repaint(before, area), edit rng)
     changed = shape.cells().filter(cell => before.get(cell) != after.get(cell))
     if changed.is_empty() { panic("the repaint changed nothing") }
     if not changed.all(cell => area.has(cell)) { panic("the repaint left its area") }
   }
+
+  for order in Order.all { rule_out_yard(order, edit rng) }
+}
+
+// One road leads into the yard, and can't end there.
+fn rule_out_yard(order: Order, edit rng: random.Rng) {
+  rotations = Rotation.quarter_turns()
+  tileset = Tileset([
+    Tile { name: "grass", rotations },
+    Tile { name: "straight", north: "road", south: "road", rotations },
+    Tile { name: "bend", north: "road", east: "road", rotations },
+  ])
+
+  shape = Shape(1000, 1000)
+  pins = shape.cells_between(Cell { x: 990, y: 990 }, Cell { x: 994, y: 994 })
+    .filter(cell => cell.x == 990 or cell.x == 994 or cell.y == 990 or cell.y == 994)
+    .map(cell => {
+      tile = if cell.x == 991 and cell.y == 990 { "straight" } else { "grass" }
+      Pin { cell, placement: Placement { tile } }
+    })
+
+  outcome = Search(tileset, shape, pins, order).run(3_000_000, () => rng.next())
+  if outcome is not :contradiction { panic("the yard wasn't ruled out") }
 }

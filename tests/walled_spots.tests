@@ -166,15 +166,23 @@ test "a spot is ruled out even if the sweep stalls before it gets there" {
   expect run(Search(tileset, shape, pins, :sweep), 1, 200_000) is :contradiction
 }
 
-test "rooms that each need backing up are all filled, however often the search pauses" (seed: Int) {
-  shape = Shape(25, 25)
-  walls = shape.cells().filter(cell => cell.x % 8 == 0 or cell.y % 8 == 0)
+test "rooms that take turns are all filled, however often the search pauses" {
+  set_time_limit(120s)
+  shape = Shape(41, 41)
+  walls = shape.cells().filter(cell => cell.x % 20 == 0 or cell.y % 20 == 0)
   pins = walls.map(cell => pin(cell.x, cell.y, "grass"))
   tiles = endless_roads() + [turning("river", "w.w."), turning("oxbow", "ww..")]
   search = Search(Tileset(tiles), shape, pins, each(Order.all))
-  placements = fill(search, seed).placements()
-  expect Case { tiles, width: 25, height: 25, pins }.accepts(placements)
-  expect run_in_slices(search, seed, 1) is :filled(grid) and grid.placements() == placements
+  var stuck = 0
+  for seed in 0..20 {
+    placements = fill(search, seed).placements()
+    expect Case { tiles, width: 41, height: 41, pins }.accepts(placements)
+    expect run_in_slices(search, seed, 1) is :filled(grid) and grid.placements() == placements
+    if run(search, seed, 2 * (shape.cell_count - walls.size)) is :paused(_) { stuck += 1 }
+  }
+
+  // The rooms only take turns once the search has wasted half of its steps.
+  expect stuck > 0
 }
 
 test "a room that's slow to rule out is ruled out in the end, beside one that's far slower" {
