@@ -21,9 +21,10 @@ There are none.
 - A later version may give another grid for the same random numbers. To keep a grid, save it.
 - The costs of a repaint and of a large jigsaw, as README.md gives them, are acceptable.
 - The most constrained cell is the one with the fewest choices, counting each rotation, whatever their weights. A tie goes to the first in reading order.
-- A step settles one cell, backs up or ends the search, so a run of no steps always pauses. Its time isn't fixed, since it may remove choices all over the grid.
+- A step settles one cell, backs up, moves on to another region or ends the search, so a run of no steps always pauses. Its time isn't fixed, since it may remove choices all over the grid.
 - Backing up rules out every choice that shows the cell's neighbors the same labels as the guess did. So more pictures of a tile don't multiply the arrangements to try.
 - After repeated dead ends, one step takes back many guesses, so a paused search may have fewer settled cells than it did earlier.
+- Once a dead end finds half of the steps wasted, a search with several walled-off regions starts them again, one at a time and smallest first. The order then applies within a region. A filled region stays filled, and one that stalls starts again later with more steps.
 - One random number is used for each guess.
 - A pin is refused if it's outside the grid, names an unknown tile or a rotation that isn't allowed, or disagrees with what its cell already has to hold. Pins that just don't fit their surroundings give a contradiction.
 - A tile is refused if its name is repeated, its weight is negative or not finite, or it has no rotations. A rotation that's listed twice counts once, but rotations with the same labels stay distinct, since their pictures may differ.

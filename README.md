@@ -83,9 +83,13 @@ fn main() {
 
 **Lopsided sides.** If a side has land at one end and sea at the other, a label isn't enough once tiles can turn. Give that side an arrow in the tile's `arrows`, as the demo does. Two sides then match only if their arrows point the same way.
 
-**If a large grid keeps pausing, pass `order: :sweep`.** The search normally settles the cell with the fewest choices, which with some tiles keeps leaving pockets that nothing fits. A sweep goes row by row.
+**If a large grid keeps pausing, try `order: :sweep`.** The search normally settles the cell with the fewest choices, which with some tiles keeps leaving pockets that nothing fits. A sweep goes row by row. But the sweep can be the one that stalls. With lines that can't end or cross, inside a pinned border of grass at 200 × 200, it was paused after two million steps on three seeds of three, and the default filled all three.
 
-**A search may go on pausing where there's no arrangement,** so set a limit on its steps in all. If one spot takes guesses to rule out, the search tries it again for every way to fill the cells that it settled first. To check a spot that you suspect, search a grid of just that spot.
+**A walled-off spot that nothing fits gives a contradiction, however large the map.** A spot is walled off when pins, cells outside a repainted area and the grid's edge part it from all the other open cells. Once a search is stuck, such regions take turns, so the steps spent on the spot don't multiply with the ways to fill the rest. Allow a few steps for each open cell of the map, and for each region a few times the spot's size and the steps that it takes alone.
+
+**No limit is promised for a spot that isn't walled off, or that's slow to rule out even alone.** There a search may go on pausing though there's no arrangement, so set a limit on its steps in all. To check a spot that you suspect, search a grid of just that spot.
+
+**A later version may give another grid for the same random numbers.** To keep a grid, save it.
 
 ## Speed
 bench/main.stet took these times on one core, with a limit of three million steps, in under 200 MB.
@@ -123,6 +127,7 @@ Where the proofs stop:
 ## What's only tested
 - On small grids, the search ends, by filling a grid that can be filled and reaching a contradiction otherwise. That's compared with brute force in both orders: on 6,000 small cases, on 1,540 with 65 to about 150 turned tiles, and on repaints with new pins.
 - Each guess settles the cell that the order asks for, and uses one random number. That's compared with a plain model, up to the first dead end.
+- A walled-off spot only adds to a map's steps. That's tried on 400 drawn spots, in both orders, in flat and solid maps and in repaints. It's also tried beside regions on which the search stalls, and in a map of a million cells.
 - More pictures of a tile, with the same labels, don't multiply the arrangements that a search tries.
 - Tiles are picked by weight.
 - The same tiles and random numbers give the same grid, however often you pause.
