@@ -46,7 +46,6 @@ pub fn Board.new(take puzzle: Puzzle, order: Order) -> Board {
     invariant choices.sets().size == puzzle.demands.size
       and changed.is_queued.size == puzzle.demands.size
     invariant every set in choices.sets() { set.size == pickable.size }
-    invariant choices.focus is :whole_grid
     invariant every each: Size { changed.items().has(each) == (each < cell) }
     invariant every each, set in choices.sets() {
       every piece: Size {

@@ -115,7 +115,6 @@ pub fn Grid.pins(self) -> List<Pin> {
   claim result.strictly_sorted((a, b) => reads_before(a.cell, b.cell))
 
   proof space.index_leads_back(@shape())
-  proof space.position_leads_back(@shape())
   var pins = List<Pin>()
   for index, demand in @puzzle.demands {
     invariant every pin: Pin {

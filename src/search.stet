@@ -136,10 +136,7 @@ proof fn graft_is_admitted(board: Board, guesses: [Guess], pieces: [Size]) {
   consistency.graft_solves(board.puzzle, sets, board.choices.focus, pieces)
   if guesses.size > 0 {
     choices_only_shrink(board.choices, guesses[0].mark)
-    prove are_among(graft, unguessed(board, guesses))
-    prove every guess in guesses { graft.get(guess.cell) == guess.piece }
     agreeing_survives(graft, board, guesses, guesses.size)
-    prove board.puzzle.is_solved_by(graft) and are_among(graft, sets)
   }
 }
 

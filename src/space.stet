@@ -156,7 +156,6 @@ pub proof fn neighbor_leads_back(shape: Shape, index: Size, side: Side) {
   }
 
   index_leads_back(shape)
-  position_leads_back(shape)
 }
 
 // Every position has a cell.
