@@ -7,15 +7,23 @@ There are none.
 1. Every pair of touching tiles in a finished grid has matching sides.
 2. A cell that I pinned never changes, even inside a repainted area.
 3. A repaint never changes a cell outside the area that I chose.
-4. I'm told of a contradiction only if no arrangement exists. Running out of steps gives me a paused search instead.
+4. I'm told of a contradiction only if no arrangement has both matching sides and joined networks. Running out of steps gives me a paused search instead.
 5. A tile is only ever placed in a rotation that I allowed, and is never mirrored.
 6. The same tiles and random numbers give me the same grid, however often I pause.
-7. A grid that I save by `placements()` and `pins()` can be loaded by `Grid.of`, and has just the cells and pins that it had.
+7. A grid that I save by `placements()`, `pins()` and `networks()` can be loaded by `Grid.of`, and has just the cells, pins and networks that it had.
+8. In any finished grid, whether filled, repainted or loaded, I can get from any cell on one of its networks to any other.
 
 ## Other rules
 - A weight belongs to a tile. Its rotations share it evenly, so allowing more of them doesn't make it more common.
 - A tile of weight 0 is only placed by a pin. So a contradiction says that there's no arrangement without such a tile in an open cell.
 - A grid lists each pinned cell once, in reading order, whether the pin came from its fill, its loading or a repaint that led to it. A cell that a repaint merely left alone isn't a pin. Pins are optional when loading.
+- A network is a set of side labels. A cell is on it if any side of its tile has one of them, even a side that faces the grid's edge, and whatever its arrow. Two touching cells are linked if the sides that touch have one, including up and down.
+- A network is joined if each cell on it can reach every other through links, so one with a single cell or none is joined. Each is judged alone, over the whole grid, and pinned cells count like any others.
+- A grid keeps its networks through every repaint, which may add more. It lists each once, in the order that they were first given. Networks are optional when loading, and a loaded grid has just those that I pass.
+- A network is refused if it has no labels, or has one that no tile has, which the refusal names. A tile of weight 0 counts, and so does the label "" of a side that's left out.
+- Loading refuses a grid in which a network isn't joined. It names the first such network, and the first cell on it, in reading order, that can't reach the first cell on it.
+- Weights still guide the picks when there are networks. A network isn't joined by leaving the map nearly empty.
+- If pins and cells outside a repainted area bar every route between two such cells on a network, the contradiction comes quickly. So it does for a walled-off spot whose sides nothing fits, with networks as without. No limit is promised for other hard cases.
 - Most constrained first is the default order, and the sweep is for those who ask.
 - A spot is walled off when pins, cells outside a repainted area and the grid's edge part it from all the other open cells. The steps spent on ruling it out don't multiply with the ways to fill the rest. No limit is promised for a spot that isn't walled off, or that's slow to rule out even alone.
 - A later version may give another grid for the same random numbers. To keep a grid, save it.
