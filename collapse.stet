@@ -7,6 +7,7 @@
 pub module
 
 import ./src/grid
+import ./src/network
 import ./src/puzzle
 import ./src/ranking
 import ./src/rotation
@@ -28,6 +29,7 @@ pub type TileError = tiles.TileError
 pub type Placement = tiles.Placement
 
 pub type Pin = puzzle.Pin
+pub type Network = network.Network
 pub type SetupError = puzzle.SetupError
 pub type Order = ranking.Order
 pub type Search = search.Search

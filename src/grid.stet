@@ -1,5 +1,6 @@
 // A finished arrangement.
 
+import ./network { Network }
 import ./puzzle { Demand, Pin, Puzzle, SetupError }
 import ./space { Cell, Shape, Side, reads_before }
 import ./space
@@ -18,10 +19,16 @@ internal fn Grid.checked(take puzzle: Puzzle, take pieces: List<Size>) -> Grid {
   Grid { puzzle, pieces }
 }
 
-// Rebuilds a grid from its `placements` and `pins`, so that one which was saved or drawn by hand
-// can be repainted. The pins have to agree with the placements.
-pub fn Grid.of(tileset: Tileset, shape: Shape, placements: [Placement], pins: [Pin] = []) -> Grid
-    fails SetupError {
+// Rebuilds a grid from its `placements`, `pins` and `networks`, so that one which was saved or
+// drawn by hand can be repainted. The pins have to agree with the placements, and the networks be
+// joined.
+pub fn Grid.of(
+  tileset: Tileset,
+  shape: Shape,
+  placements: [Placement],
+  pins: [Pin] = [],
+  networks: [Network] = [],
+) -> Grid fails SetupError {
   claim never panics
 
   // It's accepted if its tiles are in the tileset and fit together, and hold the pins.
@@ -46,7 +53,12 @@ pub fn Grid.of(tileset: Tileset, shape: Shape, placements: [Placement], pins: [P
 
   var puzzle = Puzzle(tileset, shape).reopened(pieces, [])
   puzzle.add_pins(pins)
+  puzzle.add_networks(networks)
   if puzzle.find_misfit(pieces) is some(cell) { fail :mismatch(shape.cell_at(cell)) }
+  if puzzle.find_break(pieces) is some((network, cell)) {
+    fail :not_joined(network, shape.cell_at(cell))
+  }
+
   Grid { puzzle, pieces }
 }
 
@@ -133,3 +145,7 @@ pub fn Grid.pins(self) -> List<Pin> {
 
   pins
 }
+
+// Lists each network once, in the order that they were first given. That covers those from the
+// grid's fill or loading, and from every repaint that led to it.
+pub fn Grid.networks(self) -> List<Network> { @puzzle.networks }

@@ -1,5 +1,6 @@
 // What a search is asked to do, and what counts as having done it.
 
+import ./network { Exits, Network, exits_of, find_stray }
 import ./space { Cell, Shape, Side }
 import ./space
 import ./tiles { Placement, Tileset }
@@ -11,11 +12,12 @@ pub data Pin { cell: Cell, placement: Placement }
 // outside the area that's being repainted, so unlike a pinned one, a later repaint can open it.
 pub type Demand = open | pinned(Size) | kept(Size)
 
-// The demands are in reading order.
+// The demands are in reading order, and the networks in the order that they were first given.
 pub type Puzzle {
   pub readonly tileset: Tileset,
   pub readonly shape: Shape,
   pub readonly demands: List<Demand>,
+  pub readonly networks: List<Network> = [],
 }
   claim @demands.size == @shape.cell_count
   claim every demand in @demands {
@@ -28,6 +30,10 @@ pub type SetupError =
   | already_fixed(Cell)
   | wrong_count
   | mismatch(Cell)
+  | empty_network
+  | unknown_label(Text)
+  // The cell is the network's first, in reading order, that can't reach its very first.
+  | not_joined(Network, Cell)
 
 SetupError is Shown {
   fn text(self) -> Text {
@@ -37,6 +43,10 @@ SetupError is Shown {
       :already_fixed(cell) => "{cell} can't be pinned, since it has to hold something else"
       :wrong_count => "there must be one placement for each of the grid's cells"
       :mismatch(cell) => "the tile in {cell} doesn't match a neighbor"
+      :empty_network => "a network must have at least one label"
+      :unknown_label(label) => "no tile has the label {label}"
+      :not_joined(network, cell) =>
+        "{cell} can't reach the first cell on the network of {network.keys().join(", ")}"
     }
   }
 }
@@ -46,7 +56,8 @@ pub fn Puzzle.new(take tileset: Tileset, shape: Shape) -> Puzzle {
   Puzzle { tileset, shape, demands: List.filled(shape.cell_count, Demand.open) }
 }
 
-// Returns a puzzle with the same pins, which keeps these pieces everywhere else outside the area.
+// Returns a puzzle with the same pins and networks, which keeps these pieces everywhere else
+// outside the area.
 internal fn Puzzle.reopened(self, pieces: [Size], area: [Cell]) -> Puzzle fails SetupError {
   require pieces.size == @demands.size
   proved require every piece in pieces { piece < @tileset.pieces.size }
@@ -77,7 +88,7 @@ internal fn Puzzle.reopened(self, pieces: [Size], area: [Cell]) -> Puzzle fails 
     if demands[cell] is :kept(_) { demands[cell] = :open }
   }
 
-  Puzzle { tileset: @tileset, shape: @shape, demands }
+  Puzzle { tileset: @tileset, shape: @shape, demands, networks: @networks }
 }
 
 pub fn Puzzle.add_pins(edit self, pins: [Pin]) fails SetupError {
@@ -116,6 +127,18 @@ pub fn Puzzle.add_pins(edit self, pins: [Pin]) fails SetupError {
     }
 
     @demands[cell] = :pinned(piece)
+  }
+}
+
+// Adds those that it doesn't have yet.
+pub fn Puzzle.add_networks(edit self, networks: [Network]) fails SetupError {
+  for network in networks {
+    if network.is_empty() { fail :empty_network }
+    for label in network {
+      if not @tileset.has_label(label) { fail :unknown_label(label) }
+    }
+
+    @networks.push_unique(network)
   }
 }
 
@@ -219,6 +242,18 @@ pub fn Puzzle.find_misfit(self, pieces: [Size]) -> Size? {
 
       other = @shape.neighbor(cell, side) else continue
       if not @tileset.pieces[piece].fits(side, @tileset.pieces[pieces[other]]) { return cell }
+    }
+  }
+
+  none
+}
+
+// Returns the first network that isn't joined, if there is one, and its first stray cell.
+internal fn Puzzle.find_break(self, pieces: [Size]) -> (Network, Size)? {
+  for network in @networks {
+    exits: List<Exits> = @tileset.pieces.value.map(piece => exits_of(network, piece))
+    if find_stray(@shape, pieces.map(piece => exits[piece])) is some(cell) {
+      return (network, cell)
     }
   }
 

@@ -188,6 +188,11 @@ internal fn Tileset.number_of(self, placement: Placement) -> Size? {
   @numbers.value.get(placement)
 }
 
+// Whether some tile has this label on some side.
+internal fn Tileset.has_label(self, name: Str) -> Bool {
+  @pieces.value.any(piece => piece.labels.any(label => label.name == name))
+}
+
 // Picks one of these pieces by weight. They must all be pieces that can be picked.
 internal fn Tileset.pick(self, candidates: [Size], random: u64) -> Size {
   proved require every number in candidates { number < @pieces.size }

@@ -1,0 +1,35 @@
+// The tiles and maps that the tests of networks share.
+
+import collapse { Cell, Grid, Network, Pin, Placement, Rotation, Shape, Side, Tile, Tileset }
+
+pub fn network(labels: [Str]) -> Network { Set.of(labels.map(label => Text(label))) }
+
+pub fn corridors() -> List<Network> { [network(["corridor"])] }
+
+pub fn tile(name: Str, weight: F64) -> Tile {
+  Tile { name, weight, rotations: Rotation.quarter_turns() }
+}
+
+// A straight, a bend, a fork and an end, each named after the label.
+pub fn lines(label: Str, straight_weight: F64, bend_weight: F64) -> List<Tile> {
+  [
+    Tile { ..tile("{label} straight", straight_weight), north: label, south: label },
+    Tile { ..tile("{label} bend", bend_weight), north: label, east: label },
+    Tile { ..tile("{label} fork", 0.5), north: label, east: label, south: label },
+    Tile { ..tile("{label} end", 0.3), north: label },
+  ]
+}
+
+pub fn dungeon() -> List<Tile> { [tile("rock", 6.0)] + lines("corridor", 3.0, 2.0) }
+
+// A tile with its north side turned this way.
+pub fn facing(tile: Str, north: Side) -> Placement {
+  Placement { tile, rotation: Rotation { north } }
+}
+
+pub fn end(way: Side) -> Placement { facing("corridor end", way) }
+
+pub fn rock() -> Placement { Placement { tile: "rock" } }
+
+// Two short corridors in a row, with rock between them.
+pub fn broken_row() -> List<Placement> { [end(:east), end(:west), rock(), end(:east), end(:west)] }

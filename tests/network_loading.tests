@@ -1,0 +1,74 @@
+import collapse { Cell, Grid, Network, Placement, Shape, Tile, Tileset }
+import ./dungeon { broken_row, corridors, dungeon, end, facing, lines, network, rock, tile }
+
+fn load(shape: Shape, placements: [Placement], networks: [Network]) -> Grid {
+  others = [
+    Tile { ..tile("foot", 0.0), north: "corridor", up: "stairs" },
+    Tile { ..tile("head", 0.0), north: "corridor", down: "stairs" },
+    Tile {
+      name: "chute",
+      west: "corridor",
+      east: "corridor",
+      arrows: Map.of_pairs([(:east, :up)]),
+    },
+  ]
+
+  Grid.of(Tileset(dungeon() + lines("river", 1.0, 1.0) + others), shape, placements, [], networks)
+}
+
+fn refusal(placements: [Placement], networks: [Network]) -> Text {
+  _ = load(Shape(placements.size, 1), placements, networks) catch e { return "{e}" }
+  "accepted"
+}
+
+test "a grid with a broken network is refused, and is accepted without that network" {
+  expect load(Shape(5, 1), broken_row(), corridors()) fails :not_joined(_, Cell { x: 3, y: 0, .. })
+  expect load(Shape(5, 1), broken_row(), []).networks().is_empty()
+}
+
+test "the refusal names the first broken network, and its first cell that's cut off" {
+  (road, river) = (network(["corridor"]), network(["river"]))
+  spring = facing("river end", :north)
+  row = [rock(), spring] + broken_row() + [spring, spring]
+  expect refusal(row, [network(["stairs"]), road, river])
+    == "{Cell { x: 5, y: 0 }} can't reach the first cell on the network of corridor"
+  expect refusal(row, [river, road])
+    == "{Cell { x: 7, y: 0 }} can't reach the first cell on the network of river"
+  expect refusal(row, [network(["river", "corridor"])])
+    == "{Cell { x: 2, y: 0 }} can't reach the first cell on the network of river, corridor"
+}
+
+test "a network with one cell or none is joined, and a side at the grid's edge counts" {
+  expect refusal([rock(), rock()], corridors()) == "accepted"
+  expect refusal([rock(), end(:north)], corridors()) == "accepted"
+  expect refusal([end(:north), end(:north)], corridors()) != "accepted"
+}
+
+test "a side counts whatever its arrow" {
+  chute = Placement { tile: "chute" }
+  expect refusal([end(:east), chute], corridors()) == "accepted"
+  expect refusal([end(:north), rock(), end(:east), chute], corridors()) != "accepted"
+}
+
+test "cells are linked up and down, by the network's own labels alone" {
+  stairs = [Placement { tile: "foot" }, Placement { tile: "head" }]
+  both = network(["corridor", "stairs"])
+  expect load(Shape(1, 1, 2), stairs, [both, network(["stairs"])]).networks().size == 2
+  expect load(Shape(1, 1, 2), stairs, [both] + corridors()) fails :not_joined(_, Cell {
+    x: 0,
+    y: 0,
+    z: 1,
+  })
+}
+
+test "a grid lists each network once, in the order that they were first given" {
+  (both, river) = (network(["stairs", "corridor"]), network(["river"]))
+  given = [both, river, network(["corridor", "stairs", "corridor"]), river] + corridors()
+  expect load(Shape(1, 1), [rock()], given).networks() == [both, river] + corridors()
+}
+
+test "a network is refused if it has no labels, or one that no tile has" {
+  expect refusal([rock()], [network([])]) == "a network must have at least one label"
+  expect refusal([rock()], [network(["river", "coridor"])]) == "no tile has the label coridor"
+  expect refusal([rock(), rock()], [network([""])]) == "accepted"
+}
