@@ -16,6 +16,10 @@ internal fn Grid.checked(take puzzle: Puzzle, take pieces: List<Size>) -> Grid {
   claim never panics
 
   if puzzle.find_misfit(pieces) is not none { panic("the search only places pieces that fit") }
+  if puzzle.find_break(pieces) is not none {
+    panic("the search only ends with its networks joined")
+  }
+
   Grid { puzzle, pieces }
 }
 

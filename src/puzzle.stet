@@ -1,6 +1,6 @@
 // What a search is asked to do, and what counts as having done it.
 
-import ./network { Exits, Network, exits_of, find_stray }
+import ./network { Exits, Network, exits_of, find_stray, is_on }
 import ./space { Cell, Shape, Side }
 import ./space
 import ./tiles { Placement, Tileset }
@@ -191,8 +191,8 @@ pub spec fn Puzzle.is_solved_by(self, pieces: [Size]) -> Bool {
     }
 }
 
-// Whether two pieces would show the same labels to all of a cell's neighbors, as two pictures of
-// one tile do.
+// Whether two pieces would show the same labels to all of a cell's neighbors, and be on the same
+// networks, as two pictures of one tile do.
 pub fn Puzzle.are_alike(self, cell: Size, a: Size, b: Size) -> Bool {
   require a < @tileset.pieces.size and b < @tileset.pieces.size
 
@@ -200,6 +200,9 @@ pub fn Puzzle.are_alike(self, cell: Size, a: Size, b: Size) -> Bool {
     @tileset.pieces[a].labels[Int(side)] == @tileset.pieces[b].labels[Int(side)]
       or @shape.neighbor(cell, side) is none
   })
+    and @networks.all(network => {
+      is_on(exits_of(network, @tileset.pieces[a])) == is_on(exits_of(network, @tileset.pieces[b]))
+    })
 }
 
 // A solution is still one if a piece is swapped for one that's alike.

@@ -1,5 +1,5 @@
 // The parts that pins, kept cells and the grid's edge divide the open cells into. What one region
-// holds makes no difference to any other.
+// holds makes no difference to any other, unless there are networks.
 
 import ./puzzle { Puzzle }
 import ./space { Side }

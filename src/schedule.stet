@@ -5,6 +5,9 @@
 // turns. One that's filled stays filled. One that's stuck starts again later with more steps, so it
 // can't keep the search from a region that's quick to rule out. No decision here can make an answer
 // wrong.
+//
+// Networks tie the regions together, so there a turn only shows whether its region can be filled.
+// Once each has passed, the search starts again on the whole grid.
 
 import ./puzzle { Puzzle }
 import ./region { Region }
@@ -69,12 +72,13 @@ internal fn Schedule.next_region(edit self, puzzle: Puzzle) -> Region {
   claim result.is_within(puzzle.shape.cell_count) and result.is_walled_off(puzzle)
 
   @steps = 0
-  if @waiting.pop(goes_first) is some(entry) and not @waiting.is_empty() {
-    @turn = :limited(entry)
+  if @waiting.pop(goes_first) is some(entry)
+      and not (@waiting.is_empty() and puzzle.networks.is_empty()) {
+    @turn = if @waiting.is_empty() { :last } else { :limited(entry) }
     return :part(region.cells_around(puzzle, entry.start))
   }
 
-  // Every other region is filled.
+  // Every other region is filled, or with networks, every region has passed.
   @turn = :last
   :whole_grid
 }

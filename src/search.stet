@@ -5,6 +5,7 @@ import ./choices { Choices, are_among, choices_only_shrink }
 import ./consistency { grafted, is_consistent }
 import ./consistency
 import ./grid { Grid }
+import ./network { Network }
 import ./piece_set
 import ./puzzle { Pin, Puzzle, SetupError, agree }
 import ./ranking { Order }
@@ -147,12 +148,14 @@ pub type Outcome =
   // The steps ran out, and there may or may not be an arrangement. Run this search to go on.
   | paused(Search)
 
-// Prepares to fill a grid. Pins that don't fit together aren't an error, but a contradiction.
+// Prepares to fill a grid, with each of the networks joined. Pins that don't fit together aren't an
+// error, but a contradiction.
 pub fn Search.new(
   tileset: Tileset,
   shape: Shape,
   pins: [Pin] = [],
   order: Order = :most_constrained,
+  networks: [Network] = [],
 ) -> Search fails SetupError {
   claim never panics
 
@@ -177,16 +180,18 @@ pub fn Search.new(
 
   var puzzle = Puzzle(tileset, shape)
   puzzle.add_pins(pins)
+  puzzle.add_networks(networks)
   Search { board: Board(puzzle, order) }
 }
 
-// Prepares to fill an area of a grid afresh. The grid's pins still hold, and so do any new ones. A
-// new pin can't change a cell that's already pinned, or is outside the area.
+// Prepares to fill an area of a grid afresh. The grid's pins and networks still hold, and so do any
+// new ones. A new pin can't change a cell that's already pinned, or is outside the area.
 pub fn Search.repaint(
   grid: Grid,
   area: [Cell],
   pins: [Pin] = [],
   order: Order = :most_constrained,
+  networks: [Network] = [],
 ) -> Search fails SetupError {
   claim never panics
 
@@ -204,6 +209,7 @@ pub fn Search.repaint(
   proof space.index_leads_back(grid.shape())
   var puzzle = grid.puzzle.reopened(grid.pieces, area)
   puzzle.add_pins(pins)
+  puzzle.add_networks(networks)
   Search { board: Board(puzzle, order) }
 }
 
@@ -238,10 +244,16 @@ pub fn Search.run(take self, steps: Size, next_random: fn() -> u64) -> Outcome {
     } else if @board.choices.next_cell() is some(cell) {
       @guess(cell, next_random())
     } else if @board.choices.focus is :part(_) {
-      @keep_guesses()
+      // A network may need this region filled another way, to suit the others.
+      if @board.puzzle.networks.is_empty() {
+        @keep_guesses()
+      } else if not @guesses.is_empty() {
+        @retreat_to(0)
+      }
+
       @start_next_region()
     } else {
-      return :filled(@finished_grid())
+      return :filled(Grid.checked(@board.puzzle, @settled_pieces()))
     }
   }
 
@@ -278,7 +290,15 @@ fn Search.propagate(edit self) -> Bool {
 
   is_alive = @board.propagate()
   proof choices_only_shrink(@board.choices, old @board.choices.mark())
-  is_alive
+  is_alive and not @is_filled_with_a_break()
+}
+
+// Whether every cell is settled, and yet some network isn't joined.
+fn Search.is_filled_with_a_break(self) -> Bool {
+  not @board.puzzle.networks.is_empty()
+    and @board.choices.focus is :whole_grid
+    and @board.choices.next_cell() is none
+    and @board.puzzle.find_break(@settled_pieces()) is not none
 }
 
 fn Search.guess(edit self, cell: Size, random: u64) {
@@ -349,7 +369,7 @@ fn Search.start_next_region(edit self) {
   @patience = Patience()
 }
 
-fn Search.finished_grid(self) -> Grid {
+fn Search.settled_pieces(self) -> List<Size> {
   proved require is_consistent(@puzzle(), @board.choices.sets())
   proved require @board.choices.next_cell() is none and @board.choices.focus is :whole_grid
   claim never panics
@@ -361,5 +381,5 @@ fn Search.finished_grid(self) -> Grid {
   })
 
   proof consistency.last_choices_solve(@puzzle(), @board.choices.sets(), pieces)
-  Grid.checked(@board.puzzle, pieces)
+  pieces
 }

@@ -1,8 +1,15 @@
 // A slow, plain account of the spec. It uses the package's records, but none of its logic.
 
-import collapse { Cell, Pin, Placement, Rotation, Side, Tile }
+import collapse { Cell, Network, Pin, Placement, Rotation, Side, Tile }
 
-pub data Case { tiles: List<Tile>, width: Int, height: Int, layers: Int = 1, pins: List<Pin> = [] }
+pub data Case {
+  tiles: List<Tile>,
+  width: Int,
+  height: Int,
+  layers: Int = 1,
+  pins: List<Pin> = [],
+  networks: List<Network> = [],
+}
 
 // For each way to set a cube down, where its north, east, south, west, up and down sides face.
 const orientations: List<List<Side>> = spin_and_tip()
@@ -60,14 +67,50 @@ fn Case.last_fits(self, placed: [Placement], cell: Cell) -> Bool {
 
 pub fn Case.accepts(self, placed: [Placement]) -> Bool {
   cells = @cells()
-  placed.size == cells.size and every at, cell in cells {
-    @options(cell).has(placed[at]) and @last_fits(placed[..at + 1], cell)
+  placed.size == cells.size
+    and every at, cell in cells {
+      @options(cell).has(placed[at]) and @last_fits(placed[..at + 1], cell)
+    }
+    and @joins_networks(placed)
+}
+
+// Which way a neighbor is, which of its sides faces back, and how far it is along x, y and z.
+const steps: List<(Side, Side, Int, Int, Int)> = [
+  (:east, :west, 1, 0, 0),
+  (:west, :east, -1, 0, 0),
+  (:south, :north, 0, 1, 0),
+  (:north, :south, 0, -1, 0),
+  (:up, :down, 0, 0, 1),
+  (:down, :up, 0, 0, -1),
+]
+
+fn Case.joins_networks(self, placed: [Placement]) -> Bool {
+  @networks.all(network => @can_walk_all(network, placed))
+}
+
+// Walks from one of a network's cells, and says whether that visits them all.
+fn Case.can_walk_all(self, network: Network, placed: [Placement]) -> Bool {
+  var unvisited = Map<Cell, Placement>()
+  for at, cell in @cells() {
+    if Side.all.any(way => network.has(@label(placed[at], way).0)) { unvisited[cell] = placed[at] }
   }
+
+  var waiting = unvisited.keys().first_items(1).map(cell => cell)
+  while waiting.pop() is some(cell) {
+    placement = unvisited.swap_remove(cell) else continue
+    for (way, _, dx, dy, dz) in steps {
+      if network.has(@label(placement, way).0) {
+        waiting.push(Cell { x: cell.x + dx, y: cell.y + dy, z: cell.z + dz })
+      }
+    }
+  }
+
+  unvisited.is_empty()
 }
 
 // Tries every tile in every cell.
 pub fn Case.can_be_filled(self, placed: [Placement] = []) -> Bool {
-  cell = @cells().get(placed.size) else return true
+  cell = @cells().get(placed.size) else return @joins_networks(placed)
   for option in @options(cell) {
     next = placed + [option]
     if @last_fits(next, cell) and @can_be_filled(next) { return true }
@@ -79,15 +122,6 @@ pub fn Case.can_be_filled(self, placed: [Placement] = []) -> Bool {
 // Each cell's options, once those that fit none of some neighbor's have all been removed.
 pub fn Case.choices(self) -> List<List<Placement>> {
   cells = @cells()
-  steps: List<(Side, Side, Int, Int, Int)> = [
-    (:east, :west, 1, 0, 0),
-    (:west, :east, -1, 0, 0),
-    (:south, :north, 0, 1, 0),
-    (:north, :south, 0, -1, 0),
-    (:up, :down, 0, 0, 1),
-    (:down, :up, 0, 0, -1),
-  ]
-
   var choices = cells.map(cell => @options(cell))
   loop {
     before = copy choices
