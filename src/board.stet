@@ -5,6 +5,7 @@ import ./adjacency { Adjacency }
 import ./choices { Choices, is_narrowed }
 import ./consistency { are_allowed, is_consistent, is_passed_on, is_passed_to }
 import ./consistency
+import ./lookout { Lookout }
 import ./piece_set
 import ./puzzle { Puzzle }
 import ./ranking { Order }
@@ -17,6 +18,8 @@ pub type Board {
   adjacency: Adjacency,
   // The cells whose losses haven't been passed on yet.
   changed: CellQueue,
+  // One for each of the puzzle's networks.
+  lookouts: List<Lookout>,
 }
   claim @adjacency.joins_just_what_fits(@puzzle.tileset.pieces.value)
   claim are_allowed(@puzzle, @choices.sets())
@@ -68,7 +71,8 @@ pub fn Board.new(take puzzle: Puzzle, order: Order) -> Board {
   }
 
   adjacency = Adjacency(pieces)
-  Board { puzzle, choices, adjacency, changed }
+  lookouts = puzzle.networks.map(network => Lookout(network, pieces))
+  Board { puzzle, choices, adjacency, changed, lookouts }
 }
 
 // Leaves a cell with just this piece.
@@ -116,8 +120,31 @@ internal fn Board.rule_out(edit self, cell: Size, piece: Size) {
   _ = @narrow(cell, others)
 }
 
-// Passes on every loss. If that leaves some cell with no choices, it stops and returns false.
+// Passes on every loss, and takes stranded cells off their networks. If that leaves some cell with
+// no choices, it stops and returns false.
 pub fn Board.propagate(edit self) -> Bool {
+  while @pass_on_losses() {
+    if not @drop_stranded() { return true }
+  }
+
+  false
+}
+
+// Takes the cells that can't be joined to a network off it. Returns true if any lost a choice.
+fn Board.drop_stranded(edit self) -> Bool {
+  for at in 0..@lookouts.size {
+    var has_lost = false
+    for cell in @lookouts[at].find_stranded(@puzzle.shape, @choices) {
+      if @narrow(cell, @lookouts[at].off) { has_lost = true }
+    }
+
+    if has_lost { return true }
+  }
+
+  false
+}
+
+fn Board.pass_on_losses(edit self) -> Bool {
   claim never panics
   claim @follows(old self)
 
@@ -225,6 +252,7 @@ internal fn Board.restore(edit self, mark: Size) {
 
   @choices.restore(mark)
   @changed.clear()
+  for edit lookout in @lookouts { lookout.note_restore(@choices) }
 }
 
 // Has `choices.next_cell` look only in this region.

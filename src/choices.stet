@@ -277,6 +277,11 @@ fn narrow_word(edit words: [u64], edit losses: List<Loss>, at: Size, kept: u64) 
 // Names this moment, for `restore`.
 pub fn Choices.mark(self) -> Size { @losses.size }
 
+// Lists the cells that have lost choices since the mark was taken, some of them more than once.
+pub fn Choices.changed_since(self, mark: Size) -> List<Size> {
+  @losses[mark..].map(loss => Size(loss.at / @stride))
+}
+
 // Gives back every choice that was removed since the mark was taken.
 pub fn Choices.restore(edit self, mark: Size) {
   require mark <= @mark()

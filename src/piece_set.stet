@@ -74,6 +74,17 @@ pub fn remove_all(edit set: [u64], other: [u64]) {
   }
 }
 
+// Whether some piece is in both.
+pub fn overlap(set: [u64], other: [u64]) -> Bool {
+  require set.size == other.size
+
+  for at in 0..set.size {
+    if set[at] & other[at] != 0 { return true }
+  }
+
+  false
+}
+
 pub fn count(set: [u64]) -> Size {
   claim result == size_of(set) and result <= set.size * 64
 

@@ -103,6 +103,9 @@ internal fn Shape.neighbor(self, index: Size, side: Side) -> Size? {
   @index_of(@cell_at(index).beside(side))
 }
 
+// Lists every position.
+internal fn Shape.indexes(self) -> List<Size> { List.filled_by(@cell_count, index => Size(index)) }
+
 // Lists every cell in reading order.
 pub fn Shape.cells(self) -> List<Cell> {
   claim never panics

@@ -33,3 +33,15 @@ pub fn rock() -> Placement { Placement { tile: "rock" } }
 
 // Two short corridors in a row, with rock between them.
 pub fn broken_row() -> List<Placement> { [end(:east), end(:west), rock(), end(:east), end(:west)] }
+
+pub fn pin_at(x: Int, y: Int, placement: Placement) -> Pin {
+  Pin { cell: Cell { x, y }, placement }
+}
+
+// A border of rock, with an entrance in one corner and an exit in the other.
+pub fn level(length: Int) -> List<Pin> {
+  last = length - 1
+  border = Shape(length, length).cells().filter(cell => cell.x % last == 0 or cell.y % last == 0)
+  border.map(cell => Pin { cell, placement: rock() })
+    + [pin_at(1, 1, end(:south)), pin_at(last - 1, last - 1, end(:north))]
+}

@@ -60,7 +60,13 @@ fn random_case(seed: Int) -> Case {
 }
 
 fn start(case: Case, order: Order = :most_constrained) -> Search {
-  Search(Tileset(case.tiles), Shape(case.width, case.height, case.layers), case.pins, order)
+  Search(
+    Tileset(case.tiles),
+    Shape(case.width, case.height, case.layers),
+    case.pins,
+    order,
+    case.networks,
+  )
 }
 
 test "a grid is filled correctly if it can be, and otherwise there's a contradiction" {
@@ -308,4 +314,65 @@ fn check_steps(take case: Case, take search: Search, order: Order, seed: Int) ->
   }
 
   panic("case {seed} has more guesses than cells")
+}
+
+// Has one or two networks, which may share a label. Brute force has to try every arrangement before
+// it can say that none is joined, so the grid is cut down to nine cells.
+fn network_case(seed: Int) -> Case {
+  var rng = random.new(seed), case = random_case(seed)
+  while case.cells().size > 9 {
+    if case.layers > 2 {
+      case.layers -= 1
+    } else if case.height > 3 {
+      case.height -= 1
+    } else {
+      case.width -= 1
+    }
+  }
+
+  cells = case.cells()
+  case.pins.retain(pin => cells.has(pin.cell))
+  labels = Set.of(case.tiles.flat_map(tile => [tile.north, tile.east, tile.up])).keys()
+  networks = List.filled_by(rng.between(1, 2), _ => {
+    Set.of(List.filled_by(rng.between(1, 2), _ => labels[rng.below(labels.size)]))
+  })
+
+  Case { ..case, networks }
+}
+
+test "with networks too, there's a contradiction just if brute force finds no arrangement" {
+  set_time_limit(120s)
+  order = each(Order.all)
+  var filled = 0, ruled_out_by_networks = 0
+  for seed in 0..2000 {
+    case = network_case(seed)
+    match run(start(case, order), seed) {
+      :filled(grid) => {
+        expect case.accepts(grid.placements())
+        filled += 1
+      }
+      :contradiction => {
+        expect not case.can_be_filled()
+        if run(start(Case { ..case, networks: [] }), seed) is :filled(_) {
+          ruled_out_by_networks += 1
+        }
+      }
+      :paused(_) => panic("case {seed} is too small to take so long")
+    }
+  }
+
+  expect filled > 300 and ruled_out_by_networks > 100
+}
+
+test "a repaint keeps a grid's networks joined, if it can" {
+  set_time_limit(120s)
+  order = each(Order.all)
+  var filled = 0, contradictions = 0
+  for seed in 0..400 {
+    for is_filled in check_repaints(network_case(seed), seed, order) {
+      if is_filled { filled += 1 } else { contradictions += 1 }
+    }
+  }
+
+  expect filled > 200 and contradictions > 40
 }

@@ -1,0 +1,120 @@
+import collapse { Cell, Grid, Order, Outcome, Pin, Placement, Search, Shape, Tile, Tileset }
+import ./dungeon { corridors, dungeon, end, facing, level, lines, network, pin_at, rock, tile }
+import ./helpers { fill, run, run_in_slices }
+import ./model { Case }
+
+fn start(case: Case, order: Order) -> Search {
+  shape = Shape(case.width, case.height, case.layers)
+  Search(Tileset(case.tiles), shape, case.pins, order, case.networks)
+}
+
+// Fills a case, and has the model check the answer.
+fn checked_fill(case: Case, order: Order, seed: Int, steps: Size = 100_000) -> Grid {
+  :filled(grid) = run(start(case, order), seed, steps) else panic("seed {seed} wasn't filled")
+  expect case.accepts(grid.placements())
+  grid
+}
+
+fn square_dungeon(length: Int, pins: [Pin]) -> Case {
+  Case { tiles: dungeon(), width: length, height: length, pins, networks: corridors() }
+}
+
+fn corridor_count(grid: Grid) -> Int { grid.placements().count(each => each.tile != "rock") }
+
+test "a level is joined, and isn't left as rock" {
+  (case, order) = (square_dungeon(30, level(30)), each(Order.all))
+  var total = 0
+  for seed in 1..=20 { total += corridor_count(checked_fill(case, order, seed)) }
+  expect total >= 20 * 300
+}
+
+test "a level of 100 is joined" {
+  set_time_limit(120s)
+  search = start(square_dungeon(100, level(100)), :most_constrained)
+  expect run(search, each(1..=20), 200_000) is :filled(_)
+}
+
+// A level with a wall down the middle, which has this at one spot.
+fn parted_level(gate: Placement) -> Case {
+  wall = List.filled_by(30, y => pin_at(15, y, if y == 10 { gate } else { rock() }))
+  square_dungeon(30, level(30) + wall)
+}
+
+test "a wall between the entrance and the exit is a contradiction, unless it has a gate" {
+  (order, seed) = (each(Order.all), each(1..=20))
+  expect run(start(parted_level(rock()), order), seed, 1000) is :contradiction
+  _ = checked_fill(parted_level(facing("corridor straight", :east)), order, seed)
+}
+
+fn level_with_river() -> Case {
+  bridge = Tile {
+    ..tile("bridge", 1.0),
+    north: "corridor",
+    south: "corridor",
+    east: "river",
+    west: "river",
+  }
+
+  springs = [pin_at(28, 1, facing("river end", :south)), pin_at(1, 28, facing("river end", :north))]
+  Case {
+    ..square_dungeon(30, level(30) + springs),
+    tiles: dungeon() + lines("river", 1.0, 1.0) + [bridge],
+    networks: corridors() + [network(["river"])],
+  }
+}
+
+test "corridors and a river that have to cross are both joined" {
+  _ = checked_fill(level_with_river(), each(Order.all), each(1..=20))
+}
+
+test "pausing makes no difference to a joined grid" {
+  (search, seed) = (start(level_with_river(), each(Order.all)), each(1..=5))
+  expect run_in_slices(search, seed, 1) is :filled(grid)
+    and grid.placements() == fill(search, seed).placements()
+}
+
+fn three_floors(labels: [Str]) -> Case {
+  stairs = [
+    Tile { ..tile("foot", 0.3), north: "corridor", up: "stairs" },
+    Tile { ..tile("head", 0.3), north: "corridor", down: "stairs" },
+  ]
+
+  exit = Pin { cell: Cell { x: 8, y: 8, z: 2 }, placement: end(:north) }
+  Case {
+    ..square_dungeon(10, [pin_at(1, 1, end(:south)), exit]),
+    tiles: dungeon() + stairs,
+    layers: 3,
+    networks: [network(labels)],
+  }
+}
+
+test "floors are joined by stairs, if those are on the network" {
+  seed = each(1..=20)
+  _ = checked_fill(three_floors(["corridor", "stairs"]), :most_constrained, seed)
+  for order in Order.all {
+    expect run(start(three_floors(["corridor"]), order), seed, 1000) is :contradiction
+  }
+}
+
+test "a repaint never cuts a corridor that runs through its area" {
+  (case, order, seed) = (square_dungeon(30, level(30)), each(Order.all), each(1..=20))
+  before = checked_fill(case, order, seed)
+  area = before.shape().cells_between(Cell { x: 10, y: 0 }, Cell { x: 13, y: 29 })
+  after = fill(Search.repaint(before, area, order: order), seed + 1)
+  expect case.accepts(after.placements()) and after.placements() != before.placements()
+}
+
+test "a yard with one corridor in is ruled out" {
+  tiles = dungeon()[..3].map(each => Tile { ..each, weight: 1.0 })
+  wall = Shape(30, 30)
+    .cells_between(Cell { x: 12, y: 12 }, Cell { x: 16, y: 16 })
+    .filter(cell => cell.x is (12 | 16) or cell.y is (12 | 16))
+  gate = Placement { tile: "corridor straight" }
+  pins = wall.map(cell => Pin {
+    cell,
+    placement: if cell == Cell { x: 13, y: 12 } { gate } else { rock() },
+  })
+
+  search = start(Case { ..square_dungeon(30, pins), tiles }, each(Order.all))
+  expect run(search, each(1..=20)) is :contradiction
+}
