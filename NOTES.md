@@ -22,17 +22,17 @@ There are none.
 - A grid keeps its networks through every repaint, which may add more. It lists each once, in the order that they were first given. Networks are optional when loading, and a loaded grid has just those that I pass.
 - A network is refused if it has no labels, or has one that no tile has, which the refusal names. A tile of weight 0 counts, and so does the label "" of a side that's left out.
 - Loading refuses a grid in which a network isn't joined. It names the first such network, and the first cell on it, in reading order, that can't reach the first cell on it.
-- Weights still guide the picks when there are networks. A network isn't joined by leaving the map nearly empty.
+- Weights still guide the picks when there are networks. If a guess cuts more than half of the open cells off from a network, the search starts afresh, up to 16 times, so that the map isn't left nearly empty.
 - If pins and cells outside a repainted area bar every route between two such cells on a network, the contradiction comes quickly. So it does for a walled-off spot whose sides nothing fits, with networks as without. No limit is promised for other hard cases.
 - Most constrained first is the default order, and the sweep is for those who ask.
 - A spot is walled off when pins, cells outside a repainted area and the grid's edge part it from all the other open cells. The steps spent on ruling it out don't multiply with the ways to fill the rest. No limit is promised for a spot that isn't walled off, or that's slow to rule out even alone.
 - A later version may give another grid for the same random numbers. To keep a grid, save it.
 - The costs of a repaint and of a large jigsaw, as README.md gives them, are acceptable.
 - The most constrained cell is the one with the fewest choices, counting each rotation, whatever their weights. A tie goes to the first in reading order.
-- A step settles one cell, backs up, moves on to another region or ends the search, so a run of no steps always pauses. Its time isn't fixed, since it may remove choices all over the grid.
-- Backing up rules out every choice that shows the cell's neighbors the same labels as the guess did. So more pictures of a tile don't multiply the arrangements to try.
+- A step settles one cell, backs up, starts afresh, moves on to another region or ends the search, so a run of no steps always pauses. Its time isn't fixed, since it may remove choices all over the grid.
+- Backing up rules out every choice that shows the cell's neighbors the same labels as the guess did, and is on the same networks. So more pictures of a tile don't multiply the arrangements to try.
 - After repeated dead ends, one step takes back many guesses, so a paused search may have fewer settled cells than it did earlier.
-- Once a dead end finds half of the steps wasted, a search with several walled-off regions starts them again, one at a time and smallest first. The order then applies within a region. A filled region stays filled, and one that stalls starts again later with more steps.
+- Once a dead end finds half of the steps wasted, a search with several walled-off regions starts them again, one at a time and smallest first. The order then applies within a region. A filled region stays filled, and one that stalls starts again later with more steps. With networks, a turn only shows that its region can be filled, and once all have passed, the search starts again on the whole grid.
 - One random number is used for each guess.
 - A pin is refused if it's outside the grid, names an unknown tile or a rotation that isn't allowed, or disagrees with what its cell already has to hold. Pins that just don't fit their surroundings give a contradiction.
 - A tile is refused if its name is repeated, its weight is negative or not finite, or it has no rotations. A rotation that's listed twice counts once, but rotations with the same labels stay distinct, since their pictures may differ.

@@ -20,6 +20,9 @@ pub type Board {
   changed: CellQueue,
   // One for each of the puzzle's networks.
   lookouts: List<Lookout>,
+  open_count: Size,
+  // Whether the last `propagate` took most of the open cells off a network in one go.
+  pub readonly is_shut_in: Bool = false,
 }
   claim @adjacency.joins_just_what_fits(@puzzle.tileset.pieces.value)
   claim are_allowed(@puzzle, @choices.sets())
@@ -72,7 +75,8 @@ pub fn Board.new(take puzzle: Puzzle, order: Order) -> Board {
 
   adjacency = Adjacency(pieces)
   lookouts = puzzle.networks.map(network => Lookout(network, pieces))
-  Board { puzzle, choices, adjacency, changed, lookouts }
+  open_count = puzzle.demands.count(demand => demand is :open)
+  Board { puzzle, choices, adjacency, changed, lookouts, open_count }
 }
 
 // Leaves a cell with just this piece.
@@ -123,6 +127,7 @@ internal fn Board.rule_out(edit self, cell: Size, piece: Size) {
 // Passes on every loss, and takes stranded cells off their networks. If that leaves some cell with
 // no choices, it stops and returns false.
 pub fn Board.propagate(edit self) -> Bool {
+  @is_shut_in = false
   while @pass_on_losses() {
     if not @drop_stranded() { return true }
   }
@@ -133,8 +138,11 @@ pub fn Board.propagate(edit self) -> Bool {
 // Takes the cells that can't be joined to a network off it. Returns true if any lost a choice.
 fn Board.drop_stranded(edit self) -> Bool {
   for at in 0..@lookouts.size {
+    stranded = @lookouts[at].find_stranded(@puzzle.shape, @choices)
+    if stranded.size > @open_count / 2 { @is_shut_in = true }
+
     var has_lost = false
-    for cell in @lookouts[at].find_stranded(@puzzle.shape, @choices) {
+    for cell in stranded {
       if @narrow(cell, @lookouts[at].off) { has_lost = true }
     }
 

@@ -18,6 +18,11 @@ import ./tiles { Placement, Tileset }
 // `mark` names the board as it was just before the guess.
 type Guess { cell: Size, piece: Size, mark: Size }
 
+// A network that closes on itself early leaves the rest of the map empty, so the search starts
+// afresh. It can't do that for ever, since the tiles may allow nothing better. Corridors that can
+// run off the edge close early on about half of the tries.
+const max_fresh_starts = 16
+
 // A search that hasn't ended. It's an ordinary value, so a copy can go on with other random
 // numbers.
 pub type Search {
@@ -26,6 +31,7 @@ pub type Search {
   guesses: List<Guess> = [],
   patience: Patience = Patience(),
   schedule: Schedule = Schedule(),
+  fresh_starts: Size = 0,
 }
   claim keeps_a_solution(@board.puzzle, unguessed(@board, @guesses))
   claim loses_no_solution(@board, @guesses)
@@ -214,8 +220,8 @@ pub fn Search.repaint(
 }
 
 // Takes at most this many steps. A step removes the choices that no longer fit, and then settles a
-// cell, backs up, moves on to another region or ends the search. Each call of `next_random` should
-// return 64 random bits.
+// cell, backs up, starts afresh, moves on to another region or ends the search. Each call of
+// `next_random` should return 64 random bits.
 pub fn Search.run(take self, steps: Size, next_random: fn() -> u64) -> Outcome {
   // Only its count of dead ends could overflow, after 2^56 of them.
   claim never panics except [Patience.note_dead_end]
@@ -241,6 +247,10 @@ pub fn Search.run(take self, steps: Size, next_random: fn() -> u64) -> Outcome {
       } else {
         @back_up()
       }
+    } else if @should_start_afresh() {
+      @fresh_starts += 1
+      @retreat_to(0)
+      @patience = Patience()
     } else if @board.choices.next_cell() is some(cell) {
       @guess(cell, next_random())
     } else if @board.choices.focus is :part(_) {
@@ -299,6 +309,13 @@ fn Search.is_filled_with_a_break(self) -> Bool {
     and @board.choices.focus is :whole_grid
     and @board.choices.next_cell() is none
     and @board.puzzle.find_break(@settled_pieces()) is not none
+}
+
+fn Search.should_start_afresh(self) -> Bool {
+  @board.is_shut_in
+    and @fresh_starts < max_fresh_starts
+    and not @guesses.is_empty()
+    and @board.choices.focus is :whole_grid
 }
 
 fn Search.guess(edit self, cell: Size, random: u64) {

@@ -28,6 +28,17 @@ test "a level is joined, and isn't left as rock" {
   expect total >= 20 * 300
 }
 
+test "nor is a dungeon with no exit, or no pins at all" {
+  case = square_dungeon(30, each([], [pin_at(1, 1, end(:south))]))
+  expect corridor_count(checked_fill(case, each(Order.all), each(1..=20))) >= 150
+}
+
+test "a network that can only be small is still filled" {
+  tiles = dungeon().filter(each => each.name is ("rock" | "corridor end"))
+  case = Case { ..square_dungeon(30, []), tiles }
+  expect corridor_count(checked_fill(case, each(Order.all), each(1..=5), 9 * 900)) <= 2
+}
+
 test "a level of 100 is joined" {
   set_time_limit(120s)
   search = start(square_dungeon(100, level(100)), :most_constrained)
