@@ -74,7 +74,7 @@ pub fn Board.new(take puzzle: Puzzle, order: Order) -> Board {
   }
 
   adjacency = Adjacency(pieces)
-  lookouts = puzzle.networks.map(network => Lookout(network, pieces))
+  lookouts = puzzle.networks.map(network => Lookout(puzzle.piece_exits(network)))
   open_count = puzzle.demands.count(demand => demand is :open)
   Board { puzzle, choices, adjacency, changed, lookouts, open_count }
 }

@@ -278,7 +278,11 @@ fn narrow_word(edit words: [u64], edit losses: List<Loss>, at: Size, kept: u64) 
 pub fn Choices.mark(self) -> Size { @losses.size }
 
 // Lists the cells that have lost choices since the mark was taken, some of them more than once.
-pub fn Choices.changed_since(self, mark: Size) -> List<Size> {
+internal fn Choices.changed_since(self, mark: Size) -> List<Size> {
+  proved require mark <= @mark()
+  claim never panics
+  claim every cell in result { cell < @sets().size }
+
   @losses[mark..].map(loss => Size(loss.at / @stride))
 }
 

@@ -52,6 +52,23 @@ pub spec fn is_joined(shape: Shape, layout: [Exits]) -> Bool {
   }
 }
 
+// The layout of the pieces that are placed, given the exits that each of a tileset's pieces has.
+pub spec fn layout_of(piece_exits: [Exits], placed: [Size]) -> List<Exits> {
+  opaque
+
+  require every piece in placed { piece < piece_exits.size }
+  claim result.size == placed.size
+  claim every cell, exits in result { exits == piece_exits[placed[cell]] }
+
+  placed.map(piece => piece_exits[piece])
+}
+
+pub spec fn is_joined_by(shape: Shape, piece_exits: [Exits], placed: [Size]) -> Bool {
+  placed.size == shape.cell_count
+    and (every piece in placed { piece < piece_exits.size })
+    and is_joined(shape, layout_of(piece_exits, placed))
+}
+
 // Whether no link leads out of a group of cells.
 pub spec fn is_closed(shape: Shape, layout: [Exits], is_inside: fn(Size) -> Bool) -> Bool {
   every cell: Size {

@@ -251,10 +251,19 @@ pub fn Puzzle.find_misfit(self, pieces: [Size]) -> Size? {
   none
 }
 
+// Lists the exits that each of the tileset's pieces has.
+internal fn Puzzle.piece_exits(self, network: Network) -> List<Exits> {
+  claim never panics
+  claim result.size == @tileset.pieces.size
+  claim every piece, exits in result { exits == exits_of(network, @tileset.pieces[piece]) }
+
+  @tileset.pieces.value.map(piece => exits_of(network, piece))
+}
+
 // Returns the first network that isn't joined, if there is one, and its first stray cell.
 internal fn Puzzle.find_break(self, pieces: [Size]) -> (Network, Size)? {
   for network in @networks {
-    exits: List<Exits> = @tileset.pieces.value.map(piece => exits_of(network, piece))
+    exits = @piece_exits(network)
     if find_stray(@shape, pieces.map(piece => exits[piece])) is some(cell) {
       return (network, cell)
     }
