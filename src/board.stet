@@ -6,6 +6,7 @@ import ./choices { Choices, is_narrowed }
 import ./consistency { are_allowed, is_consistent, is_passed_on, is_passed_to }
 import ./consistency
 import ./lookout { Lookout }
+import ./network { exits_by_piece }
 import ./piece_set
 import ./puzzle { Puzzle }
 import ./ranking { Order }
@@ -31,6 +32,16 @@ pub type Board {
     @changed.items().has(cell) or is_passed_on(@puzzle, @choices.sets(), cell)
   }
   claim @changed.is_queued.size == @puzzle.demands.size
+  claim are_watching(@lookouts, @puzzle, @choices)
+
+spec fn are_watching(lookouts: [Lookout], puzzle: Puzzle, choices: Choices) -> Bool {
+  opaque
+
+  lookouts.size == puzzle.networks.size and every at, lookout in lookouts {
+    lookout.piece_exits == exits_by_piece(puzzle.tileset, puzzle.networks[at])
+      and lookout.suits(puzzle.shape, choices)
+  }
+}
 
 // Whether this is a later state of the same board, from which `earlier` can still be restored.
 pub spec fn Board.follows(self, earlier: Board) -> Bool {
@@ -74,7 +85,7 @@ pub fn Board.new(take puzzle: Puzzle, order: Order) -> Board {
   }
 
   adjacency = Adjacency(pieces)
-  lookouts = puzzle.networks.map(network => Lookout(puzzle.piece_exits(network)))
+  lookouts = puzzle.networks.map(network => Lookout(exits_by_piece(puzzle.tileset, network)))
   open_count = puzzle.demands.count(demand => demand is :open)
   Board { puzzle, choices, adjacency, changed, lookouts, open_count }
 }
@@ -127,32 +138,6 @@ internal fn Board.rule_out(edit self, cell: Size, piece: Size) {
 // Passes on every loss, and takes stranded cells off their networks. If that leaves some cell with
 // no choices, it stops and returns false.
 pub fn Board.propagate(edit self) -> Bool {
-  @is_shut_in = false
-  while @pass_on_losses() {
-    if not @drop_stranded() { return true }
-  }
-
-  false
-}
-
-// Takes the cells that can't be joined to a network off it. Returns true if any lost a choice.
-fn Board.drop_stranded(edit self) -> Bool {
-  for at in 0..@lookouts.size {
-    stranded = @lookouts[at].find_stranded(@puzzle.shape, @choices)
-    if stranded.size > @open_count / 2 { @is_shut_in = true }
-
-    var has_lost = false
-    for cell in stranded {
-      if @narrow(cell, @lookouts[at].off) { has_lost = true }
-    }
-
-    if has_lost { return true }
-  }
-
-  false
-}
-
-fn Board.pass_on_losses(edit self) -> Bool {
   claim never panics
   claim @follows(old self)
 
@@ -165,11 +150,102 @@ fn Board.pass_on_losses(edit self) -> Bool {
   // And nothing is left that doesn't fit.
   claim if result { is_consistent(@puzzle, @choices.sets()) }
 
+  @is_shut_in = false
+  while @pass_on_losses() {
+    decreases @choices.total()
+    invariant @follows(old self) and @keeps_solutions(old self)
+
+    if not @drop_stranded() { return true }
+  }
+
+  false
+}
+
+// Takes the cells that can't be joined to a network off it. Returns true if any lost a choice.
+fn Board.drop_stranded(edit self) -> Bool {
+  claim never panics
+  claim @follows(old self) and @keeps_solutions(old self) and @has_shrunk_if(result, old self)
+
+  for at in 0..@lookouts.size {
+    invariant @follows(old self)
+      and @has_shrunk_if(false, old self)
+      and @lookouts.size == old @lookouts.size
+
+    stranded = @lookouts[at].find_stranded(@puzzle.shape, @choices)
+    if stranded.size > @open_count / 2 { @is_shut_in = true }
+
+    prove every placed: List<Size> {
+      if @puzzle.is_solved_by(placed) and @choices.admits(placed) {
+        every cell in stranded {
+          cell < placed.size and piece_set.has(@lookouts[at].off, placed[cell])
+        }
+      }
+    }
+
+    if @take_off(stranded, at) { return true }
+  }
+
+  false
+}
+
+// Takes these cells off the network that this lookout watches. Returns true if any lost a choice.
+fn Board.take_off(edit self, cells: [Size], lookout: Size) -> Bool {
+  proved require lookout < @lookouts.size
+    and every cell in cells { cell < @puzzle.shape.cell_count }
+  spec off = (old @lookouts)[lookout].off
+  claim never panics
+  claim @follows(old self)
+    and @has_shrunk_if(result, old self)
+    and identical(@lookouts, old @lookouts)
+  claim every placed: List<Size> {
+    if (old @choices).admits(placed)
+        and every cell in cells { cell < placed.size and piece_set.has(off, placed[cell]) } {
+      @choices.admits(placed)
+    }
+  }
+
+  var has_lost = false
+  for cell in cells {
+    invariant @follows(old self)
+      and @has_shrunk_if(has_lost, old self)
+      and identical(@lookouts, old @lookouts)
+    invariant every placed: List<Size> {
+      if (old @choices).admits(placed)
+          and every each in cells { each < placed.size and piece_set.has(off, placed[each]) } {
+        @choices.admits(placed)
+      }
+    }
+
+    if @narrow(cell, @lookouts[lookout].off) { has_lost = true }
+  }
+
+  has_lost
+}
+
+spec fn Board.has_shrunk_if(self, has_lost: Bool, earlier: Board) -> Bool {
+  if has_lost {
+    @choices.total() < earlier.choices.total()
+  } else {
+    @choices.total() == earlier.choices.total() and @choices.sets() == earlier.choices.sets()
+  }
+}
+
+fn Board.pass_on_losses(edit self) -> Bool {
+  claim never panics
+  claim @follows(old self) and @keeps_solutions(old self)
+  claim @choices.total() <= old @choices.total()
+  claim every placed: List<Size> {
+    if @puzzle.is_solved_by(placed) and @choices.admits(placed) { result }
+  }
+
+  claim if result { is_consistent(@puzzle, @choices.sets()) }
+
   var pieces = piece_set.empty(@puzzle.tileset.pieces.size), fitting = copy pieces
 
   // A cell stays in the queue until all its neighbors have heard from it.
   while @changed.first() is some(cell) {
     decreases (@choices.total(), @changed.items().size)
+    invariant @choices.total() <= old @choices.total()
     invariant @follows(old self) and @keeps_solutions(old self)
 
     if @is_dead_end(cell) { return false }
@@ -260,7 +336,19 @@ internal fn Board.restore(edit self, mark: Size) {
 
   @choices.restore(mark)
   @changed.clear()
-  for edit lookout in @lookouts { lookout.note_restore(@choices) }
+  for at in 0..@lookouts.size {
+    invariant @lookouts.size == old @lookouts.size
+    invariant every each, lookout in @lookouts {
+      if each < at {
+        lookout.piece_exits == (old @lookouts)[each].piece_exits
+          and lookout.suits(@puzzle.shape, @choices)
+      } else {
+        identical(lookout, (old @lookouts)[each])
+      }
+    }
+
+    @lookouts[at].note_restore(@choices)
+  }
 }
 
 // Has `choices.next_cell` look only in this region.
@@ -279,7 +367,7 @@ fn Board.narrow(edit self, cell: Size, kept: [u64]) -> Bool {
   claim never panics
   claim @follows(old self) and (old @changed).items().is_prefix_of(@changed.items())
   claim is_narrowed(@choices.sets(), old @choices.sets(), cell, kept)
-  claim @only_queues_losses(old self)
+  claim @only_queues_losses(old self) and @has_shrunk_if(result, old self)
 
   has_lost = @choices.narrow(cell, kept)
   proof consistency.narrowing_is_local(@puzzle, @choices.sets(), old @choices.sets(), cell, kept)

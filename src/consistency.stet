@@ -89,12 +89,14 @@ pub proof fn alike_pieces_fail(puzzle: Puzzle, sets: [List<u64>], cell: Size, pi
   }
 }
 
-// Once every loss is passed on and no cell has two choices, the ones that are left solve the
-// puzzle.
-pub proof fn last_choices_solve(puzzle: Puzzle, sets: [List<u64>], pieces: [Size]) {
+// Once every loss is passed on and no cell has two choices, the ones that are left fit together.
+pub proof fn last_choices_fit(puzzle: Puzzle, sets: [List<u64>], pieces: [Size]) {
   require is_consistent(puzzle, sets) and every set in sets { piece_set.size_of(set) <= 1 }
   require pieces.size == sets.size and are_among(pieces, sets)
-  claim puzzle.is_solved_by(pieces)
+  claim puzzle.is_fitted_by(pieces)
+  claim every other: List<Size> {
+    if other.size == pieces.size and are_among(other, sets) { other == pieces }
+  }
 
   prove every cell, set in sets {
     every piece: Size { not (piece_set.has(set, piece) and piece != pieces[cell]) }
@@ -133,11 +135,12 @@ pub spec fn grafted(pieces: [Size], sets: [List<u64>], region: Region) -> List<S
   })
 }
 
-// Once a walled-off region is filled, that filling can take the place of any solution's own.
+// Once a walled-off region is filled, that filling can take the place of any solution's own, unless
+// there are networks.
 pub proof fn graft_solves(puzzle: Puzzle, sets: [List<u64>], region: Region, pieces: [Size]) {
   require is_consistent(puzzle, sets) and region.is_walled_off(puzzle)
   require every cell, set in sets { not region.has(cell) or piece_set.size_of(set) <= 1 }
-  require puzzle.is_solved_by(pieces)
+  require puzzle.is_solved_by(pieces) and puzzle.networks.is_empty()
   claim puzzle.is_solved_by(grafted(pieces, sets, region))
   claim every cell, piece in grafted(pieces, sets, region) {
     if region.has(cell) { piece_set.has(sets[cell], piece) }

@@ -1,13 +1,14 @@
 // A finished arrangement.
 
-import ./network { Network }
-import ./puzzle { Demand, Pin, Puzzle, SetupError }
+import ./network { Network, exits_by_piece, is_joined_by }
+import ./puzzle { Demand, Pin, Puzzle, SetupError, are_usable, merged }
 import ./space { Cell, Shape, Side, reads_before }
 import ./space
 import ./tiles { Placement, Tileset }
 
 pub type Grid { internal readonly puzzle: Puzzle, internal readonly pieces: List<Size> }
-  // Touching sides match, and every pinned or kept cell holds what it has to.
+  // Touching sides match, the networks are joined, and every pinned or kept cell holds what it has
+  // to.
   claim @puzzle.is_solved_by(@pieces)
 
 // The search is proved to pass this check, which stays for builds that skip the proofs.
@@ -35,15 +36,19 @@ pub fn Grid.of(
 ) -> Grid fails SetupError {
   claim never panics
 
-  // It's accepted if its tiles are in the tileset and fit together, and hold the pins.
+  // It's accepted if its tiles are in the tileset and fit together, hold the pins and join the
+  // networks.
   claim succeeds
     == (fit_together(tileset, shape, placements)
+      and are_usable(networks, tileset)
+      and join_together(tileset, shape, placements, merged([], networks))
       and every pin in pins { holds(shape, placements, pin) })
 
   claim if succeeds {
     identical(result.puzzle.tileset, tileset)
       and result.shape() == shape
       and result.placements() == placements
+      and identical(result.networks(), merged([], networks))
   }
 
   claim if succeeds {
@@ -58,6 +63,8 @@ pub fn Grid.of(
   var puzzle = Puzzle(tileset, shape).reopened(pieces, [])
   puzzle.add_pins(pins)
   puzzle.add_networks(networks)
+  prove pieces == numbers_of(tileset, placements)
+  prove puzzle.is_joined_by(pieces) == join_together(tileset, shape, placements, puzzle.networks)
   if puzzle.find_misfit(pieces) is some(cell) { fail :mismatch(shape.cell_at(cell)) }
   if puzzle.find_break(pieces) is some((network, cell)) {
     fail :not_joined(network, shape.cell_at(cell))
@@ -74,6 +81,22 @@ internal spec fn fit_together(tileset: Tileset, shape: Shape, placements: [Place
       }
     }
   }
+}
+
+internal spec fn join_together(
+  tileset: Tileset,
+  shape: Shape,
+  placements: [Placement],
+  networks: [Network],
+) -> Bool {
+  every network in networks {
+    is_joined_by(shape, exits_by_piece(tileset, network), numbers_of(tileset, placements))
+  }
+}
+
+// The pieces for some placements that are all in the tileset.
+internal spec fn numbers_of(tileset: Tileset, placements: [Placement]) -> List<Size> {
+  placements.map(placement => tileset.number_of(placement) else 0)
 }
 
 // Whether a list of placements, in reading order, has this pin's in its cell.
@@ -152,4 +175,10 @@ pub fn Grid.pins(self) -> List<Pin> {
 
 // Lists each network once, in the order that they were first given. That covers those from the
 // grid's fill or loading, and from every repaint that led to it.
-pub fn Grid.networks(self) -> List<Network> { @puzzle.networks }
+pub fn Grid.networks(self) -> List<Network> {
+  claim never panics
+  claim identical(result, @puzzle.networks)
+  claim every at, network in result { not result[..at].has(network) }
+
+  @puzzle.networks
+}

@@ -2,7 +2,7 @@
 
 import ./space { Shape, Side, per_side }
 import ./space
-import ./tiles { Piece }
+import ./tiles { Piece, Tileset }
 
 // A set of side labels, such as "corridor" and "stairs". A cell is on the network if any side of
 // its tile has one of them, and two cells are linked if the sides that touch have one.
@@ -15,7 +15,20 @@ pub fn exits_of(network: Network, piece: Piece) -> Exits {
   per_side(side => network.has(piece.labels[Int(side)].name))
 }
 
-pub fn is_on(exits: Exits) -> Bool { exits.has(true) }
+// Lists the exits that each of the tileset's pieces has.
+pub fn exits_by_piece(tileset: Tileset, network: Network) -> List<Exits> {
+  claim never panics
+  claim result.size == tileset.pieces.size
+  claim every piece, exits in result { exits == exits_of(network, tileset.pieces[piece]) }
+
+  tileset.pieces.value.map(piece => exits_of(network, piece))
+}
+
+pub fn is_on(exits: Exits) -> Bool {
+  claim result == any side: Side { exits[Int(side)] }
+
+  Side.all.any(side => exits[Int(side)])
+}
 
 // A `layout` has the exits of each cell, in reading order.
 pub spec fn are_linked(shape: Shape, layout: [Exits], cell: Size, other: Size) -> Bool {
@@ -280,4 +293,38 @@ proof fn routes_meet(shape: Shape, layout: [Exits], from: Size, to: Size, hub: S
   reaches_itself(shape, layout, to)
   no_route_crosses(shape, layout, cell => can_reach(shape, layout, cell, to), to, hub)
   no_route_crosses(shape, layout, cell => can_reach(shape, layout, cell, to), from, hub)
+}
+
+// Exits that face the grid's edge make no difference, so long as the same cells are on the network.
+pub proof fn edges_are_ignored(shape: Shape, layout: [Exits], changed: [Exits]) {
+  require is_joined(shape, layout) and changed.size == layout.size
+  require every cell, exits in layout {
+    is_on(changed[cell]) == is_on(exits) and every side: Side {
+      changed[cell][Int(side)] == exits[Int(side)] or shape.neighbor(cell, side) is none
+    }
+  }
+
+  claim is_joined(shape, changed)
+
+  prove every cell: Size {
+    every other: Size {
+      if are_linked(shape, layout, cell, other) { are_linked(shape, changed, cell, other) }
+    }
+  } by {
+    prove every side: Side {
+      if shape.neighbor(cell, side) == other { shape.neighbor(other, side.opposite()) == cell }
+    } by {
+      space.neighbor_leads_back(shape, cell, side)
+    }
+  }
+
+  prove every from: Size {
+    every to: Size {
+      every route: Route {
+        if route.leads(shape, layout, from, to) {
+          route.leads(shape, changed, from, to) and can_reach(shape, changed, from, to)
+        }
+      }
+    }
+  }
 }

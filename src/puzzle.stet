@@ -1,6 +1,9 @@
 // What a search is asked to do, and what counts as having done it.
 
-import ./network { Exits, Network, exits_of, find_stray, is_on }
+import ./network {
+  Network, edges_are_ignored, exits_by_piece, exits_of, find_stray, is_first_stray, is_joined_by,
+  is_on, layout_of,
+}
 import ./space { Cell, Shape, Side }
 import ./space
 import ./tiles { Placement, Tileset }
@@ -23,6 +26,9 @@ pub type Puzzle {
   claim every demand in @demands {
     if demand is (:pinned(piece) | :kept(piece)) { piece < @tileset.pieces.size }
   }
+  claim are_usable(@networks, @tileset)
+  // No network is listed twice.
+  claim every at, network in @networks { not @networks[..at].has(network) }
 
 pub type SetupError =
   | outside_grid(Cell)
@@ -64,7 +70,9 @@ internal fn Puzzle.reopened(self, pieces: [Size], area: [Cell]) -> Puzzle fails 
   claim never panics
   claim succeeds == every place in area { @shape.has(place) }
   claim if succeeds {
-    identical(result.tileset, @tileset) and result.shape == @shape
+    identical(result.tileset, @tileset)
+      and result.shape == @shape
+      and identical(result.networks, @networks)
   }
 
   claim if succeeds {
@@ -94,6 +102,7 @@ internal fn Puzzle.reopened(self, pieces: [Size], area: [Cell]) -> Puzzle fails 
 pub fn Puzzle.add_pins(edit self, pins: [Pin]) fails SetupError {
   claim never panics
   claim identical(@tileset, old @tileset) and @shape == old @shape
+  claim identical(@networks, old @networks)
   claim succeeds == (agree(pins) and every pin in pins { (old self).can_take(pin) })
   claim if succeeds {
     every pin: Pin { @has_pin(pin) == ((old self).has_pin(pin) or pins.has(pin)) }
@@ -132,7 +141,15 @@ pub fn Puzzle.add_pins(edit self, pins: [Pin]) fails SetupError {
 
 // Adds those that it doesn't have yet.
 pub fn Puzzle.add_networks(edit self, networks: [Network]) fails SetupError {
-  for network in networks {
+  claim never panics
+  claim identical(@tileset, old @tileset) and @shape == old @shape and @demands == old @demands
+  claim succeeds == are_usable(networks, @tileset)
+  claim if succeeds { identical(@networks, merged(old @networks, networks)) }
+
+  for at, network in networks {
+    invariant identical(@networks, merged(old @networks, networks[..at]))
+    invariant are_usable(networks[..at], @tileset)
+
     if network.is_empty() { fail :empty_network }
     for label in network {
       if not @tileset.has_label(label) { fail :unknown_label(label) }
@@ -140,6 +157,20 @@ pub fn Puzzle.add_networks(edit self, networks: [Network]) fails SetupError {
 
     @networks.push_unique(network)
   }
+}
+
+// Whether each network has some labels, and only ones that a tile has.
+pub spec fn are_usable(networks: [Network], tileset: Tileset) -> Bool {
+  every network in networks {
+    not network.is_empty() and every label in network { tileset.has_label(label) }
+  }
+}
+
+// The earlier networks, and then each added one that doesn't have the same labels as one before it.
+pub spec fn merged(earlier: [Network], added: [Network]) -> [Network] {
+  if added.size == 0 { return earlier }
+  rest = merged(earlier, added[..added.size - 1])
+  if rest.has(added[added.size - 1]) { rest } else { rest + [added[added.size - 1]] }
 }
 
 // Whether no cell is pinned to two different things.
@@ -178,8 +209,21 @@ pub fn Puzzle.allows(self, cell: Size, piece: Size) -> Bool {
   }
 }
 
-// A solution has an allowed piece for each cell, and all its touching sides match.
 pub spec fn Puzzle.is_solved_by(self, pieces: [Size]) -> Bool {
+  @is_fitted_by(pieces) and @is_joined_by(pieces)
+}
+
+// Whether every network is joined.
+pub spec fn Puzzle.is_joined_by(self, pieces: [Size]) -> Bool {
+  opaque
+
+  every network in @networks {
+    is_joined_by(@shape, exits_by_piece(@tileset, network), pieces)
+  }
+}
+
+// Whether each cell has an allowed piece, and all the touching sides match.
+pub spec fn Puzzle.is_fitted_by(self, pieces: [Size]) -> Bool {
   pieces.size == @shape.cell_count
     and (every cell, piece in pieces { @allows(cell, piece) })
     and every cell, piece in pieces {
@@ -210,6 +254,22 @@ pub proof fn alike_piece_solves(puzzle: Puzzle, pieces: [Size], cell: Size, piec
   require puzzle.is_solved_by(pieces) and cell < pieces.size
   require puzzle.allows(cell, piece) and puzzle.are_alike(cell, piece, pieces[cell])
   claim puzzle.is_solved_by(pieces.with_item_at(cell, piece))
+
+  spec swapped = pieces.with_item_at(cell, piece)
+  prove puzzle.is_fitted_by(swapped)
+  prove every network in puzzle.networks {
+    is_joined_by(puzzle.shape, exits_by_piece(puzzle.tileset, network), swapped)
+  } by {
+    spec exits = exits_by_piece(puzzle.tileset, network)
+    prove is_joined_by(puzzle.shape, exits, pieces)
+    prove is_on(exits[piece]) == is_on(exits[pieces[cell]])
+    prove every side: Side {
+      exits[piece][Int(side)] == exits[pieces[cell]][Int(side)]
+        or puzzle.shape.neighbor(cell, side) is none
+    }
+
+    edges_are_ignored(puzzle.shape, layout_of(exits, pieces), layout_of(exits, swapped))
+  }
 }
 
 spec fn Puzzle.matches_at(self, pieces: [Size], cell: Size, side: Side) -> Bool {
@@ -225,7 +285,7 @@ spec fn Puzzle.matches_at(self, pieces: [Size], cell: Size, side: Side) -> Bool 
 pub fn Puzzle.find_misfit(self, pieces: [Size]) -> Size? {
   require pieces.size == @shape.cell_count
   claim never panics
-  claim (result is none) == @is_solved_by(pieces)
+  claim (result is none) == @is_fitted_by(pieces)
 
   for cell, piece in pieces {
     invariant every earlier in 0..cell { @allows(earlier, pieces[earlier]) }
@@ -251,23 +311,35 @@ pub fn Puzzle.find_misfit(self, pieces: [Size]) -> Size? {
   none
 }
 
-// Lists the exits that each of the tileset's pieces has.
-internal fn Puzzle.piece_exits(self, network: Network) -> List<Exits> {
-  claim never panics
-  claim result.size == @tileset.pieces.size
-  claim every piece, exits in result { exits == exits_of(network, @tileset.pieces[piece]) }
-
-  @tileset.pieces.value.map(piece => exits_of(network, piece))
-}
-
 // Returns the first network that isn't joined, if there is one, and its first stray cell.
 internal fn Puzzle.find_break(self, pieces: [Size]) -> (Network, Size)? {
-  for network in @networks {
-    exits = @piece_exits(network)
-    if find_stray(@shape, pieces.map(piece => exits[piece])) is some(cell) {
-      return (network, cell)
+  proved require pieces.size == @shape.cell_count
+  proved require every piece in pieces { piece < @tileset.pieces.size }
+  claim never panics
+  claim terminates
+  claim (result is none) == @is_joined_by(pieces)
+  claim if result is some((network, cell)) { @is_first_break(pieces, network, cell) }
+
+  for at, network in @networks {
+    invariant every earlier in 0..at {
+      is_joined_by(@shape, exits_by_piece(@tileset, @networks[earlier]), pieces)
     }
+
+    exits = exits_by_piece(@tileset, network)
+    layout = pieces.map(piece => exits[piece])
+    prove layout == layout_of(exits, pieces)
+    if find_stray(@shape, layout) is some(cell) { return (network, cell) }
   }
 
   none
+}
+
+pub spec fn Puzzle.is_first_break(self, pieces: [Size], network: Network, cell: Size) -> Bool {
+  (every piece in pieces { piece < @tileset.pieces.size })
+    and is_first_stray(@shape, layout_of(exits_by_piece(@tileset, network), pieces), cell)
+    and any at, each in @networks {
+      identical(each, network) and every earlier in 0..at {
+        is_joined_by(@shape, exits_by_piece(@tileset, @networks[earlier]), pieces)
+      }
+    }
 }

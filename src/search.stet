@@ -7,7 +7,7 @@ import ./consistency
 import ./grid { Grid }
 import ./network { Network }
 import ./piece_set
-import ./puzzle { Pin, Puzzle, SetupError, agree }
+import ./puzzle { Pin, Puzzle, SetupError, agree, are_usable, merged }
 import ./ranking { Order }
 import ./retreat { Patience }
 import ./schedule { Schedule }
@@ -131,6 +131,7 @@ proof fn graft_is_admitted(board: Board, guesses: [Guess], pieces: [Size]) {
   spec sets = board.choices.sets()
 
   require board.puzzle.is_solved_by(pieces) and are_among(pieces, unguessed(board, guesses))
+  require board.puzzle.networks.is_empty()
   require loses_no_solution(board, guesses) and are_in_force(guesses, board.choices)
   require is_consistent(board.puzzle, sets) and board.choices.focus.is_walled_off(board.puzzle)
   require every cell, set in sets {
@@ -167,7 +168,9 @@ pub fn Search.new(
 
   // Pins are accepted if they're in the grid and the tileset, and give no cell two placements.
   claim succeeds
-    == (agree(pins) and every pin in pins { shape.has(pin.cell) and tileset.has(pin.placement) })
+    == (are_usable(networks, tileset)
+      and agree(pins)
+      and every pin in pins { shape.has(pin.cell) and tileset.has(pin.placement) })
 
   claim if succeeds {
     identical(result.puzzle().tileset, tileset) and result.puzzle().shape == shape
@@ -176,6 +179,8 @@ pub fn Search.new(
   claim if succeeds {
     every pin: Pin { result.puzzle().has_pin(pin) == pins.has(pin) }
   }
+
+  claim if succeeds { identical(result.puzzle().networks, merged([], networks)) }
 
   // Every other cell is open.
   claim if succeeds {
@@ -203,14 +208,20 @@ pub fn Search.repaint(
 
   // Any area of the grid is accepted, and so are pins that change nothing that has to stay.
   claim succeeds
-    == (agree(pins) and (every cell in area { grid.shape().has(cell) }) and every pin in pins {
-      grid.get(pin.cell) == pin.placement
-        or (area.has(pin.cell)
-          and not grid.is_pinned(pin.cell)
-          and grid.puzzle.tileset.has(pin.placement))
-    })
+    == (are_usable(networks, grid.puzzle.tileset)
+      and agree(pins)
+      and (every cell in area { grid.shape().has(cell) })
+      and every pin in pins {
+        grid.get(pin.cell) == pin.placement
+          or (area.has(pin.cell)
+            and not grid.is_pinned(pin.cell)
+            and grid.puzzle.tileset.has(pin.placement))
+      })
 
   claim if succeeds { grid.is_reopened_as(result.puzzle(), area, pins) }
+  claim if succeeds {
+    identical(result.puzzle().networks, merged(grid.puzzle.networks, networks))
+  }
 
   proof space.index_leads_back(grid.shape())
   var puzzle = grid.puzzle.reopened(grid.pieces, area)
@@ -293,7 +304,10 @@ internal spec fn Search.puzzle(self) -> Puzzle { @board.puzzle }
 fn Search.propagate(edit self) -> Bool {
   claim never panics
   claim identical(@puzzle(), (old self).puzzle())
-  claim if result { is_consistent(@puzzle(), @board.choices.sets()) }
+  claim if result {
+    is_consistent(@puzzle(), @board.choices.sets()) and @is_joined_if_filled()
+  }
+
   claim every pieces: List<Size> {
     if @puzzle().is_solved_by(pieces) and @board.choices.admits(pieces) { result }
   }
@@ -305,10 +319,28 @@ fn Search.propagate(edit self) -> Bool {
 
 // Whether every cell is settled, and yet some network isn't joined.
 fn Search.is_filled_with_a_break(self) -> Bool {
+  proved require is_consistent(@puzzle(), @board.choices.sets())
+  claim never panics
+  claim every pieces: List<Size> {
+    if @puzzle().is_solved_by(pieces) and @board.choices.admits(pieces) { not result }
+  }
+
+  claim result or @is_joined_if_filled()
+
   not @board.puzzle.networks.is_empty()
     and @board.choices.focus is :whole_grid
     and @board.choices.next_cell() is none
     and @board.puzzle.find_break(@settled_pieces()) is not none
+}
+
+spec fn Search.is_joined_if_filled(self) -> Bool {
+  if @board.choices.focus is :whole_grid and @board.choices.next_cell() is none {
+    every pieces: List<Size> {
+      if pieces.size == @puzzle().shape.cell_count and @board.choices.admits(pieces) {
+        @puzzle().is_joined_by(pieces)
+      }
+    }
+  }
 }
 
 fn Search.should_start_afresh(self) -> Bool {
@@ -362,7 +394,7 @@ fn Search.retreat_to(edit self, depth: Size) {
 // Makes a filled region final. No dead end elsewhere can be its fault.
 fn Search.keep_guesses(edit self) {
   proved require is_consistent(@puzzle(), @board.choices.sets())
-  proved require @board.choices.next_cell() is none
+  proved require @board.choices.next_cell() is none and @puzzle().networks.is_empty()
   claim never panics
   claim identical(@puzzle(), (old self).puzzle()) and @guesses.size == 0
 
@@ -390,6 +422,10 @@ fn Search.settled_pieces(self) -> List<Size> {
   proved require is_consistent(@puzzle(), @board.choices.sets())
   proved require @board.choices.next_cell() is none and @board.choices.focus is :whole_grid
   claim never panics
+  claim @puzzle().is_fitted_by(result) and @board.choices.admits(result)
+  claim every other: List<Size> {
+    if other.size == result.size and @board.choices.admits(other) { other == result }
+  }
 
   // Each cell has a choice left.
   prove every set in @board.choices.sets() { piece_set.first(set) is not none }
@@ -397,6 +433,6 @@ fn Search.settled_pieces(self) -> List<Size> {
     piece_set.first(@board.choices.at(cell)) else panic("a cell with no choices is a dead end")
   })
 
-  proof consistency.last_choices_solve(@puzzle(), @board.choices.sets(), pieces)
+  proof consistency.last_choices_fit(@puzzle(), @board.choices.sets(), pieces)
   pieces
 }
