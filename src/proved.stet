@@ -1,9 +1,10 @@
 // Laws that span several calls. This file is only here for its proofs, and users can't import it.
 
-import ./grid { Grid }
-import ./puzzle { Pin }
+import ./grid { Grid, fit_together, holds, join_together, numbers_of }
+import ./network { Network }
+import ./puzzle { Pin, are_usable, merged }
 import ./ranking { Order }
-import ./rules { is_fill, is_repaint, solves }
+import ./rules { is_fill, is_repaint, joins_all, solves }
 import ./rules
 import ./search { Outcome, Search }
 import ./space { Cell, Shape, Side }
@@ -16,11 +17,16 @@ fn finish(tiles: [Tile], take start: Search, turns: [Size], edit numbers: List<u
   spec puzzle = (old start).puzzle()
   proved require start.puzzle().tileset.is_made_from(tiles)
   claim if result is :filled(grid) {
-    identical(grid.puzzle, puzzle) and solves(tiles, puzzle, grid.placements())
+    identical(grid.puzzle, puzzle)
+      and solves(tiles, puzzle, grid.placements())
+      and joins_all(tiles, puzzle.shape, puzzle.networks, grid.placements())
   }
 
   claim if result is :contradiction {
-    every placements: List<Placement> { not solves(tiles, puzzle, placements) }
+    every placements: List<Placement> {
+      not (solves(tiles, puzzle, placements)
+        and joins_all(tiles, puzzle.shape, puzzle.networks, placements))
+    }
   }
 
   var search = start
@@ -31,7 +37,10 @@ fn finish(tiles: [Tile], take start: Search, turns: [Size], edit numbers: List<u
         return :filled(grid)
       }
       :contradiction => {
-        prove every placements: List<Placement> { not solves(tiles, puzzle, placements) } by {
+        prove every placements: List<Placement> {
+          not (solves(tiles, puzzle, placements)
+            and joins_all(tiles, puzzle.shape, puzzle.networks, placements))
+        } by {
           rules.no_solution_is_missed(tiles, puzzle, placements)
         }
 
@@ -49,19 +58,24 @@ pub fn fill(
   shape: Shape,
   pins: [Pin],
   order: Order,
+  networks: [Network],
   turns: [Size],
   edit numbers: List<u64>,
 ) -> Outcome {
-  // A filled grid is an arrangement of the user's tiles.
+  // A filled grid is an arrangement of the user's tiles, with every network joined.
   claim if succeeds and result is :filled(grid) {
     grid.puzzle.tileset.is_made_from(tiles)
       and grid.shape() == shape
       and is_fill(tiles, shape, pins, grid.placements())
+      and joins_all(tiles, shape, networks, grid.placements())
   }
 
   // A contradiction means that there's none.
   claim if succeeds and result is :contradiction {
-    every placements: List<Placement> { not is_fill(tiles, shape, pins, placements) }
+    every placements: List<Placement> {
+      not (is_fill(tiles, shape, pins, placements)
+        and joins_all(tiles, shape, networks, placements))
+    }
   }
 
   // A pinned cell holds what it was pinned to, and the grid remembers the pin.
@@ -76,10 +90,22 @@ pub fn fill(
     every pin: Pin { grid.pins().has(pin) == pins.has(pin) }
   }
 
-  search = Search(Tileset(tiles), shape, pins, order)
+  // It lists those networks, each once, in the order that they were first given.
+  claim if succeeds and result is :filled(grid) { identical(grid.networks(), merged([], networks)) }
+
+  search = Search(Tileset(tiles), shape, pins, order, networks)
   spec puzzle = search.puzzle()
   prove every placements: List<Placement> {
+    joins_all(tiles, shape, puzzle.networks, placements)
+      == joins_all(tiles, shape, networks, placements)
+  } by {
+    rules.repeats_are_ignored(tiles, shape, [], networks, placements)
+  }
+
+  prove every placements: List<Placement> {
     solves(tiles, puzzle, placements) == is_fill(tiles, shape, pins, placements)
+  } by {
+    rules.solving_is_filling(tiles, pins, puzzle, placements)
   }
 
   finish(tiles, search, turns, edit numbers)
@@ -92,21 +118,28 @@ pub fn repaint(
   area: [Cell],
   pins: [Pin],
   order: Order,
+  networks: [Network],
   turns: [Size],
   edit numbers: List<u64>,
 ) -> Outcome {
   proved require before.puzzle.tileset.is_made_from(tiles)
 
-  // A filled grid is an arrangement of the user's tiles.
+  // A filled grid is an arrangement of the user's tiles, with every network joined.
   claim if succeeds and result is :filled(grid) {
     grid.puzzle.tileset.is_made_from(tiles)
       and grid.shape() == before.shape()
       and is_repaint(tiles, before, area, pins, grid.placements())
+      and joins_all(tiles, before.shape(), before.puzzle.networks, grid.placements())
+      and joins_all(tiles, before.shape(), networks, grid.placements())
   }
 
   // A contradiction means that there's none.
   claim if succeeds and result is :contradiction {
-    every placements: List<Placement> { not is_repaint(tiles, before, area, pins, placements) }
+    every placements: List<Placement> {
+      not (is_repaint(tiles, before, area, pins, placements)
+        and joins_all(tiles, before.shape(), before.puzzle.networks, placements)
+        and joins_all(tiles, before.shape(), networks, placements))
+    }
   }
 
   // Old and new pins hold and are remembered, so they hold after any number of repaints.
@@ -125,14 +158,27 @@ pub fn repaint(
     }
   }
 
+  // It lists the old networks and then the new ones, so they hold after any number of repaints.
+  claim if succeeds and result is :filled(grid) {
+    identical(grid.networks(), merged(before.networks(), networks))
+  }
+
   // No cell outside the area changes.
   claim if succeeds and result is :filled(grid) {
     every cell: Cell { area.has(cell) or grid.get(cell) == before.get(cell) }
   }
 
   proof space.index_leads_back(before.shape())
-  search = Search.repaint(before, area, pins, order)
+  search = Search.repaint(before, area, pins, order, networks)
   spec puzzle = search.puzzle()
+  prove every placements: List<Placement> {
+    joins_all(tiles, before.shape(), puzzle.networks, placements)
+      == (joins_all(tiles, before.shape(), before.puzzle.networks, placements)
+        and joins_all(tiles, before.shape(), networks, placements))
+  } by {
+    rules.repeats_are_ignored(tiles, before.shape(), before.puzzle.networks, networks, placements)
+  }
+
   prove every placements: List<Placement> {
     solves(tiles, puzzle, placements) == is_repaint(tiles, before, area, pins, placements)
   } by {
@@ -140,6 +186,34 @@ pub fn repaint(
   }
 
   finish(tiles, search, turns, edit numbers)
+}
+
+// Loading accepts just the arrangements that hold the pins and join the networks.
+pub fn load(
+  tiles: [Tile],
+  tileset: Tileset,
+  shape: Shape,
+  placements: [Placement],
+  pins: [Pin],
+  networks: [Network],
+) -> Grid {
+  proved require tileset.is_made_from(tiles)
+  claim succeeds
+    == (rules.is_arrangement(tiles, shape, placements)
+      and are_usable(networks, tileset)
+      and joins_all(tiles, shape, networks, placements)
+      and every pin in pins { holds(shape, placements, pin) })
+
+  proof rules.fitting_is_arranging(tiles, tileset, shape, placements)
+  proof rules.repeats_are_ignored(tiles, shape, [], networks, placements)
+  prove if fit_together(tileset, shape, placements) {
+    join_together(tileset, shape, placements, merged([], networks))
+      == joins_all(tiles, shape, networks, placements)
+  } by {
+    rules.joining_follows_tiles(tiles, tileset, shape, merged([], networks), placements)
+  }
+
+  Grid.of(tileset, shape, placements, pins, networks)
 }
 
 // In any grid, two cells that are one step apart have matching sides.
@@ -182,4 +256,33 @@ pub fn save_and_load_with_pins(saved: Grid) -> Grid {
     (a, b) => space.reads_before(a.cell, b.cell),
   )
   loaded
+}
+
+// With its list of networks as well, it also has just the networks that it had.
+pub fn save_and_load_with_networks(saved: Grid) -> Grid {
+  claim succeeds
+  claim if succeeds {
+    result.placements() == saved.placements()
+      and result.pins() == saved.pins()
+      and identical(result.networks(), saved.networks())
+  }
+
+  proof merging_keeps_distinct(saved.puzzle.networks)
+  prove numbers_of(saved.puzzle.tileset, saved.placements()) == saved.pieces
+  loaded =
+    Grid.of(saved.puzzle.tileset, saved.shape(), saved.placements(), saved.pins(), saved.networks())
+  proof same_members_sorted(
+    loaded.pins(),
+    saved.pins(),
+    (a, b) => space.reads_before(a.cell, b.cell),
+  )
+  loaded
+}
+
+proof fn merging_keeps_distinct(networks: [Network]) {
+  require every at, network in networks { not networks[..at].has(network) }
+  decreases networks.size
+  claim identical(merged([], networks), networks)
+
+  if networks.size > 0 { merging_keeps_distinct(networks[..networks.size - 1]) }
 }
