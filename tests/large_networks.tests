@@ -33,6 +33,15 @@ test "nor is a dungeon with no exit, or no pins at all" {
   expect corridor_count(checked_fill(case, each(Order.all), each(1..=20))) >= 150
 }
 
+test "weights still guide the picks" {
+  carpet = Tile { ..tile("carpet", 1.0), north: "corridor", south: "corridor" }
+  case = Case { ..square_dungeon(60, level(60)), tiles: dungeon() + [carpet] }
+  placements = checked_fill(case, each(Order.all), 1).placements()
+  carpets = placements.count(each => each.tile == "carpet")
+  straights = placements.count(each => each.tile == "corridor straight")
+  expect 2.5 < F64(straights) / F64(carpets) < 3.5
+}
+
 test "a network that can only be small is still filled" {
   tiles = dungeon().filter(each => each.name is ("rock" | "corridor end"))
   case = Case { ..square_dungeon(30, []), tiles }
@@ -41,8 +50,7 @@ test "a network that can only be small is still filled" {
 
 test "a level of 100 is joined" {
   set_time_limit(120s)
-  search = start(square_dungeon(100, level(100)), :most_constrained)
-  expect run(search, each(1..=20), 200_000) is :filled(_)
+  _ = checked_fill(square_dungeon(100, level(100)), :most_constrained, each(1..=20), 200_000)
 }
 
 // A level with a wall down the middle, which has this at one spot.

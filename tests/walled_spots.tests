@@ -1,5 +1,8 @@
-import collapse { Cell, Grid, Order, Pin, Placement, Rotation, Search, Shape, Side, Tile, Tileset }
+import collapse {
+  Cell, Grid, Network, Order, Pin, Placement, Rotation, Search, Shape, Side, Tile, Tileset,
+}
 import random
+import ./dungeon { network }
 import ./helpers { endless_roads, fill, pin, run, run_in_slices, turning }
 import ./model { Case }
 
@@ -133,9 +136,35 @@ test "a spot that's quick to rule out alone only adds to the steps of any map th
   expect filled > 10 and hidden_contradictions > 5
 }
 
+test "that's also so with a network, whether the spot's roads lead out of it or not" {
+  set_time_limit(120s)
+  (order, is_solid) = (each(Order.all), each(false, true))
+  (label, gate) = each(("r", "gate"), ("r", "straight"), (".", "gate"))
+  var hidden_contradictions = 0
+  for seed in 0..400 {
+    spot = random_spot(seed, is_solid)
+    if run(spot.repaint([], order), seed, 300) is not :contradiction { continue }
+
+    var wall = copy spot.wall
+    for edit brick in wall {
+      // A straight with the spot at both ends would change what fits there.
+      behind = brick.cell.beside(brick.placement.rotation.north.opposite())
+      if brick.placement.tile == "gate" and not spot.cells.has(behind) {
+        brick.placement.tile = gate
+      }
+    }
+
+    map = Search(spot.tileset, spot.shape, wall, order, [network([label])])
+    expect run(map, seed, 4 * (spot.shape.cell_count + 300)) is :contradiction
+    if run(map, seed, 1) is :paused(_) { hidden_contradictions += 1 }
+  }
+
+  expect hidden_contradictions > 5
+}
+
 // Walls in a row of rooms, each given by its width and height. A square one of even size loses two
 // opposite corners, which is slow to rule out.
-fn domino_rooms(rooms: [(Int, Int)], order: Order) -> Search {
+fn domino_rooms(rooms: [(Int, Int)], order: Order, networks: [Network] = []) -> Search {
   shape = Shape(rooms.sum(room => room.0 + 1) + 1, (rooms.map(room => room.1).max() else 0) + 2)
   var open = List<Cell>(), x = 1
   for (width, height) in rooms {
@@ -145,17 +174,18 @@ fn domino_rooms(rooms: [(Int, Int)], order: Order) -> Search {
   }
 
   walls = shape.cells().filter(cell => not open.has(cell)).map(cell => pin(cell.x, cell.y, "wall"))
-  Search(dominoes(), shape, walls, order)
+  Search(dominoes(), shape, walls, order, networks)
 }
 
 test "a spot is ruled out even if another room would take for ever" {
   order = each(Order.all)
+  networks = [network([""])].first_items(each(0, 1))
   endless = (12, 12)
-  expect run(domino_rooms([endless], order), 1, 20_000) is :paused(_)
+  expect run(domino_rooms([endless], order, networks), 1, 20_000) is :paused(_)
 
   spot = each((3, 3), (5, 3))
   rooms = each([endless, spot, (4, 3)], [spot, (4, 3), endless], [(4, 3), endless, spot])
-  expect run(domino_rooms(rooms, order), 1, 20_000) is :contradiction
+  expect run(domino_rooms(rooms, order, networks), 1, 20_000) is :contradiction
 }
 
 test "a spot is ruled out even if the sweep stalls before it gets there" {
@@ -187,4 +217,23 @@ test "rooms that take turns are all filled, however often the search pauses" {
 
 test "a room that's slow to rule out is ruled out in the end, beside one that's far slower" {
   expect run(domino_rooms([(12, 12), (6, 6)], each(Order.all)), 1) is :contradiction
+}
+
+test "rooms that have taken turns are still filled so as to join a network" {
+  // The road has to be one loop through every gate, so each room's filling depends on the others'.
+  shape = Shape(13, 9)
+  walls = shape.cells().filter(cell => cell.x % 12 == 0 or cell.y % 4 == 0)
+  pins = walls.map(cell => {
+    pin(cell.x, cell.y, if cell.y == 4 and cell.x % 2 == 1 { "straight" } else { "grass" })
+  })
+
+  case = Case { tiles: endless_roads(), width: 13, height: 9, pins, networks: [network(["r"])] }
+  search = Search(Tileset(case.tiles), shape, pins, each(Order.all), case.networks)
+  var stuck = 0
+  for seed in 0..100 {
+    expect case.accepts(fill(search, seed).placements())
+    if run(search, seed, 2 * (shape.cell_count - walls.size)) is :paused(_) { stuck += 1 }
+  }
+
+  expect stuck > 0
 }
