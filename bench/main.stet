@@ -1,6 +1,6 @@
 // Times the search on large grids, with tiles that range from forgiving to full of dead ends.
 
-import collapse { Order, Rotation, Search, Shape, Tile, Tileset }
+import collapse { Network, Order, Rotation, Search, Shape, Tile, Tileset }
 import random
 
 // Makes a tile that can spin, with one letter for each of its north, east, south and west labels.
@@ -28,10 +28,17 @@ fn random_tiles(seed: Int, count: Size, label_count: Size) -> List<Tile> {
   })
 }
 
-fn time(title: Str, tiles: [Tile], shape: Shape, order: Order = :most_constrained) {
+fn time(
+  title: Str,
+  tiles: [Tile],
+  shape: Shape,
+  order: Order = :most_constrained,
+  networks: [Network] = [],
+) {
   var rng = random.new(1)
   start = Clock.monotonic()
-  verdict = match Search(Tileset(tiles), shape, order: order).run(3_000_000, () => rng.next()) {
+  search = Search(Tileset(tiles), shape, [], order, networks)
+  verdict = match search.run(3_000_000, () => rng.next()) {
     :filled(_) => "filled"
     :contradiction => "contradiction"
     :paused(_) => "paused"
@@ -54,6 +61,16 @@ fn main() {
     for length in [200, 1000] {
       time("loops", loops, Shape(length, length), order)
       time("32 random tiles", random_tiles(3, 32, 4), Shape(length / 2, length / 2), order)
+    }
+  }
+
+  dungeon = [("....", 6.0), ("c.c.", 3.0), ("cc..", 2.0), ("ccc.", 0.5), ("c...", 0.3)].map(
+    ((sides, weight)) => Tile { ..turning(sides), weight }
+  )
+  for order in Order.all {
+    time("dungeon", dungeon, Shape(1000, 1000), order)
+    for length in [100, 300, 1000] {
+      time("joined dungeon", dungeon, Shape(length, length), order, [Set.of(["c"])])
     }
   }
 }
