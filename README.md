@@ -1,6 +1,6 @@
 # collapse
 
-A Stet package that fills a two- or three-dimensional grid with your weighted tiles, so that touching sides agree. It turns tiles, keeps pinned cells, backs up at dead ends, and repaints an area of your choice.
+A Stet package that fills a two- or three-dimensional grid with your weighted tiles, so that touching sides agree. It turns tiles, keeps pinned cells, keeps corridors in one piece, backs up at dead ends, and repaints an area of your choice.
 
 To use it, run `stet add PATH/TO/THIS/FOLDER tiles/collapse` in your project.
 
@@ -37,15 +37,16 @@ demo/main.stet draws a map of coasts and roads, and repaints half of it. Build i
 | Call | What it does |
 |-|-|
 | `Tileset(tiles)` | Checks your tiles, and prepares them for any number of searches. |
-| `Search(tileset, shape, pins, order)` | Starts to fill a grid. The last two are optional. |
-| `Search.repaint(grid, area, pins, order)` | Starts to refill a list of cells, such as `shape.cells_between(a, b)`. Old pins still hold. The last two are optional. |
+| `Search(tileset, shape, pins, order, networks)` | Starts to fill a grid. The last three are optional. |
+| `Search.repaint(grid, area, pins, order, networks)` | Starts to refill a list of cells, such as `shape.cells_between(a, b)`. Old pins and networks still hold. The last three are optional. |
 | `search.run(steps, next_random)` | Returns `:filled(grid)`, `:contradiction` or `:paused(search)`. Without dead ends, it needs about one step for each cell. `next_random` returns 64 random bits. |
 | `search.get(cell)` | Returns what a paused search has in a cell so far. |
 | `grid.get(cell)`, `grid.placements()` | Return one cell's tile and rotation, or all of them in the order of `shape.cells()`. |
 | `grid.pins()` | Lists each pinned cell once, in that order too, whether it was pinned in the fill, at loading or in a repaint. |
-| `Grid.of(tileset, shape, placements, pins)` | Checks and loads a grid that you saved or drew. The pins are optional, and it has just those that you pass. |
+| `grid.networks()` | Lists each network once, in the order that they were first given. |
+| `Grid.of(tileset, shape, placements, pins, networks)` | Checks and loads a grid that you saved or drew. The pins and networks are optional, and it has just those that you pass. |
 
-**Saving and loading.** Save both lists, or a later repaint can change the cells that you pinned.
+**Saving and loading.** Save the pins with the placements, or a later repaint can change the cells that you pinned.
 
 ```stet
 import json { Json }
@@ -75,6 +76,54 @@ fn main() {
 }
 ```
 
+**Networks.** A network is a set of side labels, such as "corridor" and "stairs". A cell is on it if its tile has one of them on any side, even one that faces the grid's edge. Two touching cells are linked if the sides that touch have one. In a finished grid, every cell on a network can reach every other through links. You can ask for any number of networks, and each is judged alone.
+
+This fills a joined dungeon, and saves and loads it. Save the networks too, or a later repaint can cut a corridor.
+
+```stet
+import json { Json }
+import random
+import tiles/collapse { Cell, Grid, Network, Pin, Placement, Rotation, Search, Shape, Tile, Tileset }
+
+data Saved { placements: List<Placement>, pins: List<Pin>, networks: List<Network> }
+
+Saved is Json
+
+fn main() {
+  (way, rotations) = ("corridor", Rotation.quarter_turns())
+  tileset = Tileset([
+    Tile { name: "rock", weight: 6.0, rotations },
+    Tile { name: "straight", north: way, south: way, weight: 3.0, rotations },
+    Tile { name: "bend", north: way, east: way, weight: 2.0, rotations },
+    Tile { name: "fork", north: way, east: way, south: way, weight: 0.5, rotations },
+    Tile { name: "end", north: way, weight: 0.3, rotations },
+  ])
+
+  shape = Shape(30, 30)
+  facing_south = Placement { tile: "end", rotation: Rotation { north: :south } }
+  entrance = Pin { cell: Cell { x: 1, y: 1 }, placement: facing_south }
+  exit = Pin { cell: Cell { x: 28, y: 28 }, placement: Placement { tile: "end" } }
+  search = Search(tileset, shape, [entrance, exit], networks: [Set.of(["corridor"])])
+  var rng = random.new(7)
+  :filled(grid) = search.run(100_000, () => rng.next()) else panic("the dungeon wasn't filled")
+
+  text = json.encode(Saved {
+    placements: grid.placements(),
+    pins: grid.pins(),
+    networks: grid.networks(),
+  })
+
+  saved = json.decode<Saved>(text)
+  loaded = Grid.of(tileset, shape, saved.placements, saved.pins, saved.networks)
+  for network in loaded.networks() { Console.print("joined: {network.keys().join(", ")}") }
+}
+```
+
+- **Pin an entrance and an exit to make a network span the map.** Otherwise it's joined however small it is, even with one cell or none.
+- **All of a tile's sides on one network count as meeting inside it,** so a road can't pass over itself. A bridge can carry a road over a river, if those are two networks.
+- **A repaint never cuts a network,** since it's judged over the whole grid. To mend an old map, load it with no networks, and add them as you repaint the gaps. `Grid.of` refuses a network that isn't joined, and names the first cell that's cut off.
+- **If fixed cells bar every route between two fixed cells on a network, the contradiction comes at once.** A cell is fixed if it's pinned or outside a repainted area. A walled-off spot whose sides nothing fits is ruled out as it is without networks (see below). No limit is promised for other hard cases.
+
 **Directions.** x grows to the east, y to the south and z upward. Any side may face the grid's edge, so pin the border if that matters.
 
 **Rotations.** A tile isn't turned unless you list its rotations: `Rotation.half_turns()`, `Rotation.quarter_turns()`, all 24 of `Rotation.all()`, or your own. A rotation says where the tile's north and up sides end up, so `Rotation { north: :east }` is a quarter turn clockwise.
@@ -101,19 +150,30 @@ bench/main.stet took these times on one core, with a limit of three million step
 | Lines that can't end or cross | 200 × 200 | 0.2 s | 0.05 s |
 | The same | 1000 × 1000 | paused | 1 s |
 
+A network costs more for each cell as the grid grows, since the search has to look further to see that a corridor still has a way round. These are the dungeon's tiles, which take about one step for each cell either way.
+
+| Grid | Networks | Most constrained first | Sweep |
+|-|-|-|-|
+| 100 × 100 | One | 0.04 s | 0.03 s |
+| 300 × 300 | One | 0.5 s | 0.6 s |
+| 1000 × 1000 | One | 23 s | 20 s |
+| 1000 × 1000 | None | 1 s | 0.9 s |
+
 A repaint only spends steps on its area, but it still prepares and checks the whole grid. That takes about 0.3 s for a million cells.
 
 Each search also builds a table that grows with the number of turned tiles times the number of labels. With a different label for each join, as in a jigsaw, a search took 170 MB for 10,000 tiles and 2.4 GB for 40,000.
 
 ## What's proved
-These hold in either order, for any random numbers, after any number of pauses and repaints. They start from your tiles as you wrote them. src/rules.stet defines a right answer, and src/proved.stet has the laws.
+These hold in either order, for any random numbers, after any number of pauses and repaints. They start from your tiles as you wrote them. src/rules.stet defines a right answer, src/network.stet a joined network, and src/proved.stet has the laws.
 
 - **A finished grid has only your tiles, in rotations that you allowed, and its touching sides match.** Labels and arrows turn with their tile, which is never mirrored.
+- **In a finished grid, whether filled, repainted or loaded, every cell on one of its networks can reach every other.** A repaint joins both the old networks and the new.
 - **Pinned cells hold their pins, and cells outside a repainted area are unchanged.** Every other cell has a tile of positive weight. A paused search never shows anything else in those cells either.
 - **A contradiction means that no such grid exists,** with any of your tiles in any of their allowed rotations. So running out of steps is never passed off as one.
-- **Valid input is accepted, and nothing else is.** That covers tiles, shapes, pins and areas, by the rules in NOTES.md.
-- **A grid can always be saved and loaded.** `placements()` agrees with `get`, in the order of `cells()`. `Grid.of` accepts just the placements that make an arrangement and agree with your pins, and its grid has exactly those placements and pins. So one that's loaded from `placements()` and `pins()` gives the same two lists.
+- **Valid input is accepted, and nothing else is.** That covers tiles, shapes, pins, networks and areas, by the rules in NOTES.md.
+- **A grid can always be saved and loaded.** `placements()` agrees with `get`, in the order of `cells()`. `Grid.of` accepts just the placements that make an arrangement, agree with your pins and join your networks, and its grid has exactly those. So one that's loaded from `placements()`, `pins()` and `networks()` gives the same three lists.
 - **`pins()` has just the pins that you gave,** in the fill or the loading and in each repaint since. Each is listed once, in reading order.
+- **`networks()` has just the networks that you gave,** in the same way. Each is listed once, in the order that they were first given.
 - **`cells()` has each cell once, and `cells_between` has just the shape's cells in its box.**
 - **Starting, running or reading a search never panics, and nor does loading or reading a grid.** Each finished grid is still checked before it's returned, but the search is proved to pass that check.
 - **A call of `run` always returns,** if your `next_random` does.
@@ -125,10 +185,11 @@ Where the proofs stop:
 - They take the six directions from the table in src/space.stet, which is only tested.
 
 ## What's only tested
-- On small grids, the search ends, by filling a grid that can be filled and reaching a contradiction otherwise. That's compared with brute force in both orders: on 6,000 small cases, on 1,540 with 65 to about 150 turned tiles, and on repaints with new pins.
+- On small grids, the search ends, by filling a grid that can be filled and reaching a contradiction otherwise. That's compared with brute force in both orders: on 6,000 small cases, on 1,540 with 65 to about 150 turned tiles, and on repaints with new pins. With networks, it's compared on 2,000 more, and on repaints that keep or add them.
 - Each guess settles the cell that the order asks for, and uses one random number. That's compared with a plain model, up to the first dead end.
-- A walled-off spot only adds to a map's steps. That's tried on 400 drawn spots, in both orders, in flat and solid maps and in repaints. It's also tried beside regions on which the search stalls, and in a map of a million cells.
+- A walled-off spot only adds to a map's steps. That's tried on 400 drawn spots, in both orders, in flat and solid maps and in repaints. It's also tried beside regions on which the search stalls, and in a map of a million cells. Drawn spots are tried with a network too.
+- Joined dungeons are filled within a limit on steps, with a river or with stairs too, and are ruled out quickly if a wall parts them. That's tried on 20 seeds each, and once in a million cells.
 - More pictures of a tile, with the same labels, don't multiply the arrangements that a search tries.
-- Tiles are picked by weight.
+- Tiles are picked by weight, with networks too, and a joined dungeon isn't left nearly all rock.
 - The same tiles and random numbers give the same grid, however often you pause.
-- A refusal names the right reason, and the tile or cell at fault.
+- A refusal names the right reason, and the tile, cell, label or network at fault.

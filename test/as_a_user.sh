@@ -34,6 +34,10 @@ readme_example 2 > src/main.stet
 release_and_run
 test "$(cat "$work/output")" = 'grass is pinned at x = 1'
 
+readme_example 3 > src/main.stet
+release_and_run
+test "$(cat "$work/output")" = 'joined: corridor'
+
 sed 's|^import collapse|import tiles/collapse|' "$package/demo/main.stet" > src/main.stet
 release_and_run
 grep -q 'repainted' "$work/output"
