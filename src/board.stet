@@ -153,7 +153,6 @@ pub fn Board.propagate(edit self) -> Bool {
   @is_shut_in = false
   while @pass_on_losses() {
     decreases @choices.total()
-    invariant @follows(old self) and @keeps_solutions(old self)
 
     if not @drop_stranded() { return true }
   }
@@ -206,16 +205,6 @@ fn Board.take_off(edit self, cells: [Size], lookout: Size) -> Bool {
 
   var has_lost = false
   for cell in cells {
-    invariant @follows(old self)
-      and @has_shrunk_if(has_lost, old self)
-      and identical(@lookouts, old @lookouts)
-    invariant every placed: List<Size> {
-      if (old @choices).admits(placed)
-          and every each in cells { each < placed.size and piece_set.has(off, placed[each]) } {
-        @choices.admits(placed)
-      }
-    }
-
     if @narrow(cell, @lookouts[lookout].off) { has_lost = true }
   }
 
@@ -308,7 +297,6 @@ inline fn Board.pass_on(
 
   has_lost = @narrow(other, fitting)
   spec sets = @choices.sets()
-  proof consistency.narrowing_is_local(@puzzle, sets, old @choices.sets(), other, fitting)
   prove consistency.supports(@puzzle.tileset.pieces.value, sets[cell], side, sets[other])
   not (has_lost and @is_dead_end(other))
 }

@@ -64,7 +64,6 @@ pub fn Grid.of(
   puzzle.add_pins(pins)
   puzzle.add_networks(networks)
   prove pieces == numbers_of(tileset, placements)
-  prove puzzle.is_joined_by(pieces) == join_together(tileset, shape, placements, puzzle.networks)
   if puzzle.find_misfit(pieces) is some(cell) { fail :mismatch(shape.cell_at(cell)) }
   if puzzle.find_break(pieces) is some((network, cell)) {
     fail :not_joined(network, shape.cell_at(cell))

@@ -149,7 +149,6 @@ fn Lookout.stranded_among(
 
   var mainland = Flood {}, stranded = Set<Size>()
   for cell in changed {
-    invariant @has_followed(shape, choices, mainland)
     invariant every each in stranded { is_stranded(shape, @piece_exits, choices.sets(), each) }
 
     if mainland.cells.has(cell) or stranded.has(cell) or not @may_be_on(choices, cell) { continue }
@@ -309,7 +308,6 @@ proof fn island_strands(
     }
   } by {
     spec layout = layout_of(lookout.piece_exits, placed)
-    prove is_on(layout[anchor]) and is_on(layout[cell])
     prove every inside in island {
       every side: Side {
         if shape.neighbor(inside, side) is some(other) and layout[inside][Int(side)] {

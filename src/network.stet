@@ -290,6 +290,7 @@ proof fn routes_meet(shape: Shape, layout: [Exits], from: Size, to: Size, hub: S
     link_extends_reach(shape, layout, cell, other, to)
   }
 
+  // The cells that can reach `to` are a closed group, so it has the hub, and therefore `from`.
   reaches_itself(shape, layout, to)
   no_route_crosses(shape, layout, cell => can_reach(shape, layout, cell, to), to, hub)
   no_route_crosses(shape, layout, cell => can_reach(shape, layout, cell, to), from, hub)

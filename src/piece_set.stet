@@ -80,17 +80,7 @@ pub fn overlap(set: [u64], other: [u64]) -> Bool {
   claim result == any piece: Size { has(set, piece) and has(other, piece) }
 
   for at in 0..set.size {
-    invariant every piece: Size {
-      piece / 64 >= at or not (has(set, piece) and has(other, piece))
-    }
-
-    both = set[at] & other[at]
-    if both != 0 {
-      proof lowest_bit(both)
-      spec shared = at * 64 + both.trailing_zeros()
-      prove has(set, shared) and has(other, shared)
-      return true
-    }
+    if set[at] & other[at] != 0 { return true }
   }
 
   false

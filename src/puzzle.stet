@@ -146,10 +146,7 @@ pub fn Puzzle.add_networks(edit self, networks: [Network]) fails SetupError {
   claim succeeds == are_usable(networks, @tileset)
   claim if succeeds { identical(@networks, merged(old @networks, networks)) }
 
-  for at, network in networks {
-    invariant identical(@networks, merged(old @networks, networks[..at]))
-    invariant are_usable(networks[..at], @tileset)
-
+  for network in networks {
     if network.is_empty() { fail :empty_network }
     for label in network {
       if not @tileset.has_label(label) { fail :unknown_label(label) }
@@ -256,12 +253,10 @@ pub proof fn alike_piece_solves(puzzle: Puzzle, pieces: [Size], cell: Size, piec
   claim puzzle.is_solved_by(pieces.with_item_at(cell, piece))
 
   spec swapped = pieces.with_item_at(cell, piece)
-  prove puzzle.is_fitted_by(swapped)
   prove every network in puzzle.networks {
     is_joined_by(puzzle.shape, exits_by_piece(puzzle.tileset, network), swapped)
   } by {
     spec exits = exits_by_piece(puzzle.tileset, network)
-    prove is_joined_by(puzzle.shape, exits, pieces)
     prove is_on(exits[piece]) == is_on(exits[pieces[cell]])
     prove every side: Side {
       exits[piece][Int(side)] == exits[pieces[cell]][Int(side)]
@@ -320,11 +315,7 @@ internal fn Puzzle.find_break(self, pieces: [Size]) -> (Network, Size)? {
   claim (result is none) == @is_joined_by(pieces)
   claim if result is some((network, cell)) { @is_first_break(pieces, network, cell) }
 
-  for at, network in @networks {
-    invariant every earlier in 0..at {
-      is_joined_by(@shape, exits_by_piece(@tileset, @networks[earlier]), pieces)
-    }
-
+  for network in @networks {
     exits = exits_by_piece(@tileset, network)
     layout = pieces.map(piece => exits[piece])
     prove layout == layout_of(exits, pieces)

@@ -183,16 +183,6 @@ pub proof fn labels_come_from_tiles(tiles: [Tile], tileset: Tileset, network: Ne
   } by {
     turning_keeps_labels(tile, piece, label)
   }
-
-  prove every tile in tiles {
-    any piece in tileset.pieces.value { piece.is_turned(tile) }
-  } by {
-    prove tileset.has(Placement { tile: tile.name, rotation: tile.rotations[0] })
-  }
-
-  prove every label: Text {
-    tileset.has_label(label) == any tile in tiles { is_written_on(tile, label) }
-  }
 }
 
 spec fn is_written_on(tile: Tile, label: Text) -> Bool {
@@ -238,8 +228,6 @@ pub proof fn joining_follows_tiles(
       == joins(tiles, shape, network, placements)
   } by {
     exits_follow_tiles(tiles, tileset, network)
-    prove layout_of(exits_by_piece(tileset, network), pieces)
-      == placements.map(placement => exits_in(tiles, network, placement))
   }
 }
 
@@ -296,16 +284,6 @@ proof fn label_order_is_ignored(
   claim joins(tiles, shape, a, placements) == joins(tiles, shape, b, placements)
 
   prove every label: Text { a.has(label) == b.has(label) }
-  prove every placement in placements {
-    every at in 0..6 {
-      exits_in(tiles, a, placement)[at] == exits_in(tiles, b, placement)[at]
-    }
-  } by {
-    prove has_exit(tiles, a, placement, Side.all[at]) == has_exit(tiles, b, placement, Side.all[at])
-  }
-
-  prove placements.map(placement => exits_in(tiles, a, placement))
-    == placements.map(placement => exits_in(tiles, b, placement))
 }
 
 // Any grid at all solves its puzzle, so it's an arrangement of the user's tiles that joins its
@@ -355,8 +333,6 @@ pub proof fn solving_is_filling(
   }
 
   claim solves(tiles, puzzle, placements) == is_fill(tiles, puzzle.shape, pins, placements)
-
-  prove every pin in pins { puzzle.has_pin(pin) }
 }
 
 // The puzzle that a repaint starts with asks for just what the user did.
