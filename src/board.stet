@@ -22,7 +22,7 @@ pub type Board {
   // One for each of the puzzle's networks.
   lookouts: List<Lookout>,
   open_count: Size,
-  // Whether the last `propagate` took most of the open cells off a network in one go.
+  // Whether the last `propagate` took most of the open cells in a network's reach off it in one go.
   pub readonly is_shut_in: Bool = false,
 }
   claim @adjacency.joins_just_what_fits(@puzzle.tileset.pieces.value)
@@ -170,8 +170,9 @@ fn Board.drop_stranded(edit self) -> Bool {
       and @has_shrunk_if(false, old self)
       and @lookouts.size == old @lookouts.size
 
+    in_reach = @open_count - @lookouts[at].out_of_reach
     stranded = @lookouts[at].find_stranded(@puzzle.shape, @choices)
-    if stranded.size > @open_count / 2 { @is_shut_in = true }
+    if stranded.size > in_reach / 2 { @is_shut_in = true }
 
     prove every placed: List<Size> {
       if @puzzle.is_solved_by(placed) and @choices.admits(placed) {

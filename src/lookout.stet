@@ -18,6 +18,8 @@ pub type Lookout {
   // The set of pieces that aren't on the network.
   pub readonly off: List<u64>,
   anchor: Size? = none,
+  // How many cells were stranded as soon as it had that anchor, such as those beyond a wall.
+  pub readonly out_of_reach: Size = 0,
   // The mark of the choices when it last looked.
   last_mark: Size? = none,
 }
@@ -82,18 +84,18 @@ internal fn Lookout.find_stranded(edit self, shape: Shape, choices: Choices) -> 
   claim @suits(shape, choices) and @piece_exits == old @piece_exits
   claim every cell in result { is_stranded(shape, @piece_exits, choices.sets(), cell) }
 
-  var changed = match replace(edit @last_mark, choices.mark()) {
+  changed = match replace(edit @last_mark, choices.mark()) {
     some(mark) => choices.changed_since(mark)
     none => shape.indexes()
   }
 
-  if @anchor is none {
-    @anchor = changed.first_where(cell => @must_be_on(choices, cell))
-    if @anchor is not none { changed = shape.indexes() }
-  }
+  if @anchor is some(anchor) { return @stranded_among(shape, choices, anchor, changed) }
 
-  anchor = @anchor else return []
-  @stranded_among(shape, choices, anchor, changed)
+  anchor = changed.first_where(cell => @must_be_on(choices, cell)) else return []
+  stranded = @stranded_among(shape, choices, anchor, shape.indexes())
+  @anchor = anchor
+  @out_of_reach = stranded.size
+  stranded
 }
 
 // Notes that the choices have gone back to a mark, at which it had found nothing.
@@ -107,7 +109,10 @@ internal fn Lookout.note_restore(edit self, choices: Choices) {
   }
 
   @last_mark = choices.mark()
-  if @anchor is some(cell) and not @must_be_on(choices, cell) { @anchor = none }
+  if @anchor is some(cell) and not @must_be_on(choices, cell) {
+    @anchor = none
+    @out_of_reach = 0
+  }
 }
 
 fn Lookout.must_be_on(self, choices: Choices, cell: Size) -> Bool {

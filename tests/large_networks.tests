@@ -33,6 +33,12 @@ test "nor is a dungeon with no exit, or no pins at all" {
   expect corridor_count(checked_fill(case, each(Order.all), each(1..=20))) >= 150
 }
 
+test "nor is the entrance's side of a wall, however much of the map lies beyond it" {
+  wall = List.filled_by(30, y => pin_at(15, y, rock()))
+  case = Case { ..square_dungeon(30, [pin_at(1, 1, end(:south))] + wall), width: each(30, 60) }
+  expect corridor_count(checked_fill(case, each(Order.all), each(1..=20))) >= 75
+}
+
 test "weights still guide the picks" {
   carpet = Tile { ..tile("carpet", 1.0), north: "corridor", south: "corridor" }
   case = Case { ..square_dungeon(60, level(60)), tiles: dungeon() + [carpet] }
