@@ -120,6 +120,7 @@ fn main() {
 ```
 
 - **Pin an entrance and an exit to make a network span the map.** Otherwise it's joined however small it is, even with one cell or none.
+- **Weights still guide the picks.** If a network closes on itself early, and would leave most of the map empty, the search starts afresh. It does that up to 16 times, so allow about ten steps for each cell if your tiles often close early.
 - **All of a tile's sides on one network count as meeting inside it,** so a road can't pass over itself. A bridge can carry a road over a river, if those are two networks.
 - **A repaint never cuts a network,** since it's judged over the whole grid. To mend an old map, load it with no networks, and add them as you repaint the gaps. `Grid.of` refuses a network that isn't joined, and names the first cell that's cut off.
 - **If fixed cells bar every route between two fixed cells on a network, the contradiction comes at once.** A cell is fixed if it's pinned or outside a repainted area. A walled-off spot whose sides nothing fits is ruled out as it is without networks (see below). No limit is promised for other hard cases.
@@ -190,6 +191,6 @@ Where the proofs stop:
 - A walled-off spot only adds to a map's steps. That's tried on 400 drawn spots, in both orders, in flat and solid maps and in repaints. It's also tried beside regions on which the search stalls, and in a map of a million cells. Drawn spots are tried with a network too.
 - Joined dungeons are filled within a limit on steps, with a river or with stairs too, and are ruled out quickly if a wall parts them. That's tried on 20 seeds each, and once in a million cells.
 - More pictures of a tile, with the same labels, don't multiply the arrangements that a search tries.
-- Tiles are picked by weight, with networks too, and a joined dungeon isn't left nearly all rock.
+- Tiles are picked by weight, with networks too, and a joined dungeon isn't left nearly all rock, even if a wall puts much of the map out of reach.
 - The same tiles and random numbers give the same grid, however often you pause.
 - A refusal names the right reason, and the tile, cell, label or network at fault.
