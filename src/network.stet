@@ -101,6 +101,9 @@ pub fn find_stray(shape: Shape, layout: [Exits]) -> Size? {
 
   first = try layout.find_where(exits => is_on(exits))
   is_reached = reached_from(shape, layout, first)
+
+  // The first cell is never the stray one.
+  proof reaches_itself(shape, layout, first)
   for cell, exits in layout {
     invariant every earlier in 0..cell { is_reached[earlier] or not is_on(layout[earlier]) }
 
