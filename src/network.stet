@@ -105,8 +105,6 @@ pub fn find_stray(shape: Shape, layout: [Exits]) -> Size? {
   // The first cell is never the stray one.
   proof reaches_itself(shape, layout, first)
   for cell, exits in layout {
-    invariant every earlier in 0..cell { is_reached[earlier] or not is_on(layout[earlier]) }
-
     if is_on(exits) and not is_reached[cell] { return cell }
   }
 
@@ -293,9 +291,11 @@ proof fn routes_meet(shape: Shape, layout: [Exits], from: Size, to: Size, hub: S
     link_extends_reach(shape, layout, cell, other, to)
   }
 
-  // The cells that can reach `to` are a closed group, so it has the hub, and therefore `from`.
+  // The cells that can reach `to` are a closed group, so it has the hub.
   reaches_itself(shape, layout, to)
   no_route_crosses(shape, layout, cell => can_reach(shape, layout, cell, to), to, hub)
+
+  // And since it has the hub, it has `from`.
   no_route_crosses(shape, layout, cell => can_reach(shape, layout, cell, to), from, hub)
 }
 
