@@ -1,7 +1,7 @@
 # Notes
 
 ## Open questions
-There are none.
+- **What should a crop do if its box cuts a network in two,** as one around just the arms of a U does? The ticket says that a crop has the grid's networks, but then it would break rule 8, and couldn't be loaded as rule 7 says. For now it's refused. The other choice is to crop it without that network, but later repaints would then stop joining it, with no warning.
 
 ## Rules that must always hold
 1. Every pair of touching tiles in a finished grid has matching sides.
@@ -11,12 +11,14 @@ There are none.
 5. A tile is only ever placed in a rotation that I allowed, and is never mirrored.
 6. The same tiles and random numbers give me the same grid, however often I pause.
 7. A grid that I save by `placements()`, `pins()` and `networks()` can be loaded by `Grid.of`, and has just the cells, pins and networks that it had.
-8. In any finished grid, whether filled, repainted or loaded, I can get from any cell on one of its networks to any other.
+8. In any finished grid, whether filled, repainted, loaded or cropped, I can get from any cell on one of its networks to any other.
+9. Each cell of a crop holds just what it held in the grid, and is pinned just if it was.
+10. The grid that I cropped is unchanged.
 
 ## Other rules
 - A weight belongs to a tile. Its rotations share it evenly, so allowing more of them doesn't make it more common.
 - A tile of weight 0 is only placed by a pin. So a contradiction says that there's no arrangement without such a tile in an open cell.
-- A grid lists each pinned cell once, in reading order, whether the pin came from its fill, its loading or a repaint that led to it. A cell that a repaint merely left alone isn't a pin. Pins are optional when loading.
+- A grid lists each pinned cell once, in reading order, whether the pin came from its fill, its loading or a repaint that led to it, or moved with its cell in a crop. A cell that a repaint merely left alone isn't a pin. Pins are optional when loading.
 - A network is a set of side labels. A cell is on it if any side of its tile has one of them, even a side that faces the grid's edge, and whatever its arrow. Two touching cells are linked if the sides that touch have one, including up and down.
 - A network is joined if each cell on it can reach every other through links, so one with a single cell or none is joined. Each is judged alone, over the whole grid, and pinned cells count like any others.
 - A grid keeps its networks through every repaint, which may add more. It lists each once, in the order that they were first given. Networks are optional when loading, and a loaded grid has just those that I pass.
@@ -38,4 +40,8 @@ There are none.
 - A tile is refused if its name is repeated, its weight is negative or not finite, or it has no rotations. A rotation that's listed twice counts once, but rotations with the same labels stay distinct, since their pictures may differ.
 - An area is refused if one of its cells is outside the grid. It may be empty, or list a cell twice.
 - A repaint may give back the tiles that were there. It replaces any unpinned tile of weight 0 in its area.
+- A crop is the part of a grid that's in a box, which is given by two opposite corners in any order, and includes both. The box may span layers and hang over the edge, but is refused if it has none of the grid's cells.
+- A crop's cell with the least x, y and z becomes (0, 0, 0). Tiles keep their rotations, even those of weight 0, and any side may face the new edge. It has the grid's tiles, and its networks in the same order.
+- A crop is refused if a network isn't joined within the box. That names the first such network, and the first cell on it in the box that can't reach the first one there. The cell is given by its place in the grid, since there's no crop to look it up in.
+- Cropping takes no steps and no random numbers, and no longer than loading the whole grid does.
 - A shape has at least one cell. Only memory limits its size in practice, or the number of tiles.
