@@ -138,6 +138,31 @@ pub fn Shape.cells_between(self, a: Cell, b: Cell) -> List<Cell> {
   cells
 }
 
+// A box of cells within a larger shape. Its own cells count from `origin`, which is the one with
+// the least x, y and z.
+internal data Part { origin: Cell, shape: Shape }
+
+// Returns the part of the shape that's in a box, or none if the box has none of its cells.
+internal fn Shape.part_between(self, a: Cell, b: Cell) -> Part? {
+  (x, width) = try overlap(a.x, b.x, @width)
+  (y, height) = try overlap(a.y, b.y, @height)
+  (z, layers) = try overlap(a.z, b.z, @layers)
+  shape = Shape { width, height, layers, cell_count: width * height * layers }
+  Part { origin: Cell { x, y, z }, shape }
+}
+
+// Returns the first of the numbers below `length` that are between `a` and `b`, and their count.
+fn overlap(a: Int, b: Int, length: Length) -> (Int, Length)? {
+  (first, last) = (max(min(a, b), 0), min(max(a, b), length - 1))
+  if first > last { return none }
+  (first, last - first + 1)
+}
+
+// Returns where one of the part's own cells is in the larger shape.
+internal fn Part.outer_cell(self, cell: Cell) -> Cell {
+  Cell { x: @origin.x + cell.x, y: @origin.y + cell.y, z: @origin.z + cell.z }
+}
+
 spec fn is_in_box(cell: Cell, a: Cell, b: Cell) -> Bool {
   (a.x <= cell.x <= b.x or b.x <= cell.x <= a.x)
     and (a.y <= cell.y <= b.y or b.y <= cell.y <= a.y)

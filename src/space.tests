@@ -34,6 +34,29 @@ test "a box has the shape's cells between its corners" (a: Cell, b: Cell) {
   })
 }
 
+fn cells_of_part(shape: Shape, a: Cell, b: Cell) -> List<Cell> {
+  part = shape.part_between(a, b) else return []
+  part.shape.cells().map(cell => part.outer_cell(cell))
+}
+
+test "the part in a box has those cells too" (a: Cell, b: Cell) {
+  shape = Shape(4, 3, 2)
+  expect cells_of_part(shape, a, b) == shape.cells_between(a, b)
+}
+
+test "that's so for corners on either side of each edge, and as far off as they can be" {
+  shape = Shape(4, 3, 2)
+  ends = [Int.min_value(), -1, 0, 1, 2, 3, 4, Int.max_value()]
+  (from, to) = (each(ends), each(ends))
+  for (a, b) in [
+    (Cell { x: from, y: 1 }, Cell { x: to, y: 2, z: 1 }),
+    (Cell { x: 1, y: from }, Cell { x: 2, y: to, z: 1 }),
+    (Cell { x: 1, y: 1, z: from }, Cell { x: 3, y: 2, z: to }),
+  ] {
+    expect cells_of_part(shape, a, b) == shape.cells_between(a, b)
+  }
+}
+
 fn is_between(a: Int, n: Int, b: Int) -> Bool { a <= n <= b or b <= n <= a }
 
 expect per_side(side => side) == Side.all
