@@ -72,6 +72,24 @@ pub fn Grid.of(
   Grid { puzzle, pieces }
 }
 
+// Returns the part of the grid that's in a box, with its pins and the grid's networks. The box has
+// these two cells at opposite corners, and may hang over the edge. It has to have some of the
+// grid's cells, and each network has to be joined within it.
+pub fn Grid.crop(self, a: Cell, b: Cell) -> Grid fails SetupError {
+  part = @shape().part_between(a, b) else fail :box_outside_grid
+  sources = @shape().indexes_in(part)
+  puzzle = @puzzle.cropped(part.shape, sources)
+  pieces = sources.map(source => @pieces[source])
+
+  // Sides that still touch still match, but a network's only route may have left the box. The
+  // caller gets no crop then, so the stray cell is named by its place in this grid.
+  if puzzle.find_break(pieces) is some((network, cell)) {
+    fail :not_joined(network, @shape().cell_at(sources[cell]))
+  }
+
+  Grid { puzzle, pieces }
+}
+
 internal spec fn fit_together(tileset: Tileset, shape: Shape, placements: [Placement]) -> Bool {
   placements.size == shape.cell_count and every cell, placement in placements {
     tileset.has(placement) and every side: Side {

@@ -40,6 +40,7 @@ pub type SetupError =
   | unknown_label(Text)
   // The cell is the network's first, in reading order, that can't reach its very first.
   | not_joined(Network, Cell)
+  | box_outside_grid
 
 SetupError is Shown {
   fn text(self) -> Text {
@@ -53,6 +54,7 @@ SetupError is Shown {
       :unknown_label(label) => "no tile has the label {label}"
       :not_joined(network, cell) =>
         "{cell} can't reach the first cell on the network of {network.keys().join(", ")}"
+      :box_outside_grid => "the box has none of the grid's cells"
     }
   }
 }
@@ -97,6 +99,16 @@ internal fn Puzzle.reopened(self, pieces: [Size], area: [Cell]) -> Puzzle fails 
   }
 
   Puzzle { tileset: @tileset, shape: @shape, demands, networks: @networks }
+}
+
+// Returns a puzzle of another shape, with the same tiles and networks. Each of its cells is asked
+// for what the one at its position in `sources` is here.
+internal fn Puzzle.cropped(self, shape: Shape, sources: [Size]) -> Puzzle {
+  proved require sources.size == shape.cell_count
+  proved require every source in sources { source < @demands.size }
+
+  demands = sources.map(source => @demands[source])
+  Puzzle { tileset: @tileset, shape, demands, networks: @networks }
 }
 
 pub fn Puzzle.add_pins(edit self, pins: [Pin]) fails SetupError {

@@ -163,6 +163,13 @@ internal fn Part.outer_cell(self, cell: Cell) -> Cell {
   Cell { x: @origin.x + cell.x, y: @origin.y + cell.y, z: @origin.z + cell.z }
 }
 
+// Lists the positions that a part's cells have in this shape, in reading order.
+internal fn Shape.indexes_in(self, part: Part) -> List<Size> {
+  List.filled_by(part.shape.cell_count, index => {
+    @index_of(part.outer_cell(part.shape.cell_at(index))) else panic("a part is inside its shape")
+  })
+}
+
 spec fn is_in_box(cell: Cell, a: Cell, b: Cell) -> Bool {
   (a.x <= cell.x <= b.x or b.x <= cell.x <= a.x)
     and (a.y <= cell.y <= b.y or b.y <= cell.y <= a.y)
