@@ -108,6 +108,28 @@ fn Case.can_walk_all(self, network: Network, placed: [Placement]) -> Bool {
   unvisited.is_empty()
 }
 
+// Lists the cells that are in a box, which has these two at opposite corners.
+pub fn Case.cells_in(self, a: Cell, b: Cell) -> List<Cell> {
+  @cells().filter(cell => {
+    [(a.x, cell.x, b.x), (a.y, cell.y, b.y), (a.z, cell.z, b.z)].all(((from, n, to)) => {
+      from <= n <= to or to <= n <= from
+    })
+  })
+}
+
+// The case for just a box's cells, with the first moved to (0, 0, 0), or none if there are none.
+pub fn Case.cropped(self, a: Cell, b: Cell) -> Case? {
+  cells = @cells_in(a, b)
+  (first, last) = (try cells.first(), try cells.last())
+  pins = cells.filter_map(cell => {
+    pin = try @pins.first_where(each => each.cell == cell)
+    Pin { ..pin, cell: Cell { x: cell.x - first.x, y: cell.y - first.y, z: cell.z - first.z } }
+  })
+
+  (width, height, layers) = (last.x - first.x + 1, last.y - first.y + 1, last.z - first.z + 1)
+  Case { ..self, width, height, layers, pins }
+}
+
 // Tries every tile in every cell.
 pub fn Case.can_be_filled(self, placed: [Placement] = []) -> Bool {
   cell = @cells().get(placed.size) else return @joins_networks(placed)

@@ -1,5 +1,5 @@
 import collapse {
-  Grid, Order, Outcome, Pin, Placement, Rotation, Search, Shape, Side, Tile, Tileset,
+  Cell, Grid, Order, Outcome, Pin, Placement, Rotation, Search, Shape, Side, Tile, Tileset,
 }
 import random
 import ./helpers { fill, run, run_in_slices }
@@ -413,4 +413,46 @@ test "an old map loads with networks just if they're joined, and is mended just 
   }
 
   expect mended > 10 and contradictions > 40
+}
+
+// Returns a cell of the grid, or now and then one that's just outside it.
+fn random_corner(edit rng: random.Rng, case: Case) -> Cell {
+  cell = case.cells()[rng.below(case.cells().size)]
+  if rng.chance(0.5) { cell.beside(Side.all[rng.below(6)]) } else { cell }
+}
+
+test "a crop is the model's, and is refused just if its box is empty or cuts a network" {
+  set_time_limit(120s)
+  var cropped = 0, empty = 0, cut = 0
+  for seed in 0..1000 {
+    var case = network_case(seed), rng = random.new(seed)
+    :filled(filled) = run(start(case), seed) else continue
+
+    // After a repaint, some cells are pinned, some were picked and some were left alone.
+    grid = fill(Search.repaint(filled, case.cells().filter(_ => rng.chance(0.5))), seed)
+    for _ in 0..30 {
+      (a, b) = (random_corner(edit rng, case), random_corner(edit rng, case))
+      placed = case.cells_in(a, b).map(cell => copy (grid.get(cell) else panic("no such cell")))
+      match case.cropped(a, b) {
+        none => {
+          expect grid.crop(a, b) fails :box_outside_grid
+          empty += 1
+        }
+        some(expected) if expected.accepts(placed) => {
+          crop = grid.crop(a, b)
+          expect crop.shape() == Shape(expected.width, expected.height, expected.layers)
+          expect crop.placements() == placed and crop.pins() == expected.pins
+          expect crop.networks() == grid.networks()
+          expect expected.accepts(fill(Search.repaint(crop, expected.cells()), seed).placements())
+          cropped += 1
+        }
+        else => {
+          expect grid.crop(a, b) fails :not_joined(_, _)
+          cut += 1
+        }
+      }
+    }
+  }
+
+  expect cropped > 1000 and empty > 50 and cut > 50
 }
