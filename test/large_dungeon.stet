@@ -1,5 +1,5 @@
-// Fills a joined dungeon of a million cells, loads it, and repaints part of it. Then a repaint that
-// walls off the exit has to be ruled out at once.
+// Fills a joined dungeon of a million cells, loads it, crops it, and repaints part of it. Then a
+// repaint that walls off the exit has to be ruled out at once.
 
 import collapse { Cell, Grid, Network, Pin, Placement, Rotation, Search, Shape, Tile, Tileset }
 import random
@@ -31,6 +31,11 @@ fn main() {
   if saved.placements().count(each => each.tile != "rock") < 333_333 { panic("it's mostly rock") }
 
   loaded = Grid.of(tileset, shape, saved.placements(), saved.pins(), saved.networks())
+  crop = loaded.crop(Cell { x: -1, y: -1 }, Cell { x: 1000, y: 1000 })
+  if crop.placements() != saved.placements() or crop.pins() != pins or crop.networks() != networks {
+    panic("a crop of everything lost something")
+  }
+
   area = shape.cells_between(Cell { x: 490, y: 0 }, Cell { x: 509, y: 999 })
   if fill(Search.repaint(loaded, area), edit rng).networks() != networks {
     panic("the network was lost")

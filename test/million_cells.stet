@@ -1,5 +1,5 @@
-// Fills a flat and a solid grid of a million cells each, loads them with every cell pinned, and
-// repaints part of both. Then rules out a yard in the far corner of a flat one.
+// Fills a flat and a solid grid of a million cells each, loads them with every cell pinned, crops
+// them, and repaints part of both. Then rules out a yard in the far corner of a flat one.
 
 import collapse { Cell, Grid, Order, Pin, Placement, Rotation, Search, Shape, Tile, Tileset }
 import random
@@ -24,6 +24,7 @@ fn main() {
     pins = shape.cells()
       .map(cell => Pin { cell, placement: before.get(cell) else panic("no such cell") })
     if Grid.of(tileset, shape, before.placements(), pins).pins() != pins { panic("a pin was lost") }
+    trim_border(tileset, before)
 
     area = shape.cells_between(Cell { x: 40, y: 40 }, Cell { x: 49, y: 49, z: 9 })
     after = fill(Search.repaint(before, area), edit rng)
@@ -33,6 +34,27 @@ fn main() {
   }
 
   for order in Order.all { rule_out_yard(order, edit rng) }
+}
+
+// The best of several tries is timed, since the machine may be busy.
+fn trim_border(tileset: Tileset, grid: Grid) {
+  (shape, placements) = (grid.shape(), grid.placements())
+  (a, b) = (Cell { x: 1, y: 1 }, Cell { x: shape.width - 2, y: shape.height - 2, z: shape.layers })
+  inside = shape.cells_between(a, b).map(cell => copy (grid.get(cell) else panic("no such cell")))
+  var loading = 1h, cropping = 1h
+  for _ in 0..9 {
+    start = Clock.monotonic()
+    loaded = Grid.of(tileset, shape, placements)
+    loaded_at = Clock.monotonic()
+    crop = loaded.crop(a, b)
+    cropping = min(cropping, Clock.monotonic() - loaded_at)
+    loading = min(loading, loaded_at - start)
+    if crop.placements() != inside { panic("the crop has the wrong cells") }
+  }
+
+  if cropping > loading {
+    panic("cropping took {cropping}, and loading only {loading}")
+  }
 }
 
 // One road leads into the yard, and can't end there.
