@@ -2,7 +2,7 @@
 
 import ./network { Network, exits_by_piece, is_joined_by }
 import ./puzzle { Demand, Pin, Puzzle, SetupError, are_usable, merged }
-import ./space { Cell, Shape, Side, reads_before }
+import ./space { Cell, Part, Shape, Side, reads_before }
 import ./space
 import ./tiles { Placement, Tileset }
 
@@ -76,6 +76,17 @@ pub fn Grid.of(
 // these two cells at opposite corners, and may hang over the edge. It has to have some of the
 // grid's cells, and each network has to be joined within it.
 pub fn Grid.crop(self, a: Cell, b: Cell) -> Grid fails SetupError {
+  claim never panics
+  claim if @shape().part_between(a, b) is some(part) {
+    succeeds == @is_joined_in(part) and if succeeds { result.is_crop_of(self, part) }
+  } else {
+    fails :box_outside_grid
+  }
+
+  claim if succeeds {
+    identical(result.puzzle.tileset, @puzzle.tileset) and identical(result.networks(), @networks())
+  }
+
   part = @shape().part_between(a, b) else fail :box_outside_grid
   sources = @shape().indexes_in(part)
   puzzle = @puzzle.cropped(part.shape, sources)
@@ -88,6 +99,28 @@ pub fn Grid.crop(self, a: Cell, b: Cell) -> Grid fails SetupError {
   }
 
   Grid { puzzle, pieces }
+}
+
+// Whether each cell holds what it does in that part of the whole, and is pinned just if it's pinned
+// there.
+internal spec fn Grid.is_crop_of(self, whole: Grid, part: Part) -> Bool {
+  @shape() == part.shape and every cell: Cell {
+    every outer: Cell {
+      if @shape().has(cell) and part.puts(cell, outer) {
+        @get(cell) == whole.get(outer) and @is_pinned(cell) == whole.is_pinned(outer)
+      }
+    }
+  }
+}
+
+// Whether each network is joined by a part's cells alone.
+internal spec fn Grid.is_joined_in(self, part: Part) -> Bool {
+  require part.is_within(@shape())
+
+  pieces = @shape().indexes_in(part).map(index => @pieces[index])
+  every network in @puzzle.networks {
+    is_joined_by(part.shape, exits_by_piece(@puzzle.tileset, network), pieces)
+  }
 }
 
 internal spec fn fit_together(tileset: Tileset, shape: Shape, placements: [Placement]) -> Bool {

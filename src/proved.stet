@@ -7,7 +7,7 @@ import ./ranking { Order }
 import ./rules { is_fill, is_repaint, joins_all, solves }
 import ./rules
 import ./search { Outcome, Search }
-import ./space { Cell, Shape, Side }
+import ./space { Cell, Part, Shape, Side }
 import ./space
 import ./tiles { Placement, Tile, Tileset }
 
@@ -214,6 +214,62 @@ pub fn load(
   }
 
   Grid.of(tileset, shape, placements, pins, networks)
+}
+
+// `part` stands for the grid's cells that are in the box, and `placements` for what they hold.
+pub fn crop(
+  tiles: [Tile],
+  grid: Grid,
+  a: Cell,
+  b: Cell,
+  part: Part,
+  placements: [Placement],
+) -> Grid {
+  proved require grid.puzzle.tileset.is_made_from(tiles)
+  proved require part.is_box_of(grid.shape(), a, b) and placements.size == part.shape.cell_count
+  proved require every cell: Cell {
+    every outer: Cell {
+      if part.shape.index_of(cell) is some(index) and part.puts(cell, outer) {
+        grid.get(outer) == placements[index]
+      }
+    }
+  }
+
+  // A box that has some cells is refused only if it cuts a network.
+  claim succeeds == joins_all(tiles, part.shape, grid.puzzle.networks, placements)
+
+  // The crop holds what the box does, and has the grid's tiles and networks.
+  claim if succeeds {
+    result.puzzle.tileset.is_made_from(tiles)
+      and result.shape() == part.shape
+      and result.placements() == placements
+      and identical(result.networks(), grid.networks())
+  }
+
+  // It lists the pins that were in the box, each moved with its cell, and no others.
+  claim if succeeds {
+    every pin: Pin {
+      result.pins().has(pin)
+        == (part.shape.has(pin.cell)
+          and grid.pins().has(Pin { ..pin, cell: part.outer_cell(pin.cell) }))
+    }
+  }
+
+  proof space.box_has_one_part(grid.shape(), a, b, part)
+  proof space.position_leads_back(part.shape)
+  spec pieces = grid.shape().indexes_in(part).map(index => grid.pieces[index])
+  prove every index, placement in placements {
+    grid.puzzle.tileset.pieces[pieces[index]].placement == placement
+  } by {
+    spec cell = part.shape.cell_at(index)
+    prove part.puts(cell, part.outer_cell(cell))
+  }
+
+  prove numbers_of(grid.puzzle.tileset, placements) == pieces
+  proof rules.joining_follows_tiles(
+    tiles, grid.puzzle.tileset, part.shape, grid.puzzle.networks, placements,
+  )
+  grid.crop(a, b)
 }
 
 // In any grid, two cells that are one step apart have matching sides.

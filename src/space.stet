@@ -142,8 +142,39 @@ pub fn Shape.cells_between(self, a: Cell, b: Cell) -> List<Cell> {
 // the least x, y and z.
 internal data Part { origin: Cell, shape: Shape }
 
+// Whether the part's own `cell` is at `outer` in the larger shape.
+internal spec fn Part.puts(self, cell: Cell, outer: Cell) -> Bool {
+  outer.x - cell.x == @origin.x and outer.y - cell.y == @origin.y and outer.z - cell.z == @origin.z
+}
+
+internal spec fn Part.is_within(self, whole: Shape) -> Bool {
+  0 <= @origin.x <= whole.width - @shape.width
+    and 0 <= @origin.y <= whole.height - @shape.height
+    and 0 <= @origin.z <= whole.layers - @shape.layers
+}
+
+// Whether the part has just those of the larger shape's cells that are in a box.
+internal spec fn Part.is_box_of(self, whole: Shape, a: Cell, b: Cell) -> Bool {
+  every outer: Cell {
+    (whole.has(outer) and is_in_box(outer, a, b))
+      == (0 <= outer.x - @origin.x < @shape.width
+        and 0 <= outer.y - @origin.y < @shape.height
+        and 0 <= outer.z - @origin.z < @shape.layers)
+  }
+}
+
 // Returns the part of the shape that's in a box, or none if the box has none of its cells.
 internal fn Shape.part_between(self, a: Cell, b: Cell) -> Part? {
+  claim never panics
+  claim (result is none) == every cell: Cell { not (@has(cell) and is_in_box(cell, a, b)) }
+  claim if result is some(part) { part.is_within(self) and part.is_box_of(self, a, b) }
+
+  // If the box has any of the shape's cells, it has this one.
+  spec least = Cell { x: max(min(a.x, b.x), 0), y: max(min(a.y, b.y), 0), z: max(min(a.z, b.z), 0) }
+  prove every cell: Cell {
+    if @has(cell) and is_in_box(cell, a, b) { @has(least) and is_in_box(least, a, b) }
+  }
+
   (x, width) = try overlap(a.x, b.x, @width)
   (y, height) = try overlap(a.y, b.y, @height)
   (z, layers) = try overlap(a.z, b.z, @layers)
@@ -165,15 +196,54 @@ internal fn Part.outer_cell(self, cell: Cell) -> Cell {
 
 // Lists the positions that a part's cells have in this shape, in reading order.
 internal fn Shape.indexes_in(self, part: Part) -> List<Size> {
+  proved require part.is_within(self)
+  claim never panics
+  claim result.size == part.shape.cell_count
+  claim every index in result { index < @cell_count }
+  claim every cell: Cell {
+    if part.shape.index_of(cell) is some(index) {
+      @index_of(part.outer_cell(cell)) == result[index]
+    }
+  }
+
+  // Cells that touch in the part touch in the same way here.
+  claim every index, outer in result {
+    every side: Side {
+      if part.shape.neighbor(index, side) is some(other) { @neighbor(outer, side) == result[other] }
+    }
+  }
+
+  proof index_leads_back(self)
+  proof index_leads_back(part.shape)
+  proof position_leads_back(part.shape)
   List.filled_by(part.shape.cell_count, index => {
     @index_of(part.outer_cell(part.shape.cell_at(index))) else panic("a part is inside its shape")
   })
 }
 
-spec fn is_in_box(cell: Cell, a: Cell, b: Cell) -> Bool {
+internal spec fn is_in_box(cell: Cell, a: Cell, b: Cell) -> Bool {
   (a.x <= cell.x <= b.x or b.x <= cell.x <= a.x)
     and (a.y <= cell.y <= b.y or b.y <= cell.y <= a.y)
     and (a.z <= cell.z <= b.z or b.z <= cell.z <= a.z)
+}
+
+// Only one part has just a box's cells, and `part_between` finds it.
+internal proof fn box_has_one_part(whole: Shape, a: Cell, b: Cell, part: Part) {
+  require part.is_box_of(whole, a, b)
+  claim whole.part_between(a, b) == part
+
+  // Each of the two parts has the other's first and last cells.
+  corners_are_in_box(whole, a, b, part)
+  if whole.part_between(a, b) is some(found) { corners_are_in_box(whole, a, b, found) }
+}
+
+proof fn corners_are_in_box(whole: Shape, a: Cell, b: Cell, part: Part) {
+  spec last = Cell { x: part.shape.width - 1, y: part.shape.height - 1, z: part.shape.layers - 1 }
+
+  require part.is_box_of(whole, a, b)
+
+  claim whole.has(part.origin) and is_in_box(part.origin, a, b)
+  claim whole.has(part.outer_cell(last)) and is_in_box(part.outer_cell(last), a, b)
 }
 
 // No two cells share a position.
