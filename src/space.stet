@@ -169,12 +169,6 @@ internal fn Shape.part_between(self, a: Cell, b: Cell) -> Part? {
   claim (result is none) == every cell: Cell { not (@has(cell) and is_in_box(cell, a, b)) }
   claim if result is some(part) { part.is_within(self) and part.is_box_of(self, a, b) }
 
-  // If the box has any of the shape's cells, it has this one.
-  spec least = Cell { x: max(min(a.x, b.x), 0), y: max(min(a.y, b.y), 0), z: max(min(a.z, b.z), 0) }
-  prove every cell: Cell {
-    if @has(cell) and is_in_box(cell, a, b) { @has(least) and is_in_box(least, a, b) }
-  }
-
   (x, width) = try overlap(a.x, b.x, @width)
   (y, height) = try overlap(a.y, b.y, @height)
   (z, layers) = try overlap(a.z, b.z, @layers)
@@ -215,7 +209,6 @@ internal fn Shape.indexes_in(self, part: Part) -> List<Size> {
 
   proof index_leads_back(self)
   proof index_leads_back(part.shape)
-  proof position_leads_back(part.shape)
   List.filled_by(part.shape.cell_count, index => {
     @index_of(part.outer_cell(part.shape.cell_at(index))) else panic("a part is inside its shape")
   })
