@@ -1,6 +1,6 @@
 # collapse
 
-A Stet package that fills a two- or three-dimensional grid with your weighted tiles, so that touching sides agree. It turns tiles, keeps pinned cells, keeps corridors in one piece, backs up at dead ends, and repaints an area of your choice.
+A Stet package that fills a two- or three-dimensional grid with your weighted tiles, so that touching sides agree. It turns tiles, keeps pinned cells, keeps corridors in one piece, backs up at dead ends, and repaints or crops to an area of your choice.
 
 To use it, run `stet add PATH/TO/THIS/FOLDER tiles/collapse` in your project.
 
@@ -44,6 +44,7 @@ demo/main.stet draws a map of coasts and roads, and repaints half of it. Build i
 | `grid.get(cell)`, `grid.placements()` | Return one cell's tile and rotation, or all of them in the order of `shape.cells()`. |
 | `grid.pins()` | Lists each pinned cell once, in that order too, whether it was pinned in the fill, at loading or in a repaint. |
 | `grid.networks()` | Lists each network once, in the order that they were first given. |
+| `grid.crop(a, b)` | Returns a new grid of the cells in the box with these opposite corners, with their pins and the grid's tiles and networks. A box is refused if it has none of the grid's cells, or cuts a network. |
 | `Grid.of(tileset, shape, placements, pins, networks)` | Checks and loads a grid that you saved or drew. The pins and networks are optional, and it has just those that you pass. |
 
 **Saving and loading.** Save the pins with the placements, or a later repaint can change the cells that you pinned.
@@ -125,6 +126,10 @@ fn main() {
 - **A repaint never cuts a network,** since it's judged over the whole grid. To mend an old map, load it with no networks, and add them as you repaint the gaps. `Grid.of` refuses a network that isn't joined, and names the first cell that's cut off.
 - **If fixed cells bar every route between two fixed cells on a network, the contradiction comes at once.** A cell is fixed if it's pinned or outside a repainted area. A walled-off spot whose sides nothing fits is ruled out as it is without networks (see below). No limit is promised for other hard cases.
 
+**Cropping.** `grid.crop(Cell { x: 1, y: 1 }, Cell { x: 28, y: 28 })` trims the outer ring off a grid of 30 × 30. The corners may come in any order, and both are in the box, which may span layers and hang over the edge. The crop's cell with the least x, y and z becomes (0, 0, 0), and each pin in the box moves with its cell. You can repaint, save and crop it like any other grid.
+
+**A box that cuts a network in two is refused,** as one around just the arms of a U is, since a finished grid's networks are always joined. That's common when you crop into a winding dungeon. The refusal is `:not_joined`, and names the first cell that's cut off, by its place in the grid that you were cropping. To crop there anyway, load the grid with no networks and crop that. You can then add them back as you repaint the gaps.
+
 **Directions.** x grows to the east, y to the south and z upward. Any side may face the grid's edge, so pin the border if that matters.
 
 **Rotations.** A tile isn't turned unless you list its rotations: `Rotation.half_turns()`, `Rotation.quarter_turns()`, all 24 of `Rotation.all()`, or your own. A rotation says where the tile's north and up sides end up, so `Rotation { north: :east }` is a quarter turn clockwise.
@@ -162,21 +167,24 @@ A network costs more for each cell as the grid grows, since the search has to lo
 
 A repaint only spends steps on its area, but it still prepares and checks the whole grid. That takes about 0.3 s for a million cells.
 
+A crop only visits the cells in its box. Keeping all of a million takes about 0.015 s, or 0.06 s with a network, where loading them takes about 0.05 s or 0.1 s.
+
 Each search also builds a table that grows with the number of turned tiles times the number of labels. With a different label for each join, as in a jigsaw, a search took 170 MB for 10,000 tiles and 2.4 GB for 40,000.
 
 ## What's proved
 These hold in either order, for any random numbers, after any number of pauses and repaints. They start from your tiles as you wrote them. src/rules.stet defines a right answer, src/network.stet a joined network, and src/proved.stet has the laws.
 
 - **A finished grid has only your tiles, in rotations that you allowed, and its touching sides match.** Labels and arrows turn with their tile, which is never mirrored.
-- **In a finished grid, whether filled, repainted or loaded, every cell on one of its networks can reach every other.** A repaint joins both the old networks and the new.
+- **In a finished grid, whether filled, repainted, loaded or cropped, every cell on one of its networks can reach every other.** A repaint joins both the old networks and the new.
 - **Pinned cells hold their pins, and cells outside a repainted area are unchanged.** Every other cell has a tile of positive weight. A paused search never shows anything else in those cells either.
 - **A contradiction means that no such grid exists,** with any of your tiles in any of their allowed rotations. So running out of steps is never passed off as one.
 - **Valid input is accepted, and nothing else is.** That covers tiles, shapes, pins, networks and areas, by the rules in NOTES.md.
 - **A grid can always be saved and loaded.** `placements()` agrees with `get`, in the order of `cells()`. `Grid.of` accepts just the placements that make an arrangement, agree with your pins and join your networks, and its grid has exactly those. So one that's loaded from `placements()`, `pins()` and `networks()` gives the same three lists.
 - **`pins()` has just the pins that you gave,** in the fill or the loading and in each repaint since. Each is listed once, in reading order.
 - **`networks()` has just the networks that you gave,** in the same way. Each is listed once, in the order that they were first given.
+- **A crop has just the grid's cells that are in its box.** Each holds what it held, and is pinned just if it was. The crop has the grid's tiles, and its networks in the same order. It's refused just if the box has none of the grid's cells, or a network isn't joined within it. The compiler sees to it that `crop` can't change the grid.
 - **`cells()` has each cell once, and `cells_between` has just the shape's cells in its box.**
-- **Starting, running or reading a search never panics, and nor does loading or reading a grid.** Each finished grid is still checked before it's returned, but the search is proved to pass that check.
+- **Starting, running or reading a search never panics, and nor does loading, cropping or reading a grid.** Each grid that a search fills is still checked before it's returned, but the search is proved to pass that check.
 - **A call of `run` always returns,** if your `next_random` does.
 
 Where the proofs stop:
@@ -193,4 +201,5 @@ Where the proofs stop:
 - More pictures of a tile, with the same labels, don't multiply the arrangements that a search tries.
 - Tiles are picked by weight, with networks too, and a joined dungeon isn't left nearly all rock, even if a wall puts much of the map out of reach.
 - The same tiles and random numbers give the same grid, however often you pause.
+- Cropping takes no longer than loading the whole grid. That's timed on a million cells, flat and solid, with no networks.
 - A refusal names the right reason, and the tile, cell, label or network at fault.
