@@ -1,7 +1,7 @@
 # Notes
 
 ## Open questions
-- **What should a crop do if its box cuts a network in two,** as one around just the arms of a U does? The ticket says that a crop has the grid's networks, but then it would break rule 8, and couldn't be loaded as rule 7 says. For now it's refused. The other choice is to crop it without that network, but later repaints would then stop joining it, with no warning.
+- **What should a crop do if its box cuts a network in two,** as one around just the arms of a U does? The ticket says that a crop has the grid's networks, but then it would break rule 8, and couldn't be loaded as rule 7 says. For now it's refused. That will be common: the middle 15 × 15 of a joined 30 × 30 dungeon was refused on 100 seeds of 100. The other choice is to crop it without that network, but later repaints would then stop joining it, with no warning.
 
 ## Rules that must always hold
 1. Every pair of touching tiles in a finished grid has matching sides.
