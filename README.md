@@ -177,9 +177,10 @@ These hold in either order, for any random numbers, after any number of pauses a
 - **A finished grid has only your tiles, in rotations that you allowed, and its touching sides match.** Labels and arrows turn with their tile, which is never mirrored.
 - **In a finished grid, whether filled, repainted, loaded or cropped, every cell on one of its networks can reach every other.** A repaint joins both the old networks and the new.
 - **Pinned cells hold their pins, and cells outside a repainted area are unchanged.** Every other cell has a tile of positive weight. A paused search never shows anything else in those cells either.
-- **A contradiction means that no such grid exists,** with any of your tiles in any of their allowed rotations. So running out of steps is never passed off as one.
+- **A contradiction means that no grid meets the three rules above.** So running out of steps is never passed off as one. There may still be a grid that has a tile of weight 0 where you didn't pin it, such as the grid that you're repainting.
 - **Valid input is accepted, and nothing else is.** That covers tiles, shapes, pins, networks and areas, by the rules in NOTES.md.
-- **A grid can always be saved and loaded.** `placements()` agrees with `get`, in the order of `cells()`. `Grid.of` accepts just the placements that make an arrangement, agree with your pins and join your networks, and its grid has exactly those. So one that's loaded from `placements()`, `pins()` and `networks()` gives the same three lists.
+- **A grid can always be saved and loaded.** Give `Grid.of` the same tiles and shape, with the grid's `placements()`, `pins()` and `networks()`, and the new grid gives the same three lists. `placements()` agrees with `get`, in the order of `cells()`.
+- **`Grid.of` accepts a grid just if its sides match, it holds your pins and its networks are joined.** Its tiles and rotations have to be ones that you allowed, and may have weight 0. Each cell then holds what you gave for it.
 - **`pins()` has just the pins that you gave,** in the fill or the loading and in each repaint since. Each is listed once, in reading order.
 - **`networks()` has just the networks that you gave,** in the same way. Each is listed once, in the order that they were first given.
 - **A crop has just the grid's cells that are in its box.** Each holds what it held, and is pinned just if it was. The crop has the grid's tiles, and its networks in the same order. It's refused just if the box has none of the grid's cells, or a network isn't joined within it. The compiler sees to it that `crop` can't change the grid.
@@ -191,6 +192,9 @@ Where the proofs stop:
 - They don't say how long a step takes, or that a search ever stops pausing.
 - They don't cover running out of memory, a panic in your `next_random`, or the code that counts dead ends, which would overflow after 2^56 of them.
 - `Tileset(tiles)` would panic on more than about four billion turned tiles.
+- Making a `Rotation` panics if its north and up aren't at right angles, as in `Rotation { north: :up }`, whose up is still `:up`.
+- They don't say how much of a map a network covers. A map of nothing but rock counts as joined.
+- They don't cover writing a saved grid as JSON, or reading it back, which is only tested.
 - They take the six directions from the table in src/space.stet, which is only tested.
 
 ## What's only tested
