@@ -1,7 +1,7 @@
 # Notes
 
 ## Open questions
-- **What should a crop do if its box cuts a network in two,** as one around just the arms of a U does? The ticket says that a crop has the grid's networks, but then it would break rule 8, and couldn't be loaded as rule 7 says. For now it's refused. That will be common: the middle 15 × 15 of a joined 30 × 30 dungeon was refused on 100 seeds of 100. The other choice is to crop it without that network, but later repaints would then stop joining it, with no warning.
+None.
 
 ## Rules that must always hold
 1. Every pair of touching tiles in a finished grid has matching sides.
@@ -42,6 +42,6 @@
 - A repaint may give back the tiles that were there. It replaces any unpinned tile of weight 0 in its area.
 - A crop is the part of a grid that's in a box, which is given by two opposite corners in any order, and includes both. The box may span layers and hang over the edge, but is refused if it has none of the grid's cells.
 - A crop's cell with the least x, y and z becomes (0, 0, 0). Tiles keep their rotations, even those of weight 0, and any side may face the new edge. It has the grid's tiles, and its networks in the same order.
-- A crop is refused if a network isn't joined within the box. That names the first such network, and the first cell on it in the box that can't reach the first one there. The cell is given by its place in the grid, since there's no crop to look it up in.
+- A crop is refused if a network isn't joined within the box, since dropping the network would give me no warning. The refusal names the first such network, and the first cell on it in the box that can't reach the first one there. The cell is given by its place in the grid, since there's no crop to look it up in.
 - Cropping takes no steps and no random numbers, and no longer than loading the whole grid does.
 - A shape has at least one cell. Only memory limits its size in practice, or the number of tiles.
