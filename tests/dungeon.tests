@@ -1,6 +1,8 @@
 // The tiles and maps that the tests of networks share.
 
-import collapse { Cell, Grid, Network, Pin, Placement, Rotation, Shape, Side, Tile, Tileset }
+import collapse { Cell, Grid, Network, Order, Pin, Placement, Rotation, Search, Shape, Side, Tile, Tileset }
+import ./helpers { run }
+import ./model { Case }
 
 pub fn network(labels: [Str]) -> Network { Set.of(labels.map(label => Text(label))) }
 
@@ -21,6 +23,18 @@ pub fn lines(label: Str, straight_weight: F64, bend_weight: F64) -> List<Tile> {
 }
 
 pub fn dungeon() -> List<Tile> { [tile("rock", 6.0)] + lines("corridor", 3.0, 2.0) }
+
+pub fn bridge(weight: F64) -> Tile {
+  (way, water) = ("corridor", "river")
+  Tile { ..tile("bridge", weight), north: way, south: way, east: water, west: water }
+}
+
+pub fn stairs() -> List<Tile> {
+  [
+    Tile { ..tile("foot", 0.3), north: "corridor", up: "stairs" },
+    Tile { ..tile("head", 0.3), north: "corridor", down: "stairs" },
+  ]
+}
 
 // A tile with its north side turned this way.
 pub fn facing(tile: Str, north: Side) -> Placement {
@@ -45,3 +59,21 @@ pub fn level(length: Int) -> List<Pin> {
   border.map(cell => Pin { cell, placement: rock() })
     + [pin_at(1, 1, end(:south)), pin_at(last - 1, last - 1, end(:north))]
 }
+
+pub fn start(case: Case, order: Order) -> Search {
+  shape = Shape(case.width, case.height, case.layers)
+  Search(Tileset(case.tiles), shape, case.pins, order, case.networks)
+}
+
+// Fills a case, and has the model check the answer.
+pub fn checked_fill(case: Case, order: Order, seed: Int, steps: Size = 100_000) -> Grid {
+  :filled(grid) = run(start(case, order), seed, steps) else panic("seed {seed} wasn't filled")
+  expect case.accepts(grid.placements())
+  grid
+}
+
+pub fn square_dungeon(length: Int, pins: [Pin]) -> Case {
+  Case { tiles: dungeon(), width: length, height: length, pins, networks: corridors() }
+}
+
+pub fn corridor_count(grid: Grid) -> Int { grid.placements().count(each => each.tile != "rock") }

@@ -1,25 +1,10 @@
-import collapse { Cell, Grid, Order, Outcome, Pin, Placement, Search, Shape, Tile, Tileset }
-import ./dungeon { corridors, dungeon, end, facing, level, lines, network, pin_at, rock, tile }
+import collapse { Cell, Order, Pin, Placement, Search, Shape, Tile }
+import ./dungeon {
+  bridge, checked_fill, corridor_count, corridors, dungeon, end, facing, level, lines, network,
+  pin_at, rock, square_dungeon, stairs, start, tile,
+}
 import ./helpers { fill, run, run_in_slices }
 import ./model { Case }
-
-fn start(case: Case, order: Order) -> Search {
-  shape = Shape(case.width, case.height, case.layers)
-  Search(Tileset(case.tiles), shape, case.pins, order, case.networks)
-}
-
-// Fills a case, and has the model check the answer.
-fn checked_fill(case: Case, order: Order, seed: Int, steps: Size = 100_000) -> Grid {
-  :filled(grid) = run(start(case, order), seed, steps) else panic("seed {seed} wasn't filled")
-  expect case.accepts(grid.placements())
-  grid
-}
-
-fn square_dungeon(length: Int, pins: [Pin]) -> Case {
-  Case { tiles: dungeon(), width: length, height: length, pins, networks: corridors() }
-}
-
-fn corridor_count(grid: Grid) -> Int { grid.placements().count(each => each.tile != "rock") }
 
 test "a level is joined, and isn't left as rock" {
   (case, order) = (square_dungeon(30, level(30)), each(Order.all))
@@ -72,18 +57,10 @@ test "a wall between the entrance and the exit is a contradiction, unless it has
 }
 
 fn level_with_river() -> Case {
-  bridge = Tile {
-    ..tile("bridge", 1.0),
-    north: "corridor",
-    south: "corridor",
-    east: "river",
-    west: "river",
-  }
-
   springs = [pin_at(28, 1, facing("river end", :south)), pin_at(1, 28, facing("river end", :north))]
   Case {
     ..square_dungeon(30, level(30) + springs),
-    tiles: dungeon() + lines("river", 1.0, 1.0) + [bridge],
+    tiles: dungeon() + lines("river", 1.0, 1.0) + [bridge(1.0)],
     networks: corridors() + [network(["river"])],
   }
 }
@@ -99,15 +76,10 @@ test "pausing makes no difference to a joined grid" {
 }
 
 fn three_floors(labels: [Str]) -> Case {
-  stairs = [
-    Tile { ..tile("foot", 0.3), north: "corridor", up: "stairs" },
-    Tile { ..tile("head", 0.3), north: "corridor", down: "stairs" },
-  ]
-
   exit = Pin { cell: Cell { x: 8, y: 8, z: 2 }, placement: end(:north) }
   Case {
     ..square_dungeon(10, [pin_at(1, 1, end(:south)), exit]),
-    tiles: dungeon() + stairs,
+    tiles: dungeon() + stairs(),
     layers: 3,
     networks: [network(labels)],
   }
