@@ -1,8 +1,12 @@
 // Networks in maps with no border, where they can run off the grid's edge.
 
+import collapse { Order, Pin }
+import random
 import ./dungeon {
-  bridge, checked_fill, corridors, dungeon, end, facing, lines, network, pin_at, square_dungeon,
+  bridge, checked_fill, corridors, dungeon, end, facing, lines, network, pin_at, rock,
+  square_dungeon, stairs, start,
 }
+import ./helpers { run }
 import ./model { Case }
 
 // The corridor and the river each run from one corner to the opposite one.
@@ -30,4 +34,56 @@ test "a dungeon with a river is filled without a border" {
 test "so is a larger one" {
   set_time_limit(120s)
   _ = checked_fill(crossing(200), :most_constrained, each(1..=3), 1_000_000)
+}
+
+// A flat map with a river, or one with floors, that has a few ends pinned away from its sides.
+fn random_map(seed: Int) -> Case {
+  var rng = random.new(seed)
+  var case = if rng.chance(0.6) {
+    river = lines("river", 1.0 + 2.0 * rng.float(), 1.0 + rng.float())
+    Case {
+      tiles: dungeon() + river + [bridge(0.5 + rng.float())],
+      width: rng.between(40, 80),
+      height: rng.between(20, 40),
+      networks: corridors() + [network(["river"])],
+    }
+  } else {
+    Case {
+      tiles: dungeon() + stairs(),
+      width: rng.between(16, 24),
+      height: rng.between(16, 24),
+      layers: rng.between(3, 6),
+      networks: [network(["corridor", "stairs"])],
+    }
+  }
+
+  ends = case.tiles.filter(tile => tile.name.ends_with(" end"))
+  inside =
+    case.cells().filter(cell => 2 <= cell.x < case.width - 2 and 2 <= cell.y < case.height - 2)
+  for cell in rng.sample(inside, rng.below(5)) {
+    case.pins.push(Pin { cell, placement: facing(ends[rng.below(ends.size)].name, :north) })
+  }
+
+  case
+}
+
+fn with_border(case: Case) -> Case {
+  border =
+    case.cells().filter(cell => cell.x % (case.width - 1) == 0 or cell.y % (case.height - 1) == 0)
+  Case { ..case, pins: case.pins + border.map(cell => Pin { cell, placement: rock() }) }
+}
+
+test "a map that's easy to fill inside a border of rock isn't much harder without it" {
+  set_time_limit(120s)
+  order = each(Order.all)
+  var easy = 0
+  for seed in 0..30 {
+    case = random_map(seed)
+    size = case.cells().size
+    if run(start(with_border(case), order), seed, 2 * size) is not :filled(_) { continue }
+    _ = checked_fill(case, order, seed, 20 * size)
+    easy += 1
+  }
+
+  expect easy > 15
 }
