@@ -25,6 +25,7 @@ None.
 - A network is refused if it has no labels, or has one that no tile has, which the refusal names. A tile of weight 0 counts, and so does the label "" of a side that's left out.
 - Loading refuses a grid in which a network isn't joined. It names the first such network, and the first cell on it, in reading order, that can't reach the first cell on it.
 - Weights still guide the picks when there are networks. If a guess cuts more than half of the open cells off from a network, the search starts afresh, up to 16 times, so that the map isn't left nearly empty. Cells that were cut off as soon as the network had its first cell, such as those walled off from a pinned entrance, don't count toward later guesses.
+- A search with networks is stuck if it gets no further for as many steps as the grid has cells. It then starts afresh, up to 16 times. After the first fresh start, and every other one from there, it keeps the networks from leading off the grid wherever a cell has another choice. If that can't be done, it starts afresh again, and there's no contradiction.
 - If pins and cells outside a repainted area bar every route between two such cells on a network, the contradiction comes quickly. So it does for a walled-off spot whose sides nothing fits, with networks as without. No limit is promised for other hard cases.
 - Most constrained first is the default order, and the sweep is for those who ask.
 - A spot is walled off when pins, cells outside a repainted area and the grid's edge part it from all the other open cells. The steps spent on ruling it out don't multiply with the ways to fill the rest. No limit is promised for a spot that isn't walled off, or that's slow to rule out even alone.

@@ -6,7 +6,7 @@ import ./choices { Choices, is_narrowed }
 import ./consistency { are_allowed, is_consistent, is_passed_on, is_passed_to }
 import ./consistency
 import ./lookout { Lookout }
-import ./network { exits_by_piece }
+import ./network { exits_by_piece, exits_of }
 import ./piece_set
 import ./puzzle { Puzzle }
 import ./ranking { Order }
@@ -133,6 +133,28 @@ internal fn Board.rule_out(edit self, cell: Size, piece: Size) {
   }
 
   _ = @narrow(cell, others)
+}
+
+// Removes the choices that would lead a network off the grid, wherever a cell has others.
+pub fn Board.fence_in(edit self) {
+  claim never panics
+  claim @follows(old self)
+
+  for side in Side.all {
+    invariant @follows(old self)
+
+    shut = piece_set.of(@puzzle.tileset.pieces.value.map(piece => {
+      not @puzzle.networks.any(network => exits_of(network, piece)[Int(side)])
+    }))
+
+    for cell in 0..@puzzle.shape.cell_count {
+      invariant @follows(old self)
+
+      if @puzzle.shape.neighbor(cell, side) is none and piece_set.overlap(@choices.at(cell), shut) {
+        _ = @narrow(cell, shut)
+      }
+    }
+  }
 }
 
 // Passes on every loss, and takes stranded cells off their networks. If that leaves some cell with

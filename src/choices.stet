@@ -186,6 +186,8 @@ internal fn Choices.focus_on(edit self, take focus: Region, cell_count: Size) {
   }
 }
 
+pub fn Choices.order(self) -> Order { @ranking.order }
+
 // Returns the cell to settle next, or none if no cell in focus has a choice left to make.
 pub fn Choices.next_cell(self) -> Size? {
   claim if result is none {

@@ -1,5 +1,6 @@
 // The search: guess a piece for the most constrained cell, and back up at a dead end.
 
+import ./attempt { Attempt }
 import ./board { Board }
 import ./choices { Choices, are_among, choices_only_shrink }
 import ./consistency { grafted, is_consistent }
@@ -31,9 +32,10 @@ pub type Search {
   guesses: List<Guess> = [],
   patience: Patience = Patience(),
   schedule: Schedule = Schedule(),
+  attempt: Attempt = Attempt(),
   fresh_starts: Size = 0,
 }
-  claim keeps_a_solution(@board.puzzle, unguessed(@board, @guesses))
+  claim @attempt.is_fenced() or keeps_a_solution(@board.puzzle, unguessed(@board, @guesses))
   claim loses_no_solution(@board, @guesses)
   claim @board.choices.focus.is_walled_off(@board.puzzle)
   claim are_in_force(@guesses, @board.choices)
@@ -248,17 +250,22 @@ pub fn Search.run(take self, steps: Size, next_random: fn() -> u64) -> Outcome {
 
   for _ in 0..steps {
     @schedule.note_step()
+    if @board.choices.focus is :whole_grid { @attempt.note_step(@guesses.size) }
     if not @propagate() {
-      if @guesses.is_empty() { return :contradiction }
-      if @schedule.gives_up(@board.puzzle, @guesses.size) {
+      if @guesses.is_empty() {
+        if not @attempt.is_fenced() { return :contradiction }
+        @start_afresh()
+      } else if @schedule.gives_up(@board.puzzle, @guesses.size) {
         @retreat_to(0)
         @start_next_region()
+      } else if @is_stuck() {
+        @start_afresh()
       } else if @patience.note_dead_end(@guesses.size) is some(depth) {
         @retreat_to(depth)
       } else {
         @back_up()
       }
-    } else if @should_start_afresh() {
+    } else if @has_closed_early() {
       @fresh_starts += 1
       @retreat_to(0)
       @patience = Patience()
@@ -343,7 +350,24 @@ spec fn Search.is_joined_if_filled(self) -> Bool {
   }
 }
 
-fn Search.should_start_afresh(self) -> Bool {
+fn Search.is_stuck(self) -> Bool {
+  @attempt.is_stuck(@board.puzzle)
+    and not @attempt.is_last()
+    and @board.choices.focus is :whole_grid
+}
+
+fn Search.start_afresh(edit self) {
+  proved require not @attempt.is_last()
+  claim never panics
+  claim identical(@puzzle(), (old self).puzzle())
+
+  attempt = @attempt.next()
+  var board = Board(@board.puzzle, @board.choices.order())
+  if attempt.is_fenced() { board.fence_in() }
+  self = Search { board, schedule: @schedule, attempt }
+}
+
+fn Search.has_closed_early(self) -> Bool {
   @board.is_shut_in
     and @fresh_starts < max_fresh_starts
     and not @guesses.is_empty()

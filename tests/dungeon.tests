@@ -1,6 +1,8 @@
 // The tiles and maps that the tests of networks share.
 
-import collapse { Cell, Grid, Network, Order, Pin, Placement, Rotation, Search, Shape, Side, Tile, Tileset }
+import collapse {
+  Cell, Grid, Network, Order, Pin, Placement, Rotation, Search, Shape, Side, Tile, Tileset,
+}
 import ./helpers { run }
 import ./model { Case }
 

@@ -1,12 +1,12 @@
 // Networks in maps with no border, where they can run off the grid's edge.
 
-import collapse { Order, Pin }
+import collapse { Order, Pin, Tile }
 import random
 import ./dungeon {
   bridge, checked_fill, corridors, dungeon, end, facing, lines, network, pin_at, rock,
   square_dungeon, stairs, start,
 }
-import ./helpers { run }
+import ./helpers { fill, run, run_in_slices }
 import ./model { Case }
 
 // The corridor and the river each run from one corner to the opposite one.
@@ -86,4 +86,24 @@ test "a map that's easy to fill inside a border of rock isn't much harder withou
   }
 
   expect easy > 15
+}
+
+test "a network that has to run off the grid still does, after the search has been stuck" {
+  // Corridors can't end, so the one that comes out of the doorway has to leave by the edge.
+  case = crossing(each(12, 40))
+  tiles = case.tiles
+    .filter(tile => tile.name != "corridor fork")
+    .map(tile => if tile.name == "corridor end" { Tile { ..tile, weight: 0.0 } } else { tile })
+  _ = checked_fill(
+    Case { ..case, tiles, pins: case.pins.filter(pin => pin.placement != end(:north)) },
+    :most_constrained,
+    each(1..=10),
+  )
+}
+
+test "pausing makes no difference to a search that starts afresh" {
+  (search, seed) = (start(crossing(40), each(Order.all)), each(1..=3))
+  expect run(search, seed, 2 * 40 * 40) is :paused(_)
+  expect run_in_slices(search, seed, 1) is :filled(grid)
+    and grid.placements() == fill(search, seed).placements()
 }
