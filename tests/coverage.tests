@@ -1,6 +1,7 @@
 // How much of a map a network covers, when nothing forces it to be large.
 
 import collapse { Grid, Order, Pin, Shape, Tile }
+import random
 import ./dungeon {
   bridge, checked_fill, corridors, dungeon, end, lines, network, pin_at, rock, square_dungeon, tile,
 }
@@ -68,4 +69,48 @@ test "an entrance that only an end can follow makes a network of two cells" {
       .filter(cell => placements[30 * cell.y + cell.x].tile != "rock")
       .map(cell => (cell.x, cell.y))
     == [(1, 1), (1, 2)]
+}
+
+// A dungeon with some rare tiles, some walls that each have a gap, and perhaps an entrance.
+// Corridors could reach all of it.
+fn random_map(seed: Int, order: Order) -> Case {
+  var rng = random.new(seed)
+  length = rng.between(30, 70)
+  var case = square_dungeon(length, [])
+  for label in rng.sample(["boulder", "pool", "tree"], rng.below(3)) {
+    weight = 0.5.powi(rng.between(1, 10))
+    case.tiles.push(Tile {
+      ..tile(label, weight),
+      north: label,
+      east: if rng.chance(0.3) { label } else { "" },
+    })
+  }
+
+  // A sweep stalls on a rare river that has to be joined.
+  if rng.chance(0.3) {
+    case.tiles.append(rare_river(0.05 + 0.3 * rng.float()))
+    if order is not :sweep { case.networks.insert(rng.below(2), network(["river"])) }
+  }
+
+  runs_south = rng.chance(0.5)
+  for slot in rng.sample(List.filled_by(length / 6 - 1, slot => slot + 1), rng.below(4)) {
+    (line, gap) = (6 * slot, rng.below(length))
+    case.pins.append(rock_where(length, (x, y) => {
+      if runs_south { x == line and y != gap } else { y == line and x != gap }
+    }))
+  }
+
+  if rng.chance(0.6) {
+    case.pins.push(
+      pin_at(6 * rng.below(length / 6) + 2, 6 * rng.below(length / 6) + 2, end(:south))
+    )
+  }
+
+  case
+}
+
+test "corridors cover any map that they could, whatever its other tiles and its pins" {
+  set_time_limit(120s)
+  (order, seed) = (each(Order.all), each(0..100))
+  expect is_covered(random_map(seed, order), order, seed)
 }
