@@ -24,7 +24,8 @@ None.
 - A grid keeps its networks through every repaint, which may add more. It lists each once, in the order that they were first given. Networks are optional when loading, and a loaded grid has just those that I pass.
 - A network is refused if it has no labels, or has one that no tile has, which the refusal names. A tile of weight 0 counts, and so does the label "" of a side that's left out.
 - Loading refuses a grid in which a network isn't joined. It names the first such network, and the first cell on it, in reading order, that can't reach the first cell on it.
-- Weights still guide the picks when there are networks. If a guess cuts more than half of the open cells off from a network, the search starts afresh, up to 16 times, so that the map isn't left nearly empty. Cells that were cut off as soon as the network had its first cell, such as those walled off from a pinned entrance, don't count toward later guesses.
+- Weights still guide the picks when there are networks. But a guess that cuts too many open cells off from a network is taken back and made again, so that the map isn't left nearly empty. Repeated retries take back more guesses, as dead ends do.
+- At first, too many is more than the square root of the number of open cells. Each retry raises that for its network, so any cut stands after at most 2,048 retries. Each fresh start begins again with a quarter as many, but at least 8. A cut that needs no guess always stands.
 - A search with networks is stuck if it gets no further for as many steps as the grid has cells. It then starts afresh, up to 16 times. After the first fresh start, and every other one from there, it keeps the networks from leading off the grid wherever a cell has another choice. If that can't be done, it starts afresh again, and there's no contradiction.
 - If pins and cells outside a repainted area bar every route between two such cells on a network, the contradiction comes quickly. So it does for a walled-off spot whose sides nothing fits, with networks as without. No limit is promised for other hard cases.
 - Most constrained first is the default order, and the sweep is for those who ask.
@@ -32,7 +33,7 @@ None.
 - A later version may give another grid for the same random numbers. To keep a grid, save it.
 - The costs of a repaint and of a large jigsaw, as README.md gives them, are acceptable.
 - The most constrained cell is the one with the fewest choices, counting each rotation, whatever their weights. A tie goes to the first in reading order.
-- A step settles one cell, backs up, starts afresh, moves on to another region or ends the search, so a run of no steps always pauses. Its time isn't fixed, since it may remove choices all over the grid.
+- A step settles one cell, backs up, takes a guess back to retry it, starts afresh, moves on to another region or ends the search, so a run of no steps always pauses. Its time isn't fixed, since it may remove choices all over the grid.
 - Backing up rules out every choice that shows the cell's neighbors the same labels as the guess did, and is on the same networks. So more pictures of a tile don't multiply the arrangements to try.
 - After repeated dead ends, one step takes back many guesses, so a paused search may have fewer settled cells than it did earlier.
 - Once a dead end finds half of the steps wasted, a search with several walled-off regions starts them again, one at a time and smallest first. The order then applies within a region. A filled region stays filled, and one that stalls starts again later with more steps. With networks, a turn only shows that its region can be filled, and once all have passed, the search starts again on the whole grid.

@@ -5,6 +5,7 @@ import ./adjacency { Adjacency }
 import ./choices { Choices, is_narrowed }
 import ./consistency { are_allowed, is_consistent, is_passed_on, is_passed_to }
 import ./consistency
+import ./leeway { Leeway }
 import ./lookout { Lookout }
 import ./network { exits_by_piece, exits_of }
 import ./piece_set
@@ -19,11 +20,12 @@ pub type Board {
   adjacency: Adjacency,
   // The cells whose losses haven't been passed on yet.
   changed: CellQueue,
-  // One for each of the puzzle's networks.
+  // These have one for each of the puzzle's networks.
   lookouts: List<Lookout>,
-  open_count: Size,
-  // Whether the last `propagate` took most of the open cells in a network's reach off it in one go.
-  pub readonly is_shut_in: Bool = false,
+  leeways: List<Leeway>,
+  // Whether the last `propagate` stopped because too many cells were cut off from a network.
+  // They're still on it, so the board should be restored.
+  pub readonly has_cut_too_much: Bool = false,
 }
   claim @adjacency.joins_just_what_fits(@puzzle.tileset.pieces.value)
   claim are_allowed(@puzzle, @choices.sets())
@@ -33,6 +35,7 @@ pub type Board {
   }
   claim @changed.is_queued.size == @puzzle.demands.size
   claim are_watching(@lookouts, @puzzle, @choices)
+  claim @leeways.size == @puzzle.networks.size
 
 spec fn are_watching(lookouts: [Lookout], puzzle: Puzzle, choices: Choices) -> Bool {
   opaque
@@ -48,7 +51,7 @@ pub spec fn Board.follows(self, earlier: Board) -> Bool {
   identical(@puzzle, earlier.puzzle) and @choices.remembers(earlier.choices, earlier.choices.mark())
 }
 
-pub fn Board.new(take puzzle: Puzzle, order: Order) -> Board {
+pub fn Board.new(take puzzle: Puzzle, order: Order, fresh_starts: Size = 0) -> Board {
   claim never panics
   claim identical(result.puzzle, old puzzle) and result.choices.focus is :whole_grid
   claim every pieces: List<Size> {
@@ -87,7 +90,8 @@ pub fn Board.new(take puzzle: Puzzle, order: Order) -> Board {
   adjacency = Adjacency(pieces)
   lookouts = puzzle.networks.map(network => Lookout(exits_by_piece(puzzle.tileset, network)))
   open_count = puzzle.demands.count(demand => demand is :open)
-  Board { puzzle, choices, adjacency, changed, lookouts, open_count }
+  leeways = List.filled(lookouts.size, Leeway(open_count, fresh_starts))
+  Board { puzzle, choices, adjacency, changed, lookouts, leeways }
 }
 
 // Leaves a cell with just this piece.
@@ -158,10 +162,11 @@ pub fn Board.fence_in(edit self) {
 }
 
 // Passes on every loss, and takes stranded cells off their networks. If that leaves some cell with
-// no choices, it stops and returns false.
-pub fn Board.propagate(edit self) -> Bool {
+// no choices, it stops and returns false. If the last guess may be retried, it also stops at a cut
+// that's more than a network's leeway.
+pub fn Board.propagate(edit self, may_retry: Bool = false) -> Bool {
   claim never panics
-  claim @follows(old self)
+  claim @follows(old self) and (may_retry or not @has_cut_too_much)
 
   // No solution is lost, and a dead end is only reported if there's none to lose.
   claim @keeps_solutions(old self)
@@ -172,29 +177,32 @@ pub fn Board.propagate(edit self) -> Bool {
   // And nothing is left that doesn't fit.
   claim if result { is_consistent(@puzzle, @choices.sets()) }
 
-  @is_shut_in = false
+  @has_cut_too_much = false
   while @pass_on_losses() {
     decreases @choices.total()
 
-    if not @drop_stranded() { return true }
+    if not @drop_stranded(may_retry) { return true }
   }
 
   false
 }
 
 // Takes the cells that can't be joined to a network off it. Returns true if any lost a choice.
-fn Board.drop_stranded(edit self) -> Bool {
+fn Board.drop_stranded(edit self, may_retry: Bool) -> Bool {
   claim never panics
   claim @follows(old self) and @keeps_solutions(old self) and @has_shrunk_if(result, old self)
+  claim may_retry or @has_cut_too_much == old @has_cut_too_much
 
   for at in 0..@lookouts.size {
     invariant @follows(old self)
       and @has_shrunk_if(false, old self)
       and @lookouts.size == old @lookouts.size
 
-    in_reach = @open_count - @lookouts[at].out_of_reach
     stranded = @lookouts[at].find_stranded(@puzzle.shape, @choices)
-    if stranded.size > in_reach / 2 { @is_shut_in = true }
+    if may_retry and @leeways[at].refuses(@lookouts[at].count_cut(@choices, stranded)) {
+      @has_cut_too_much = true
+      return false
+    }
 
     prove every placed: List<Size> {
       if @puzzle.is_solved_by(placed) and @choices.admits(placed) {

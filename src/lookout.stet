@@ -18,8 +18,6 @@ pub type Lookout {
   // The set of pieces that aren't on the network.
   pub readonly off: List<u64>,
   anchor: Size? = none,
-  // How many cells were stranded as soon as it had that anchor, such as those beyond a wall.
-  pub readonly out_of_reach: Size = 0,
   // The mark of the choices when it last looked.
   last_mark: Size? = none,
 }
@@ -92,10 +90,18 @@ internal fn Lookout.find_stranded(edit self, shape: Shape, choices: Choices) -> 
   if @anchor is some(anchor) { return @stranded_among(shape, choices, anchor, changed) }
 
   anchor = changed.first_where(cell => @must_be_on(choices, cell)) else return []
-  stranded = @stranded_among(shape, choices, anchor, shape.indexes())
   @anchor = anchor
-  @out_of_reach = stranded.size
-  stranded
+  @stranded_among(shape, choices, anchor, shape.indexes())
+}
+
+// Counts the stranded cells that the network would lose. If one of them has to be on it, that's a
+// dead end and not a cut.
+internal fn Lookout.count_cut(self, choices: Choices, stranded: [Size]) -> Size {
+  proved require every set in choices.sets() { set.size == @off.size }
+  proved require every cell in stranded { cell < choices.sets().size }
+  claim never panics
+
+  if stranded.any(cell => @must_be_on(choices, cell)) { 0 } else { stranded.size }
 }
 
 // Notes that the choices have gone back to a mark, at which it had found nothing.
@@ -109,10 +115,7 @@ internal fn Lookout.note_restore(edit self, choices: Choices) {
   }
 
   @last_mark = choices.mark()
-  if @anchor is some(cell) and not @must_be_on(choices, cell) {
-    @anchor = none
-    @out_of_reach = 0
-  }
+  if @anchor is some(cell) and not @must_be_on(choices, cell) { @anchor = none }
 }
 
 fn Lookout.must_be_on(self, choices: Choices, cell: Size) -> Bool {

@@ -19,11 +19,6 @@ import ./tiles { Placement, Tileset }
 // `mark` names the board as it was just before the guess.
 type Guess { cell: Size, piece: Size, mark: Size }
 
-// A network that closes on itself early leaves the rest of the map empty, so the search starts
-// afresh. It can't do that for ever, since the tiles may allow nothing better. Corridors that can
-// run off the edge close early on about half of the tries.
-const max_fresh_starts = 16
-
 // A search that hasn't ended. It's an ordinary value, so a copy can go on with other random
 // numbers.
 pub type Search {
@@ -33,7 +28,6 @@ pub type Search {
   patience: Patience = Patience(),
   schedule: Schedule = Schedule(),
   attempt: Attempt = Attempt(),
-  fresh_starts: Size = 0,
 }
   claim @attempt.is_fenced() or keeps_a_solution(@board.puzzle, unguessed(@board, @guesses))
   claim loses_no_solution(@board, @guesses)
@@ -265,10 +259,9 @@ pub fn Search.run(take self, steps: Size, next_random: fn() -> u64) -> Outcome {
       } else {
         @back_up()
       }
-    } else if @has_closed_early() {
-      @fresh_starts += 1
-      @retreat_to(0)
-      @patience = Patience()
+    } else if @board.has_cut_too_much {
+      depth = @patience.note_dead_end(@guesses.size) else (@guesses.size - 1)
+      @retreat_to(depth)
     } else if @board.choices.next_cell() is some(cell) {
       @guess(cell, next_random())
     } else if @board.choices.focus is :part(_) {
@@ -315,11 +308,13 @@ fn Search.propagate(edit self) -> Bool {
     is_consistent(@puzzle(), @board.choices.sets()) and @is_joined_if_filled()
   }
 
+  claim if @board.has_cut_too_much { @guesses.size > 0 }
   claim every pieces: List<Size> {
     if @puzzle().is_solved_by(pieces) and @board.choices.admits(pieces) { result }
   }
 
-  is_alive = @board.propagate()
+  may_retry = not @guesses.is_empty() and @board.choices.focus is :whole_grid
+  is_alive = @board.propagate(may_retry)
   proof choices_only_shrink(@board.choices, old @board.choices.mark())
   is_alive and not @is_filled_with_a_break()
 }
@@ -362,16 +357,9 @@ fn Search.start_afresh(edit self) {
   claim identical(@puzzle(), (old self).puzzle())
 
   attempt = @attempt.next()
-  var board = Board(@board.puzzle, @board.choices.order())
+  var board = Board(@board.puzzle, @board.choices.order(), attempt.fresh_starts)
   if attempt.is_fenced() { board.fence_in() }
   self = Search { board, schedule: @schedule, attempt }
-}
-
-fn Search.has_closed_early(self) -> Bool {
-  @board.is_shut_in
-    and @fresh_starts < max_fresh_starts
-    and not @guesses.is_empty()
-    and @board.choices.focus is :whole_grid
 }
 
 fn Search.guess(edit self, cell: Size, random: u64) {
