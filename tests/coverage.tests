@@ -16,6 +16,14 @@ fn rock_where(length: Int, is_wall: fn(Int, Int) -> Bool) -> List<Pin> {
     .map(cell => Pin { cell, placement: rock() })
 }
 
+// Pins rock on the border of a square.
+fn room(length: Int, from: Int, to: Int) -> List<Pin> {
+  rock_where(
+    length,
+    (x, y) => from <= min(x, y) and max(x, y) <= to and (min(x, y) == from or max(x, y) == to),
+  )
+}
+
 fn boulder(weight: F64) -> Tile { Tile { ..tile("boulder", weight), north: "boulder" } }
 
 fn rare_river(weight: F64) -> List<Tile> {
@@ -59,6 +67,25 @@ test "nor does a second network, whichever is given first" {
 test "nor do walls that each have a gap" {
   walls = rock_where(60, (x, y) => x is (10 | 20) and y != 30)
   expect is_covered(square_dungeon(60, entrance() + walls), each(Order.all), each(1..=20))
+}
+
+test "nor does a sealed room, in the middle or in a corner" {
+  set_time_limit(120s)
+  case = each(square_dungeon(100, room(100, 45, 55)), square_dungeon(30, room(30, -1, 8)))
+  expect is_covered(case, each(Order.all), each(1..=20))
+}
+
+test "nor does a larger room" {
+  set_time_limit(120s)
+  expect is_covered(square_dungeon(100, room(100, 20, 80)), each(Order.all), each(1..=20))
+}
+
+test "a network that's pinned inside a sealed room stays there" {
+  case = square_dungeon(100, room(100, 45, 55) + [pin_at(50, 50, end(:north))])
+  placements = checked_fill(case, each(Order.all), each(1..=20), 300_000).placements()
+  expect case.cells().all(cell => {
+    (45 < cell.x < 55 and 45 < cell.y < 55) or placements[100 * cell.y + cell.x].tile == "rock"
+  })
 }
 
 test "an entrance that only an end can follow makes a network of two cells" {
