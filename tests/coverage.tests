@@ -141,3 +141,22 @@ test "corridors cover any map that they could, whatever its other tiles and its 
   (order, seed) = (each(Order.all), each(0..100))
   expect is_covered(random_map(seed, order), order, seed)
 }
+
+// Draws up to three places for walls, and returns them with the widest space that they leave.
+fn random_walls(edit rng: random.Rng, length: Int) -> (List<Int>, Int) {
+  walls = List.filled_by(rng.below(4), _ => rng.below(length)).sorted()
+  ends = [-1] + walls + [length]
+  (walls, List.filled_by(walls.size + 1, at => ends[at + 1] - ends[at] - 1).max() else length)
+}
+
+test "if walls part a map that has no entrance, corridors cover its largest room" {
+  set_time_limit(120s)
+  (order, seed) = (each(Order.all), each(0..100))
+  var rng = random.new(seed)
+  length = rng.between(30, 70)
+  (columns, width) = random_walls(edit rng, length)
+  (rows, height) = random_walls(edit rng, length)
+  var case = square_dungeon(length, rock_where(length, (x, y) => columns.has(x) or rows.has(y)))
+  if rng.chance(0.5) { case.tiles.push(boulder(0.1)) }
+  expect 4 * corridor_cells(checked_fill(case, order, seed)) >= width * height
+}
