@@ -14,6 +14,9 @@ import ./ranking { Order }
 import ./region { Region }
 import ./space { Side }
 
+// A false start has the number of the network that got its first cell.
+pub type Cut = false_start(Size) | later
+
 pub type Board {
   pub readonly puzzle: Puzzle,
   pub readonly choices: Choices,
@@ -23,9 +26,9 @@ pub type Board {
   // These have one for each of the puzzle's networks.
   lookouts: List<Lookout>,
   leeways: List<Leeway>,
-  // Whether the last `propagate` stopped because too many cells were cut off from a network.
-  // They're still on it, so the board should be restored.
-  pub readonly has_cut_too_much: Bool = false,
+  // Set if the last `propagate` stopped because too many cells were cut off from a network. They
+  // haven't been taken off it, so the board should be restored.
+  pub readonly cut: Cut? = none,
 }
   claim @adjacency.joins_just_what_fits(@puzzle.tileset.pieces.value)
   claim are_allowed(@puzzle, @choices.sets())
@@ -36,6 +39,10 @@ pub type Board {
   claim @changed.is_queued.size == @puzzle.demands.size
   claim are_watching(@lookouts, @puzzle, @choices)
   claim @leeways.size == @puzzle.networks.size
+  claim every leeway in @leeways {
+    if leeway.seed is some(seed) { seed.cell < @puzzle.shape.cell_count }
+  }
+  claim if @cut is some(:false_start(network)) { network < @puzzle.networks.size }
 
 spec fn are_watching(lookouts: [Lookout], puzzle: Puzzle, choices: Choices) -> Bool {
   opaque
@@ -92,6 +99,37 @@ pub fn Board.new(take puzzle: Puzzle, order: Order, fresh_starts: Size = 0) -> B
   open_count = puzzle.demands.count(demand => demand is :open)
   leeways = List.filled(lookouts.size, Leeway(open_count, fresh_starts))
   Board { puzzle, choices, adjacency, changed, lookouts, leeways }
+}
+
+// Picks a piece by weight for this cell, unless a network that has no cell yet has a seed. Then it
+// picks one of the network's pieces for that. Returns the cell and the piece.
+internal fn Board.propose(self, cell: Size, random: u64) -> (Size, Size) {
+  proved require cell < @puzzle.shape.cell_count and @choices.focus.has(cell)
+  proved require is_consistent(@puzzle, @choices.sets())
+  claim never panics
+  claim result.0 < @puzzle.shape.cell_count and @choices.focus.has(result.0)
+  claim result.1 < @puzzle.tileset.pieces.size
+    and piece_set.has(@choices.sets()[result.0], result.1)
+
+  for at, lookout in @lookouts {
+    if lookout.has_anchor() or @choices.focus is :part(_) { continue }
+    seed = @leeways[at].seed else continue
+    var on = copy @choices.at(seed.cell)
+    piece_set.remove_all(edit on, lookout.off)
+    pieces = piece_set.list(on)
+    if not pieces.is_empty() { return (seed.cell, @puzzle.tileset.pick(pieces, random)) }
+  }
+
+  (cell, @puzzle.tileset.pick(piece_set.list(@choices.at(cell)), random))
+}
+
+// Chooses where a network's first cell should go.
+internal fn Board.seed(edit self, network: Size) {
+  proved require network < @puzzle.networks.size
+  claim never panics
+  claim identical(@puzzle, old @puzzle) and identical(@choices, old @choices)
+
+  @leeways[network].start_at(@lookouts[network].find_seed(@puzzle.shape, @choices))
 }
 
 // Leaves a cell with just this piece.
@@ -166,7 +204,7 @@ pub fn Board.fence_in(edit self) {
 // that's more than a network's leeway.
 pub fn Board.propagate(edit self, may_retry: Bool = false) -> Bool {
   claim never panics
-  claim @follows(old self) and (may_retry or not @has_cut_too_much)
+  claim @follows(old self) and (may_retry or @cut is none)
 
   // No solution is lost, and a dead end is only reported if there's none to lose.
   claim @keeps_solutions(old self)
@@ -177,7 +215,7 @@ pub fn Board.propagate(edit self, may_retry: Bool = false) -> Bool {
   // And nothing is left that doesn't fit.
   claim if result { is_consistent(@puzzle, @choices.sets()) }
 
-  @has_cut_too_much = false
+  @cut = none
   while @pass_on_losses() {
     decreases @choices.total()
 
@@ -191,16 +229,18 @@ pub fn Board.propagate(edit self, may_retry: Bool = false) -> Bool {
 fn Board.drop_stranded(edit self, may_retry: Bool) -> Bool {
   claim never panics
   claim @follows(old self) and @keeps_solutions(old self) and @has_shrunk_if(result, old self)
-  claim may_retry or @has_cut_too_much == old @has_cut_too_much
+  claim may_retry or @cut == old @cut
 
   for at in 0..@lookouts.size {
     invariant @follows(old self)
       and @has_shrunk_if(false, old self)
       and @lookouts.size == old @lookouts.size
 
+    is_start = not @lookouts[at].has_anchor()
     stranded = @lookouts[at].find_stranded(@puzzle.shape, @choices)
-    if may_retry and @leeways[at].refuses(@lookouts[at].count_cut(@choices, stranded)) {
-      @has_cut_too_much = true
+    count = @lookouts[at].count_cut(@choices, stranded)
+    if may_retry and @leeways[at].refuses(count, is_start) {
+      @cut = if is_start { :false_start(at) } else { :later }
       return false
     }
 

@@ -2,17 +2,30 @@
 //
 // A network that ends early, or misses a gap in a wall, leaves the rest of the map empty. So a
 // guess that cuts off too much is taken back and made again. The tiles may allow nothing better, so
-// each retry widens the leeway, until it takes in the whole map. A retry rules nothing out, so no
-// decision here can make an answer wrong.
+// each retry widens the leeway, until it takes in the whole map.
+//
+// If that guess gave the network its first cell, it's a false start. The cell may be in a sealed
+// room, or earlier guesses may have filled the gaps in the walls. So they're all taken back, and
+// the next one puts the network in its largest area.
+//
+// None of this rules anything out, so no decision here can make an answer wrong.
+
+import ./lookout { Seed }
 
 // These were chosen by experiment. A retry may look at the whole grid, so their number doesn't grow
 // with it.
 const most_retries = 2048
 const fewest_retries = 8
 const least_widening = 4
+const max_false_starts = 16
 
 // A guess may cut off this many `cells`.
-pub type Leeway { cells: Int, widening: Size }
+pub type Leeway {
+  cells: Int,
+  widening: Size,
+  false_starts: Size = 0,
+  pub readonly seed: Seed? = none,
+}
 
 // Keeping a network alive can be what a search is stuck on, as with a rare river among corridors.
 // So each fresh start leaves a quarter as many retries.
@@ -24,11 +37,25 @@ pub fn Leeway.new(open_count: Size, fresh_starts: Size) -> Leeway {
   Leeway { cells: open_count.isqrt(), widening: open_count / retries + least_widening }
 }
 
-// Notes a guess that cut off this many cells, and returns true if it should be taken back.
-pub fn Leeway.refuses(edit self, cut: Size) -> Bool {
+// Notes a guess that cut off this many cells, and may have given the network its first. Returns
+// true if it should be taken back.
+pub fn Leeway.refuses(edit self, cut: Size, is_start: Bool) -> Bool {
   claim never panics
 
-  if cut <= @cells { return false }
-  @cells += @widening
+  if is_start {
+    out_of_reach = @seed?.out_of_reach else 0
+    if cut - out_of_reach <= @cells or @false_starts >= max_false_starts { return false }
+    @false_starts += 1
+  } else {
+    if cut <= @cells { return false }
+    @cells += @widening
+  }
+
   true
+}
+
+// A network that has used up its false starts is probably small wherever it is, so it's left to the
+// weights again.
+pub fn Leeway.start_at(edit self, seed: Seed?) {
+  @seed = if @false_starts < max_false_starts { seed } else { none }
 }

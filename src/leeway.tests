@@ -1,16 +1,28 @@
 fn count_retries(open_count: Size, fresh_starts: Size) -> Int {
   var leeway = Leeway(open_count, fresh_starts), retries = 0
-  while leeway.refuses(open_count) { retries += 1 }
+  while leeway.refuses(open_count, false) { retries += 1 }
   retries
 }
 
 test "at first a guess may cut off a row's worth of cells, and each retry adds to that" {
   var leeway = Leeway(10_000, 0)
-  expect [100, 101, 108, 109].map(cut => leeway.refuses(cut)) == [false, true, false, true]
+  expect [100, 101, 108, 109].map(cut => leeway.refuses(cut, false)) == [false, true, false, true]
 }
 
 test "a cut that can't be avoided stands in the end, and sooner after each fresh start" {
   expect [0, 1, 2, 3, 4, 16].map(starts => count_retries(1 << 40, starts))
     == [2048, 512, 128, 32, 8, 8]
   expect count_retries(9, 0) == 2
+}
+
+test "a network is seeded after each false start but the last, and only answers for its own area" {
+  var leeway = Leeway(10_000, 0)
+  for count in 1..=16 {
+    expect leeway.refuses(3101, true)
+    leeway.start_at(Seed { cell: 7, out_of_reach: 3000 })
+    expect (leeway.seed is not none) == (count < 16)
+    expect not leeway.refuses(3100, true)
+  }
+
+  expect not leeway.refuses(10_000, true)
 }

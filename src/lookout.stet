@@ -94,6 +94,47 @@ internal fn Lookout.find_stranded(edit self, shape: Shape, choices: Choices) -> 
   @stranded_among(shape, choices, anchor, shape.indexes())
 }
 
+pub fn Lookout.has_anchor(self) -> Bool { @anchor is not none }
+
+// A place for a network's first cell. `out_of_reach` counts the cells that it would cut off.
+pub data Seed { cell: Size, out_of_reach: Size }
+
+// Returns the first cell of the largest island, if any cell may be on the network.
+internal fn Lookout.find_seed(self, shape: Shape, choices: Choices) -> Seed? {
+  proved require @can_read(shape, choices)
+  claim never panics
+  claim terminates
+  claim if result is some(seed) { seed.cell < shape.cell_count }
+
+  var is_seen = List.filled(shape.cell_count, false), start: Size? = none, largest = 0
+  for cell in 0..shape.cell_count {
+    if is_seen[cell] or not @may_be_on(choices, cell) { continue }
+    island = @island_around(shape, choices, cell)
+    for each in island { is_seen[each] = true }
+    if island.size > largest {
+      start = cell
+      largest = island.size
+    }
+  }
+
+  Seed { cell: try start, out_of_reach: max(is_seen.count(flag => flag) - largest, 0) }
+}
+
+fn Lookout.island_around(self, shape: Shape, choices: Choices, start: Size) -> Set<Size> {
+  proved require @can_read(shape, choices) and start < shape.cell_count
+  claim never panics
+  claim terminates
+  claim every cell in result { cell < shape.cell_count }
+
+  var flood = Flood { cells: Set.of([start]) }
+  loop {
+    decreases shape.cell_count - flood.done
+    invariant @has_followed(shape, choices, flood)
+
+    if @spread(shape, choices, edit flood) is none { return flood.cells }
+  }
+}
+
 // Counts the stranded cells that the network would lose. If one of them has to be on it, that's a
 // dead end and not a cut.
 internal fn Lookout.count_cut(self, choices: Choices, stranded: [Size]) -> Size {

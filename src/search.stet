@@ -259,11 +259,11 @@ pub fn Search.run(take self, steps: Size, next_random: fn() -> u64) -> Outcome {
       } else {
         @back_up()
       }
-    } else if @board.has_cut_too_much {
-      depth = @patience.note_dead_end(@guesses.size) else (@guesses.size - 1)
-      @retreat_to(depth)
-    } else if @board.choices.next_cell() is some(cell) {
-      @guess(cell, next_random())
+    } else if @board.cut is not none {
+      @retry()
+    } else if @board.choices.next_cell() is some(next) {
+      (cell, piece) = @board.propose(next, next_random())
+      @guess(cell, piece)
     } else if @board.choices.focus is :part(_) {
       // A network may need this region filled another way, to suit the others.
       if @board.puzzle.networks.is_empty() {
@@ -308,7 +308,7 @@ fn Search.propagate(edit self) -> Bool {
     is_consistent(@puzzle(), @board.choices.sets()) and @is_joined_if_filled()
   }
 
-  claim if @board.has_cut_too_much { @guesses.size > 0 }
+  claim if @board.cut is not none { @guesses.size > 0 }
   claim every pieces: List<Size> {
     if @puzzle().is_solved_by(pieces) and @board.choices.admits(pieces) { result }
   }
@@ -362,13 +362,30 @@ fn Search.start_afresh(edit self) {
   self = Search { board, schedule: @schedule, attempt }
 }
 
-fn Search.guess(edit self, cell: Size, random: u64) {
+// Takes back a guess that cut too much off a network, without ruling it out.
+fn Search.retry(edit self) {
+  proved require @guesses.size > 0
+  claim never panics except [Patience.note_dead_end]
+  claim identical(@puzzle(), (old self).puzzle())
+
+  if @board.cut is some(:false_start(network)) {
+    @retreat_to(0)
+    @board.seed(network)
+    @patience = Patience()
+  } else {
+    depth = @patience.note_dead_end(@guesses.size) else (@guesses.size - 1)
+    @retreat_to(depth)
+  }
+}
+
+fn Search.guess(edit self, cell: Size, piece: Size) {
   proved require cell < @puzzle().shape.cell_count and @board.choices.focus.has(cell)
+  proved require piece < @puzzle().tileset.pieces.size
+    and piece_set.has(@board.choices.sets()[cell], piece)
   proved require is_consistent(@puzzle(), @board.choices.sets())
   claim never panics
   claim identical(@puzzle(), (old self).puzzle())
 
-  piece = @board.puzzle.tileset.pick(piece_set.list(@board.choices.at(cell)), random)
   @guesses.push(Guess { cell, piece, mark: @board.choices.mark() })
   @board.settle(cell, piece)
   proof choices_only_shrink(@board.choices, old @board.choices.mark())
