@@ -25,7 +25,7 @@ None.
 - A network is refused if it has no labels, or has one that no tile has, which the refusal names. A tile of weight 0 counts, and so does the label "" of a side that's left out.
 - Loading refuses a grid in which a network isn't joined. It names the first such network, and the first cell on it, in reading order, that can't reach the first cell on it.
 - Weights still guide the picks when there are networks. But a guess that cuts too many open cells off from a network is taken back and made again, so that the map isn't left nearly empty. Repeated retries take back more guesses, as dead ends do.
-- At first, too many is more than the square root of the number of open cells. Each retry raises that for its network, so any cut stands after at most 2,048 retries. Each fresh start begins again with a quarter as many, but at least 8. A cut that needs no guess always stands.
+- At first, too many is more than the square root of the number of open cells. Each retry raises that for its network, by one and a 256th, so in the end any cut stands. Each fresh start begins again, with a share four times as large, until a retry doubles it. A cut that needs no guess always stands.
 - If the guess that cuts off too many also gave the network its first cell, every guess is taken back. The next one then puts one of the network's tiles, by weight, in the first cell of the largest area that the network could reach, whatever the order. Cells outside that area don't count as cut off. After 16 such false starts, the network is left where it falls.
 - A search with networks is stuck if it gets no further for as many steps as the grid has cells. It then starts afresh, up to 16 times. After the first fresh start, and every other one from there, it keeps the networks from leading off the grid wherever a cell has another choice. If that can't be done, it starts afresh again, and there's no contradiction.
 - If pins and cells outside a repainted area bar every route between two such cells on a network, the contradiction comes quickly. So it does for a walled-off spot whose sides nothing fits, with networks as without. No limit is promised for other hard cases.

@@ -12,29 +12,27 @@
 
 import ./lookout { Seed }
 
-// These were chosen by experiment. A retry may look at the whole grid, so their number doesn't grow
-// with it.
-const most_retries = 2048
-const fewest_retries = 8
-const least_widening = 4
+// These were chosen by experiment. A retry may look at the whole grid, so the leeway widens by a
+// share of itself, and a million cells only get about 1,700 retries.
+const first_divisor = 256
 const max_false_starts = 16
 
 // A guess may cut off this many `cells`.
 pub type Leeway {
-  cells: Int,
-  widening: Size,
+  cells: Int where it >= 0,
+  divisor: Int where it >= 1,
   false_starts: Size = 0,
   pub readonly seed: Seed? = none,
 }
 
 // Keeping a network alive can be what a search is stuck on, as with a rare river among corridors.
-// So each fresh start leaves a quarter as many retries.
+// So each fresh start has the leeway widen four times as fast, until it doubles at each retry.
 pub fn Leeway.new(open_count: Size, fresh_starts: Size) -> Leeway {
   claim never panics
 
-  var retries = most_retries
-  for _ in 0..fresh_starts { retries = max(retries / 4, fewest_retries) }
-  Leeway { cells: open_count.isqrt(), widening: open_count / retries + least_widening }
+  var divisor = first_divisor
+  for _ in 0..fresh_starts { divisor = max(divisor / 4, 1) }
+  Leeway { cells: open_count.isqrt(), divisor }
 }
 
 // Notes a guess that cut off this many cells, and may have given the network its first. Returns
@@ -48,7 +46,7 @@ pub fn Leeway.refuses(edit self, cut: Size, is_start: Bool) -> Bool {
     @false_starts += 1
   } else {
     if cut <= @cells { return false }
-    @cells += @widening
+    @cells += @cells / @divisor + 1
   }
 
   true

@@ -5,14 +5,15 @@ fn count_retries(open_count: Size, fresh_starts: Size) -> Int {
 }
 
 test "at first a guess may cut off a row's worth of cells, and each retry adds to that" {
-  var leeway = Leeway(10_000, 0)
-  expect [100, 101, 108, 109].map(cut => leeway.refuses(cut, false)) == [false, true, false, true]
+  var leeway = Leeway(1_000_000, 0)
+  expect [1000, 1001, 1004, 1005].map(cut => leeway.refuses(cut, false))
+    == [false, true, false, true]
 }
 
 test "a cut that can't be avoided stands in the end, and sooner after each fresh start" {
-  expect [0, 1, 2, 3, 4, 16].map(starts => count_retries(1 << 40, starts))
-    == [2048, 512, 128, 32, 8, 8]
-  expect count_retries(9, 0) == 2
+  expect [0, 1, 2, 3, 4, 16].map(starts => count_retries(1_000_000, starts))
+    == [1742, 444, 114, 31, 10, 10]
+  expect count_retries(9, 0) == 6
 }
 
 test "a network is seeded after each false start but the last, and only answers for its own area" {

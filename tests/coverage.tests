@@ -52,21 +52,34 @@ test "one rare tile doesn't empty it" {
   expect is_covered(case, each(Order.all), each(1..=20))
 }
 
-test "nor does a second network, whichever is given first" {
-  set_time_limit(120s)
-  both = corridors() + [network(["river"])]
-  case = Case {
+fn with_joined_river(labels: [Str]) -> Case {
+  Case {
     ..square_dungeon(100, entrance()),
     tiles: dungeon() + rare_river(0.3),
-    networks: each(both, both.reversed()),
+    networks: labels.map(label => network([label])),
   }
+}
 
-  expect is_covered(case, :most_constrained, each(1..=20))
+test "nor does a second network" {
+  set_time_limit(120s)
+  expect is_covered(with_joined_river(["corridor", "river"]), :most_constrained, each(1..=20))
+}
+
+test "nor does one that's given first" {
+  set_time_limit(120s)
+  expect is_covered(with_joined_river(["river", "corridor"]), :most_constrained, each(1..=20))
 }
 
 test "nor do walls that each have a gap" {
   walls = rock_where(60, (x, y) => x is (10 | 20) and y != 30)
   expect is_covered(square_dungeon(60, entrance() + walls), each(Order.all), each(1..=20))
+}
+
+test "nor do many such walls, with a rare tile and no entrance" {
+  set_time_limit(120s)
+  walls = rock_where(100, (x, y) => y % 10 == 9 and x != 30)
+  case = Case { ..square_dungeon(100, walls), tiles: dungeon() + [boulder(0.1)] }
+  expect is_covered(case, each(Order.all), each(1..=10))
 }
 
 test "nor does a sealed room, in the middle or in a corner" {
