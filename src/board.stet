@@ -2,6 +2,7 @@
 // fit, and so on outward.
 
 import ./adjacency { Adjacency }
+import ./cell_queue { CellQueue }
 import ./choices { Choices, is_narrowed }
 import ./consistency { are_allowed, is_consistent, is_passed_on, is_passed_to }
 import ./consistency
@@ -34,7 +35,7 @@ pub type Board {
   claim are_allowed(@puzzle, @choices.sets())
   // No loss is forgotten.
   claim every cell in 0..@puzzle.demands.size {
-    @changed.items().has(cell) or is_passed_on(@puzzle, @choices.sets(), cell)
+    @changed.has(cell) or is_passed_on(@puzzle, @choices.sets(), cell)
   }
   claim @changed.is_queued.size == @puzzle.demands.size
   claim are_watching(@lookouts, @puzzle, @choices)
@@ -68,12 +69,9 @@ pub fn Board.new(take puzzle: Puzzle, order: Order, fresh_starts: Size = 0) -> B
   pieces = puzzle.tileset.pieces.value
   pickable = piece_set.of(pieces.map(piece => piece.can_be_picked()))
   var choices = Choices(puzzle.demands.size, piece_set.of(List.filled(pieces.size, true)), order)
-  var changed = CellQueue(puzzle.demands.size)
   for cell, demand in puzzle.demands {
     invariant choices.sets().size == puzzle.demands.size
-      and changed.is_queued.size == puzzle.demands.size
     invariant every set in choices.sets() { set.size == pickable.size }
-    invariant every each: Size { changed.items().has(each) == (each < cell) }
     invariant every each, set in choices.sets() {
       every piece: Size {
         if piece_set.has(set, piece) {
@@ -90,11 +88,10 @@ pub fn Board.new(take puzzle: Puzzle, order: Order, fresh_starts: Size = 0) -> B
       :open => choices.narrow(cell, pickable)
       :pinned(piece) | :kept(piece) => choices.narrow(cell, piece_set.only(pieces.size, piece))
     }
-
-    changed.push(cell)
   }
 
   adjacency = Adjacency(pieces)
+  changed = CellQueue(puzzle.demands.size)
   lookouts = puzzle.networks.map(network => Lookout(exits_by_piece(puzzle.tileset, network)))
   open_count = puzzle.demands.count(demand => demand is :open)
   leeways = List.filled(lookouts.size, Leeway(open_count, fresh_starts))
@@ -304,7 +301,7 @@ fn Board.pass_on_losses(edit self) -> Bool {
 
   // A cell stays in the queue until all its neighbors have heard from it.
   while @changed.first() is some(cell) {
-    decreases (@choices.total(), @changed.items().size)
+    decreases (@choices.total(), @changed.count())
     invariant @choices.total() <= old @choices.total()
     invariant @follows(old self) and @keeps_solutions(old self)
 
@@ -315,7 +312,7 @@ fn Board.pass_on_losses(edit self) -> Bool {
     for at, side in Side.all {
       invariant @follows(old self) and @keeps_solutions(old self)
       invariant @only_queues_losses(before)
-      invariant @changed.first() == cell and @choices.sets()[cell] == set
+      invariant @changed.has(cell) and @choices.sets()[cell] == set
       invariant every done: Side {
         if Int(done) < at { is_passed_to(@puzzle, @choices.sets(), cell, done) }
       }
@@ -323,7 +320,7 @@ fn Board.pass_on_losses(edit self) -> Bool {
       if not @pass_on(cell, side, edit pieces, edit fitting) { return false }
     }
 
-    @changed.remove_first()
+    @changed.remove(cell)
   }
 
   true
@@ -347,7 +344,7 @@ inline fn Board.pass_on(
     if @puzzle.is_solved_by(placed) and @choices.admits(placed) { result }
   }
 
-  claim (old @changed).items().is_prefix_of(@changed.items())
+  claim (@changed.has(cell) or not (old @changed).has(cell))
     and @choices.sets()[cell] == (old @choices).sets()[cell]
   claim every each: Side {
     if each == side or is_passed_to(@puzzle, old @choices.sets(), cell, each) {
@@ -382,7 +379,7 @@ spec fn Board.keeps_solutions(self, earlier: Board) -> Bool {
 spec fn Board.only_queues_losses(self, earlier: Board) -> Bool {
   @choices.total() < earlier.choices.total()
     or (@choices.total() == earlier.choices.total()
-      and @changed.items().size == earlier.changed.items().size)
+      and @changed.is_queued == earlier.changed.is_queued)
 }
 
 // Goes back to a mark of `choices`, which must have been taken with no losses left to pass on.
@@ -424,13 +421,14 @@ fn Board.narrow(edit self, cell: Size, kept: [u64]) -> Bool {
   proved require kept.size == piece_set.word_count(@puzzle.tileset.pieces.size)
   proved require cell < @puzzle.shape.cell_count
   claim never panics
-  claim @follows(old self) and (old @changed).items().is_prefix_of(@changed.items())
+  claim @follows(old self)
+  claim every each: Size { @changed.has(each) or not (old @changed).has(each) }
   claim is_narrowed(@choices.sets(), old @choices.sets(), cell, kept)
   claim @only_queues_losses(old self) and @has_shrunk_if(result, old self)
 
   has_lost = @choices.narrow(cell, kept)
   proof consistency.narrowing_is_local(@puzzle, @choices.sets(), old @choices.sets(), cell, kept)
-  if has_lost { @changed.push(cell) }
+  if has_lost { @changed.push(cell, piece_set.count(@choices.at(cell))) }
   has_lost
 }
 
@@ -443,48 +441,4 @@ fn Board.is_dead_end(self, cell: Size) -> Bool {
   claim result == (piece_set.first(@choices.sets()[cell]) is none)
 
   piece_set.first(@choices.at(cell)) is none
-}
-
-// A queue that has no cell twice.
-type CellQueue { cells: Deque<Size>, is_queued: List<Bool> }
-  claim every cell in @cells.items() { cell < @is_queued.size }
-  claim every cell, is_queued in @is_queued {
-    if is_queued { @cells.items().has(cell) }
-  }
-
-spec fn CellQueue.items(self) -> List<Size> { @cells.items() }
-
-fn CellQueue.new(cell_count: Size) -> CellQueue {
-  claim result.items().size == 0 and result.is_queued.size == cell_count
-
-  CellQueue { cells: Deque(), is_queued: List.filled(cell_count, false) }
-}
-
-fn CellQueue.push(edit self, cell: Size) {
-  proved require cell < @is_queued.size
-  claim never panics
-  claim @items().has(cell) and (@items() == old @items() or @items() == old @items() + [cell])
-
-  if not replace(edit @is_queued[cell], true) { @cells.push_back(cell) }
-}
-
-fn CellQueue.first(self) -> Size? {
-  claim result == @items().get(0)
-
-  try @cells.first()
-}
-
-fn CellQueue.remove_first(edit self) {
-  require @cells.size > 0
-  claim @items() == (old @items())[1..]
-
-  cell = @cells.pop_front() else never
-  @is_queued[cell] = false
-}
-
-fn CellQueue.clear(edit self) {
-  claim never panics
-  claim @items().size == 0
-
-  while @cells.size > 0 { @remove_first() }
 }
