@@ -71,11 +71,10 @@ pub fn CellQueue.clear(edit self) {
   claim never panics
   claim @is_queued.size == old @is_queued.size
 
-  while @first() is some(cell) {
-    decreases @count()
-
-    @remove(cell)
-  }
+  for entry in @entries.unordered() { @is_queued[entry.cell] = false }
+  @is_queued[@backlog..].fill(false)
+  @entries.clear()
+  @backlog = @is_queued.size
 }
 
 fn goes_first(a: Entry, b: Entry) -> Bool { (a.choice_count, a.cell) < (b.choice_count, b.cell) }
