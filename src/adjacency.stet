@@ -108,8 +108,12 @@ spec fn lists_sides(
   }
 }
 
-// Sets `fitting` to the pieces that may touch this side of any of `pieces`, which it empties. The
-// work is done once for each label, however many pieces have it.
+// Each label costs a pass over the words of two sets. This many cost more than a look at every
+// piece.
+const many_labels = 256
+
+// Sets `fitting` to the pieces that may touch this side of any of `pieces`, which it may empty. The
+// work is done once for each label, however many pieces have it, unless there may be many labels.
 internal fn Adjacency.find_fitting(self, edit pieces: [u64], side: Side, edit fitting: [u64]) {
   proved require pieces.size == piece_set.word_count(@labels.size) and fitting.size == pieces.size
   proved require every piece: Size {
@@ -127,6 +131,11 @@ internal fn Adjacency.find_fitting(self, edit pieces: [u64], side: Side, edit fi
 
   claim every other in 0..@labels.size {
     if piece_set.has(fitting, other) { @joins_any(old pieces, side, other) }
+  }
+
+  if @showing.size > many_labels and piece_set.count(pieces) > many_labels {
+    fitting.copy_from(@fitting_by_piece(pieces, side))
+    return
   }
 
   fitting.fill(0)
@@ -148,4 +157,28 @@ internal fn Adjacency.find_fitting(self, edit pieces: [u64], side: Side, edit fi
     piece_set.add_all(edit fitting, showing[Int(side.opposite())])
     piece_set.remove_all(edit pieces, showing[Int(side)])
   }
+}
+
+fn Adjacency.fitting_by_piece(self, pieces: [u64], side: Side) -> List<u64> {
+  proved require every piece: Size {
+    if piece_set.has(pieces, piece) { piece < @labels.size }
+  }
+
+  claim never panics
+  claim result.size == piece_set.word_count(@labels.size)
+  claim every other in 0..@labels.size {
+    piece_set.has(result, other) == @joins_any(pieces, side, other)
+  }
+
+  var is_shown = List.filled(@showing.size, false)
+  members = piece_set.list(pieces)
+  for at, piece in members {
+    invariant is_shown.size == @showing.size and every label, flag in is_shown {
+      flag == any earlier in members[..at] { @labels[earlier][Int(side)] == label }
+    }
+
+    is_shown[@labels[piece][Int(side)]] = true
+  }
+
+  piece_set.of(@labels.map(sides => is_shown[sides[Int(side.opposite())]]))
 }
