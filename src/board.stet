@@ -22,7 +22,6 @@ pub type Board {
   pub readonly puzzle: Puzzle,
   pub readonly choices: Choices,
   adjacency: Adjacency,
-  // The cells whose losses haven't been passed on yet.
   changed: CellQueue,
   // These have one for each of the puzzle's networks.
   lookouts: List<Lookout>,

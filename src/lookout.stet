@@ -106,18 +106,17 @@ internal fn Lookout.find_seed(self, shape: Shape, choices: Choices) -> Seed? {
   claim terminates
   claim if result is some(seed) { seed.cell < shape.cell_count }
 
-  var is_seen = List.filled(shape.cell_count, false), start: Size? = none, largest = 0
+  var is_seen = List.filled(shape.cell_count, false), largest = Set<Size>()
   for cell in 0..shape.cell_count {
     if is_seen[cell] or not @may_be_on(choices, cell) { continue }
     island = @island_around(shape, choices, cell)
     for each in island { is_seen[each] = true }
-    if island.size > largest {
-      start = cell
-      largest = island.size
-    }
+    if island.size > largest.size { largest = island }
   }
 
-  Seed { cell: try start, out_of_reach: max(is_seen.count(flag => flag) - largest, 0) }
+  if largest.is_empty() { return none }
+  out_of_reach = shape.indexes().count(cell => is_seen[cell] and not largest.has(cell))
+  Seed { cell: largest.key_at(0), out_of_reach }
 }
 
 fn Lookout.island_around(self, shape: Shape, choices: Choices, start: Size) -> Set<Size> {

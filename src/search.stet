@@ -29,6 +29,7 @@ pub type Search {
   schedule: Schedule = Schedule(),
   attempt: Attempt = Attempt(),
 }
+  // A fenced attempt may have lost every solution, so it never ends in a contradiction.
   claim @attempt.is_fenced() or keeps_a_solution(@board.puzzle, unguessed(@board, @guesses))
   claim loses_no_solution(@board, @guesses)
   claim @board.choices.focus.is_walled_off(@board.puzzle)
@@ -227,8 +228,8 @@ pub fn Search.repaint(
 }
 
 // Takes at most this many steps. A step removes the choices that no longer fit, and then settles a
-// cell, backs up, starts afresh, moves on to another region or ends the search. Each call of
-// `next_random` should return 64 random bits.
+// cell, backs up, retries, starts afresh, moves on to another region or ends the search. Each call
+// of `next_random` should return 64 random bits.
 pub fn Search.run(take self, steps: Size, next_random: fn() -> u64) -> Outcome {
   // Only its count of dead ends could overflow, after 2^56 of them.
   claim never panics except [Patience.note_dead_end]
