@@ -120,8 +120,11 @@ fn main() {
 }
 ```
 
-- **Pin an entrance and an exit to make a network span the map.** Otherwise it's joined however small it is, even with one cell or none.
-- **Weights still guide the picks.** If a network closes on itself early, and would leave most of the map empty, the search starts afresh. It does that up to 16 times, so allow about ten steps for each cell if your tiles often close early.
+- **A guess that cuts a network off from much of the map is taken back,** so the network spreads over all that it can reach. At first "much" is more than the square root of the number of open cells, such as 100 in a grid of 100 × 100. If that guess was the network's first cell, the search begins again by putting one in the largest area that the network could reach. Weights still guide the picks, and decide how dense a network is, but even a river of very rare tiles may wind over the whole map.
+- **That rule has a limit, and past it you still get `:filled`, with a small network.** Each retry lets slightly larger cuts through, so a network gets about 1,000 retries at 100 × 100 and 1,700 in a million cells, and 16 for its first cell. It gets far fewer after each fresh start (see below). That isn't enough for a map that's only one or two cells wide, which can come out nearly empty. Nor is it for a huge map whose corridors keep ending: with one rare tile added to this dungeon, they had 35% of the cells at 500 × 500, and 17% at 1000 × 1000. If the size of a network matters, count its cells.
+- **Pin an entrance and an exit to be sure that a network spans the map.** Otherwise it's joined however small it is, even with one cell or none.
+- **A search that's stuck starts afresh,** up to 16 times. It's stuck if it gets no further for as many steps as the grid has cells. Every other attempt keeps the networks from leading off the grid, which is much easier to fill. With two networks or many floors, allow about 30 steps for each cell, or pin a border of rock, which often saves those attempts.
+- **Some maps still stall.** The sweep does with a second network whose tiles are rare. The default order sometimes does if you pin both ends of such a network, or if a network has to be one closed loop.
 - **All of a tile's sides on one network count as meeting inside it,** so a road can't pass over itself. A bridge can carry a road over a river, if those are two networks.
 - **A repaint never cuts a network,** since it's judged over the whole grid. To mend an old map, load it with no networks, and add them as you repaint the gaps. `Grid.of` refuses a network that isn't joined, and names the first cell that's cut off.
 - **If fixed cells bar every route between two fixed cells on a network, the contradiction comes at once.** A cell is fixed if it's pinned or outside a repainted area. A walled-off spot whose sides nothing fits is ruled out as it is without networks (see below). No limit is promised for other hard cases.
@@ -134,7 +137,7 @@ fn main() {
 
 **Rotations.** A tile isn't turned unless you list its rotations: `Rotation.half_turns()`, `Rotation.quarter_turns()`, all 24 of `Rotation.all()`, or your own. A rotation says where the tile's north and up sides end up, so `Rotation { north: :east }` is a quarter turn clockwise.
 
-**Weights.** A tile's weight is its chance against the others that still fit a cell, and its rotations share it. A tile with weight 0 is only placed where you pin it.
+**Weights.** A tile's weight is its chance against the others that still fit a cell, and its rotations share it. A tile with weight 0 is only placed where you pin it. So a repaint replaces any unpinned one in its area, and gives a contradiction if nothing else fits there. Pin such a tile to keep it.
 
 **Lopsided sides.** If a side has land at one end and sea at the other, a label isn't enough once tiles can turn. Give that side an arrow in the tile's `arrows`, as the demo does. Two sides then match only if their arrows point the same way.
 
@@ -165,11 +168,15 @@ A network costs more for each cell as the grid grows, since the search has to lo
 | 1000 × 1000 | One | 23 s | 20 s |
 | 1000 × 1000 | None | 1 s | 0.9 s |
 
+A retry may look at the whole grid. With one rare tile added to the dungeon, the default order took 0.06 s at 100 × 100, 3 s at 300 × 300 and a minute at 1000 × 1000. With a river whose ends are pinned, and no border, it took 0.2 s at 100 × 100 and 10 s at 500 × 500.
+
+**Terrain with many heights is far slower, and no limit on steps bounds a step's time.** Each guess narrows the heights of cells all over the map. With a tile for each way to give four corners heights that differ by at most 1, 64 heights took 47 s at 300 × 300, and 256 took 35 s at 100 × 100.
+
 A repaint only spends steps on its area, but it still prepares and checks the whole grid. That takes about 0.3 s for a million cells.
 
 A crop only visits the cells in its box. Keeping all of a million takes about 0.015 s, or 0.06 s with a network, where loading them takes about 0.05 s or 0.1 s.
 
-Each search also builds a table that grows with the number of turned tiles times the number of labels. With a different label for each join, as in a jigsaw, a search took 170 MB for 10,000 tiles and 2.4 GB for 40,000.
+Each search also builds a table that grows with the number of turned tiles times the number of labels. With a different label for each join, as in a jigsaw, a search took 170 to 210 MB for 10,000 tiles and 2.4 to 3 GB for 40,000. A jigsaw of 10,000 takes about 0.1 s, wherever it's pinned, or up to 2 s if its rim is plain.
 
 ## What's proved
 These hold in either order, for any random numbers, after any number of pauses and repaints. They start from your tiles as you wrote them. src/rules.stet defines a right answer, src/network.stet a joined network, and src/proved.stet has the laws.
@@ -199,11 +206,14 @@ Where the proofs stop:
 
 ## What's only tested
 - On small grids, the search ends, by filling a grid that can be filled and reaching a contradiction otherwise. That's compared with brute force in both orders: on 6,000 small cases, on 1,540 with 65 to about 150 turned tiles, and on repaints with new pins. With networks, it's compared on 2,000 more, and on repaints that keep or add them.
-- Each guess settles the cell that the order asks for, and uses one random number. That's compared with a plain model, up to the first dead end.
+- Without networks, each guess settles the cell that the order asks for, and uses one random number. That's compared with a plain model, up to the first dead end.
 - A walled-off spot only adds to a map's steps. That's tried on 400 drawn spots, in both orders, in flat and solid maps and in repaints. It's also tried beside regions on which the search stalls, and in a map of a million cells. Drawn spots are tried with a network too.
+- A map with a river or with floors, that's easy to fill inside a border of rock, is filled without it in 20 steps for each cell. That's tried on 30 drawn maps in both orders.
 - Joined dungeons are filled within a limit on steps, with a river or with stairs too, and are ruled out quickly if a wall parts them. That's tried on 20 seeds each, and once in a million cells.
 - More pictures of a tile, with the same labels, don't multiply the arrangements that a search tries.
-- Tiles are picked by weight, with networks too, and a joined dungeon isn't left nearly all rock, even if a wall puts much of the map out of reach.
+- Tiles are picked by weight, with networks too.
+- Corridors cover at least a quarter of a joined dungeon, even with rare tiles, a second network or walls with gaps, and of its largest room if walls part it. That's tried on 200 drawn maps in both orders, and on fixed ones of up to 100 × 100.
+- A jigsaw of 10,000 turned tiles is filled within ten seconds. That's tried with several pins, shapes and orders of the tiles.
 - The same tiles and random numbers give the same grid, however often you pause.
 - Cropping takes no longer than loading the whole grid. That's timed on a million cells, flat and solid, with no networks.
 - A refusal names the right reason, and the tile, cell, label or network at fault.
