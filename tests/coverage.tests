@@ -3,8 +3,10 @@
 import collapse { Grid, Order, Pin, Shape, Tile }
 import random
 import ./dungeon {
-  bridge, checked_fill, corridors, dungeon, end, lines, network, pin_at, rock, square_dungeon, tile,
+  bridge, checked_fill, corridors, dungeon, end, lines, network, pin_at, rock, square_dungeon,
+  start, tile,
 }
+import ./helpers { fill, run_in_slices }
 import ./model { Case }
 
 fn entrance() -> List<Pin> { [pin_at(1, 1, end(:south))] }
@@ -153,6 +155,13 @@ test "corridors cover any map that they could, whatever its other tiles and its 
   set_time_limit(120s)
   (order, seed) = (each(Order.all), each(0..100))
   expect is_covered(random_map(seed, order), order, seed)
+}
+
+test "pausing between retries makes no difference" {
+  (order, seed) = (each(Order.all), each(0..10))
+  search = start(random_map(seed, order), order)
+  expect run_in_slices(search, seed, 1) is :filled(grid)
+    and grid.placements() == fill(search, seed).placements()
 }
 
 // Draws up to three places for walls, and returns them with the widest space that they leave.
