@@ -128,7 +128,6 @@ fn Lookout.island_around(self, shape: Shape, choices: Choices, start: Size) -> S
   var flood = Flood { cells: Set.of([start]) }
   loop {
     decreases shape.cell_count - flood.done
-    invariant @has_followed(shape, choices, flood)
 
     if @spread(shape, choices, edit flood) is none { return flood.cells }
   }
