@@ -343,8 +343,8 @@ inline fn Board.pass_on(
     if @puzzle.is_solved_by(placed) and @choices.admits(placed) { result }
   }
 
-  claim (@changed.has(cell) or not (old @changed).has(cell))
-    and @choices.sets()[cell] == (old @choices).sets()[cell]
+  claim every each: Size { @changed.has(each) or not (old @changed).has(each) }
+  claim @choices.sets()[cell] == (old @choices).sets()[cell]
   claim every each: Side {
     if each == side or is_passed_to(@puzzle, old @choices.sets(), cell, each) {
       is_passed_to(@puzzle, @choices.sets(), cell, each)

@@ -69,7 +69,7 @@ internal fn CellQueue.remove(edit self, cell: Size) {
 
 pub fn CellQueue.clear(edit self) {
   claim never panics
-  claim @is_queued.size == old @is_queued.size
+  claim @is_queued.size == old @is_queued.size and every flag in @is_queued { not flag }
 
   for entry in @entries.unordered() { @is_queued[entry.cell] = false }
   @is_queued[@backlog..].fill(false)
