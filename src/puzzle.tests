@@ -1,4 +1,4 @@
-import ./rotation { Rotation }
+import /tests/support/pins { pin }
 import ./tiles { Tile }
 
 // The pieces are grass, a bridge's two halves and a castle, which can only be pinned.
@@ -13,10 +13,6 @@ fn row_of_three() -> Puzzle {
   Puzzle(tileset, Shape(3, 1))
 }
 
-fn pin(x: Int, tile: Str) -> Pin {
-  Pin { cell: Cell { x, y: 0 }, placement: Placement { tile } }
-}
-
 test "a solution has matching sides, and only pieces that can be picked" {
   puzzle = row_of_three()
   expect puzzle.find_misfit([0, 1, 2]) is none
@@ -27,7 +23,7 @@ test "a solution has matching sides, and only pieces that can be picked" {
 
 test "a solution keeps the pins" {
   var puzzle = row_of_three()
-  puzzle.add_pins([pin(2, "castle"), pin(2, "castle")])
+  puzzle.add_pins([pin(2, 0, "castle"), pin(2, 0, "castle")])
   expect puzzle.find_misfit([0, 0, 3]) is none
   expect puzzle.find_misfit([0, 0, 0]) == 2
 }
@@ -35,9 +31,11 @@ test "a solution keeps the pins" {
 test "a pin that can't be obeyed is refused" {
   var puzzle = row_of_three()
   x = each(-1, 3, Int.max_value())
-  expect puzzle.add_pins([pin(x, "grass")]) fails :outside_grid(_)
-  expect puzzle.add_pins([pin(0, "lava")]) fails :not_in_tileset(_)
-  turned = Placement { tile: "left", rotation: Rotation { north: :east } }
-  expect puzzle.add_pins([Pin { ..pin(0, "left"), placement: turned }]) fails :not_in_tileset(_)
-  expect puzzle.add_pins([pin(1, "grass"), pin(1, "left")]) fails :already_fixed(Cell { x: 1, .. })
+  expect puzzle.add_pins([pin(x, 0, "grass")]) fails :outside_grid(_)
+  expect puzzle.add_pins([pin(0, 0, "lava")]) fails :not_in_tileset(_)
+  expect puzzle.add_pins([pin(0, 0, "left", :east)]) fails :not_in_tileset(_)
+  expect puzzle.add_pins([pin(1, 0, "grass"), pin(1, 0, "left")]) fails :already_fixed(Cell {
+    x: 1,
+    ..,
+  })
 }

@@ -1,8 +1,9 @@
 // Fills a flat and a solid grid of a million cells each, loads them with every cell pinned, crops
 // them, and repaints part of both. Then rules out a yard in the far corner of a flat one.
 
-import collapse { Cell, Grid, Order, Pin, Placement, Rotation, Search, Shape, Tile, Tileset }
+import collapse { Cell, Grid, Order, Pin, Rotation, Search, Shape, Tile, Tileset }
 import random
+import /tests/support/pins { pin, yard }
 
 fn fill(take search: Search, edit rng: random.Rng) -> Grid {
   :filled(grid) = search.run(2_000_000, () => rng.next()) else panic("the grid wasn't filled")
@@ -67,13 +68,7 @@ fn rule_out_yard(order: Order, edit rng: random.Rng) {
   ])
 
   shape = Shape(1000, 1000)
-  pins = shape.cells_between(Cell { x: 990, y: 990 }, Cell { x: 994, y: 994 })
-    .filter(cell => cell.x == 990 or cell.x == 994 or cell.y == 990 or cell.y == 994)
-    .map(cell => {
-      tile = if cell.x == 991 and cell.y == 990 { "straight" } else { "grass" }
-      Pin { cell, placement: Placement { tile } }
-    })
-
+  pins = yard(shape, 990, "grass", [pin(991, 990, "straight")])
   outcome = Search(tileset, shape, pins, order).run(3_000_000, () => rng.next())
   if outcome is not :contradiction { panic("the yard wasn't ruled out") }
 }

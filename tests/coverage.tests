@@ -2,29 +2,12 @@
 
 import collapse { Grid, Order, Pin, Shape, Tile }
 import random
-import ./dungeon {
-  bridge, checked_fill, corridors, dungeon, end, lines, network, pin_at, rock, square_dungeon,
-  start, tile,
-}
+import ./dungeon { bridge, checked_fill, dungeon, lines, network, square_dungeon, start, tile }
 import ./helpers { fill, run_in_slices }
 import ./model { Case }
+import ./support/pins { at, pin, pins_where, ring }
 
-fn entrance() -> List<Pin> { [pin_at(1, 1, end(:south))] }
-
-fn rock_where(length: Int, is_wall: fn(Int, Int) -> Bool) -> List<Pin> {
-  Shape(length, length)
-    .cells()
-    .filter(cell => is_wall(cell.x, cell.y))
-    .map(cell => Pin { cell, placement: rock() })
-}
-
-// Pins rock on the border of a square.
-fn room(length: Int, from: Int, to: Int) -> List<Pin> {
-  rock_where(
-    length,
-    (x, y) => from <= min(x, y) and max(x, y) <= to and (min(x, y) == from or max(x, y) == to),
-  )
-}
+fn entrance() -> List<Pin> { [pin(1, 1, "corridor end", :south)] }
 
 fn boulder(weight: F64) -> Tile { Tile { ..tile("boulder", weight), north: "boulder" } }
 
@@ -73,30 +56,35 @@ test "nor does one that's given first" {
 }
 
 test "nor do walls that each have a gap" {
-  walls = rock_where(60, (x, y) => x is (10 | 20) and y != 30)
+  walls = pins_where(Shape(60, 60), "rock", (x, y) => x is (10 | 20) and y != 30)
   expect is_covered(square_dungeon(60, entrance() + walls), each(Order.all), each(1..=20))
 }
 
 test "nor do many such walls, with a rare tile and no entrance" {
   set_time_limit(120s)
-  walls = rock_where(100, (x, y) => y % 10 == 9 and x != 30)
+  walls = pins_where(Shape(100, 100), "rock", (x, y) => y % 10 == 9 and x != 30)
   case = Case { ..square_dungeon(100, walls), tiles: dungeon() + [boulder(0.1)] }
   expect is_covered(case, each(Order.all), each(1..=10))
 }
 
+fn with_sealed_room(length: Int, from: Int, to: Int) -> Case {
+  square_dungeon(length, ring(Shape(length, length), at(from, from), at(to, to), "rock"))
+}
+
 test "nor does a sealed room, in the middle or in a corner" {
   set_time_limit(120s)
-  case = each(square_dungeon(100, room(100, 45, 55)), square_dungeon(30, room(30, -1, 8)))
+  case = each(with_sealed_room(100, 45, 55), with_sealed_room(30, -1, 8))
   expect is_covered(case, each(Order.all), each(1..=20))
 }
 
 test "nor does a larger room" {
   set_time_limit(120s)
-  expect is_covered(square_dungeon(100, room(100, 20, 80)), each(Order.all), each(1..=20))
+  expect is_covered(with_sealed_room(100, 20, 80), each(Order.all), each(1..=20))
 }
 
 test "a network that's pinned inside a sealed room stays there" {
-  case = square_dungeon(100, room(100, 45, 55) + [pin_at(50, 50, end(:north))])
+  var case = with_sealed_room(100, 45, 55)
+  case.pins.push(pin(50, 50, "corridor end"))
   placements = checked_fill(case, each(Order.all), each(1..=20), 300_000).placements()
   expect case.cells().all(cell => {
     (45 < cell.x < 55 and 45 < cell.y < 55) or placements[100 * cell.y + cell.x].tile == "rock"
@@ -137,14 +125,14 @@ fn random_map(seed: Int, order: Order) -> Case {
   runs_south = rng.chance(0.5)
   for slot in rng.sample(List.filled_by(length / 6 - 1, slot => slot + 1), rng.below(4)) {
     (line, gap) = (6 * slot, rng.below(length))
-    case.pins.append(rock_where(length, (x, y) => {
+    case.pins.append(pins_where(Shape(length, length), "rock", (x, y) => {
       if runs_south { x == line and y != gap } else { y == line and x != gap }
     }))
   }
 
   if rng.chance(0.6) {
     case.pins.push(
-      pin_at(6 * rng.below(length / 6) + 2, 6 * rng.below(length / 6) + 2, end(:south))
+      pin(6 * rng.below(length / 6) + 2, 6 * rng.below(length / 6) + 2, "corridor end", :south)
     )
   }
 
@@ -178,7 +166,8 @@ test "if walls part a map that has no entrance, corridors cover its largest room
   length = rng.between(30, 70)
   (columns, width) = random_walls(edit rng, length)
   (rows, height) = random_walls(edit rng, length)
-  var case = square_dungeon(length, rock_where(length, (x, y) => columns.has(x) or rows.has(y)))
+  walls = pins_where(Shape(length, length), "rock", (x, y) => columns.has(x) or rows.has(y))
+  var case = square_dungeon(length, walls)
   if rng.chance(0.5) { case.tiles.push(boulder(0.1)) }
   expect 4 * corridor_cells(checked_fill(case, order, seed)) >= width * height
 }

@@ -1,8 +1,7 @@
 import collapse { Cell, Grid, Network, Order, Pin, Placement, Search, Shape, Tile, Tileset }
-import ./dungeon { corridors, dungeon, end, facing, level, lines, network, pin_at, rock }
-import ./helpers { fill, pin, run }
-
-fn at(x: Int, y: Int, z: Int = 0) -> Cell { Cell { x, y, z } }
+import ./dungeon { corridors, dungeon, end, level, lines, network, rock }
+import ./helpers { fill, run }
+import ./support/pins { at, facing, pin }
 
 fn spelled(word: Str) -> List<Placement> { word.char_list().map(c => Placement { tile: "{c}" }) }
 
@@ -86,7 +85,7 @@ test "a level's ring of rock can be trimmed off, and the rest saved and loaded" 
     expect crop.get(cell) == grid.get(at(cell.x + 1, cell.y + 1))
   }
 
-  expect crop.pins() == [pin_at(0, 0, end(:south)), pin_at(27, 27, end(:north))]
+  expect crop.pins() == [pin(0, 0, "corridor end", :south), pin(27, 27, "corridor end")]
   expect crop.networks() == corridors()
 
   loaded = Grid.of(tileset, crop.shape(), crop.placements(), crop.pins(), crop.networks())

@@ -1,10 +1,11 @@
 // The tiles and maps that the tests of networks share.
 
 import collapse {
-  Cell, Grid, Network, Order, Pin, Placement, Rotation, Search, Shape, Side, Tile, Tileset,
+  Grid, Network, Order, Pin, Placement, Rotation, Search, Shape, Side, Tile, Tileset,
 }
 import ./helpers { run }
 import ./model { Case }
+import ./support/pins { border, facing, pin }
 
 pub fn network(labels: [Str]) -> Network { Set.of(labels.map(label => Text(label))) }
 
@@ -38,11 +39,6 @@ pub fn stairs() -> List<Tile> {
   ]
 }
 
-// A tile with its north side turned this way.
-pub fn facing(tile: Str, north: Side) -> Placement {
-  Placement { tile, rotation: Rotation { north } }
-}
-
 pub fn end(way: Side) -> Placement { facing("corridor end", way) }
 
 pub fn rock() -> Placement { Placement { tile: "rock" } }
@@ -50,16 +46,11 @@ pub fn rock() -> Placement { Placement { tile: "rock" } }
 // Two short corridors in a row, with rock between them.
 pub fn broken_row() -> List<Placement> { [end(:east), end(:west), rock(), end(:east), end(:west)] }
 
-pub fn pin_at(x: Int, y: Int, placement: Placement) -> Pin {
-  Pin { cell: Cell { x, y }, placement }
-}
-
 // A border of rock, with an entrance in one corner and an exit in the other.
 pub fn level(length: Int) -> List<Pin> {
-  last = length - 1
-  border = Shape(length, length).cells().filter(cell => cell.x % last == 0 or cell.y % last == 0)
-  border.map(cell => Pin { cell, placement: rock() })
-    + [pin_at(1, 1, end(:south)), pin_at(last - 1, last - 1, end(:north))]
+  far = length - 2
+  border(Shape(length, length), "rock")
+    + [pin(1, 1, "corridor end", :south), pin(far, far, "corridor end")]
 }
 
 pub fn start(case: Case, order: Order) -> Search {

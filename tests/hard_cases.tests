@@ -1,6 +1,7 @@
-import collapse { Rotation, Search, Shape, Tile, Tileset }
-import ./helpers { fill, pin, run, run_in_slices, square, turning }
+import collapse { Search, Shape, Tile, Tileset }
+import ./helpers { fill, run, run_in_slices, square, turning }
 import ./model { Case }
+import ./support/pins { border, pin }
 
 // A square board inside a wall, with its northwest corner and one other cell cut out. Half a domino
 // comes in this many pictures.
@@ -9,9 +10,7 @@ fn dominoes(length: Int, x: Int, y: Int, pictures: Size = 1) -> Search {
   tileset = Tileset([Tile { ..square("wall", "...."), weight: 0.0 }] + halves)
 
   shape = Shape(length + 2, length + 2)
-  border = shape.cells().filter(cell => cell.x % (length + 1) == 0 or cell.y % (length + 1) == 0)
-  walls = border.map(cell => pin(cell.x, cell.y, "wall"))
-  Search(tileset, shape, walls + [pin(1, 1, "wall"), pin(x, y, "wall")])
+  Search(tileset, shape, border(shape, "wall") + [pin(1, 1, "wall"), pin(x, y, "wall")])
 }
 
 test "dominoes can't cover a board without two opposite corners, which takes many steps to show" {

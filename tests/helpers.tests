@@ -1,4 +1,4 @@
-import collapse { Cell, Grid, Outcome, Pin, Placement, Rotation, Search, Tile, Tileset }
+import collapse { Grid, Outcome, Rotation, Search, Tile, Tileset }
 import random
 
 // Makes a tile with one letter for each label, in the order north, east, south, west.
@@ -17,10 +17,6 @@ pub fn roads() -> Tileset {
 // There's no fork or end among these, so a road that goes into a walled yard has to come out.
 pub fn endless_roads() -> List<Tile> {
   [turning("grass", "...."), turning("straight", "r.r."), turning("bend", "rr..")]
-}
-
-pub fn pin(x: Int, y: Int, tile: Str) -> Pin {
-  Pin { cell: Cell { x, y }, placement: Placement { tile } }
 }
 
 pub fn run(take search: Search, seed: Int, steps: Size = 100_000) -> Outcome {

@@ -1,10 +1,11 @@
-import collapse { Cell, Order, Pin, Placement, Search, Shape, Tile }
+import collapse { Cell, Order, Pin, Search, Shape, Tile }
 import ./dungeon {
-  bridge, checked_fill, corridor_count, corridors, dungeon, end, facing, level, lines, network,
-  pin_at, rock, square_dungeon, stairs, start, tile,
+  bridge, checked_fill, corridor_count, corridors, dungeon, end, level, lines, network,
+  square_dungeon, stairs, start, tile,
 }
 import ./helpers { fill, run, run_in_slices }
 import ./model { Case }
+import ./support/pins { pin, yard }
 
 test "a level is joined, and isn't left as rock" {
   (case, order) = (square_dungeon(30, level(30)), each(Order.all))
@@ -14,13 +15,17 @@ test "a level is joined, and isn't left as rock" {
 }
 
 test "nor is a dungeon with no exit, or no pins at all" {
-  case = square_dungeon(30, each([], [pin_at(1, 1, end(:south))]))
+  case = square_dungeon(30, each([], [pin(1, 1, "corridor end", :south)]))
   expect corridor_count(checked_fill(case, each(Order.all), each(1..=20))) >= 150
 }
 
 test "nor is the entrance's side of a wall, however much of the map lies beyond it" {
-  wall = List.filled_by(30, y => pin_at(15, y, rock()))
-  case = Case { ..square_dungeon(30, [pin_at(1, 1, end(:south))] + wall), width: each(30, 60) }
+  wall = List.filled_by(30, y => pin(15, y, "rock"))
+  case = Case {
+    ..square_dungeon(30, [pin(1, 1, "corridor end", :south)] + wall),
+    width: each(30, 60),
+  }
+
   expect corridor_count(checked_fill(case, each(Order.all), each(1..=20))) >= 75
 }
 
@@ -44,20 +49,23 @@ test "a level of 100 is joined" {
   _ = checked_fill(square_dungeon(100, level(100)), :most_constrained, each(1..=20), 200_000)
 }
 
-// A level with a wall down the middle, which has this at one spot.
-fn parted_level(gate: Placement) -> Case {
-  wall = List.filled_by(30, y => pin_at(15, y, if y == 10 { gate } else { rock() }))
+// A level with a wall down the middle, which may have a gate.
+fn parted_level(has_gate: Bool) -> Case {
+  wall = List.filled_by(30, y => {
+    if has_gate and y == 10 { pin(15, y, "corridor straight", :east) } else { pin(15, y, "rock") }
+  })
+
   square_dungeon(30, level(30) + wall)
 }
 
 test "a wall between the entrance and the exit is a contradiction, unless it has a gate" {
   (order, seed) = (each(Order.all), each(1..=20))
-  expect run(start(parted_level(rock()), order), seed, 1000) is :contradiction
-  _ = checked_fill(parted_level(facing("corridor straight", :east)), order, seed)
+  expect run(start(parted_level(has_gate: false), order), seed, 1000) is :contradiction
+  _ = checked_fill(parted_level(has_gate: true), order, seed)
 }
 
 fn level_with_river() -> Case {
-  springs = [pin_at(28, 1, facing("river end", :south)), pin_at(1, 28, facing("river end", :north))]
+  springs = [pin(28, 1, "river end", :south), pin(1, 28, "river end")]
   Case {
     ..square_dungeon(30, level(30) + springs),
     tiles: dungeon() + lines("river", 1.0, 1.0) + [bridge(1.0)],
@@ -78,7 +86,7 @@ test "pausing makes no difference to a joined grid" {
 fn three_floors(labels: [Str]) -> Case {
   exit = Pin { cell: Cell { x: 8, y: 8, z: 2 }, placement: end(:north) }
   Case {
-    ..square_dungeon(10, [pin_at(1, 1, end(:south)), exit]),
+    ..square_dungeon(10, [pin(1, 1, "corridor end", :south), exit]),
     tiles: dungeon() + stairs(),
     layers: 3,
     networks: [network(labels)],
@@ -103,15 +111,7 @@ test "a repaint never cuts a corridor that runs through its area" {
 
 test "a yard with one corridor in is ruled out" {
   tiles = dungeon()[..3].map(each => Tile { ..each, weight: 1.0 })
-  wall = Shape(30, 30)
-    .cells_between(Cell { x: 12, y: 12 }, Cell { x: 16, y: 16 })
-    .filter(cell => cell.x is (12 | 16) or cell.y is (12 | 16))
-  gate = Placement { tile: "corridor straight" }
-  pins = wall.map(cell => Pin {
-    cell,
-    placement: if cell == Cell { x: 13, y: 12 } { gate } else { rock() },
-  })
-
+  pins = yard(Shape(30, 30), 12, "rock", [pin(13, 12, "corridor straight")])
   search = start(Case { ..square_dungeon(30, pins), tiles }, each(Order.all))
   expect run(search, each(1..=20)) is :contradiction
 }

@@ -1,22 +1,22 @@
 // Networks in maps with no border, where they can run off the grid's edge.
 
-import collapse { Order, Pin, Tile }
+import collapse { Order, Pin, Shape, Tile }
 import random
 import ./dungeon {
-  bridge, checked_fill, corridors, dungeon, end, facing, lines, network, pin_at, rock,
-  square_dungeon, stairs, start,
+  bridge, checked_fill, corridors, dungeon, end, lines, network, square_dungeon, stairs, start,
 }
 import ./helpers { fill, run, run_in_slices }
 import ./model { Case }
+import ./support/pins { border, facing, pin }
 
 // The corridor and the river each run from one corner to the opposite one.
 fn crossing(length: Int) -> Case {
   far = length - 2
   pins = [
-    pin_at(1, 1, end(:south)),
-    pin_at(far, far, end(:north)),
-    pin_at(far, 1, facing("river end", :south)),
-    pin_at(1, far, facing("river end", :north)),
+    pin(1, 1, "corridor end", :south),
+    pin(far, far, "corridor end"),
+    pin(far, 1, "river end", :south),
+    pin(1, far, "river end"),
   ]
 
   Case {
@@ -68,9 +68,7 @@ fn random_map(seed: Int) -> Case {
 }
 
 fn with_border(case: Case) -> Case {
-  border =
-    case.cells().filter(cell => cell.x % (case.width - 1) == 0 or cell.y % (case.height - 1) == 0)
-  Case { ..case, pins: case.pins + border.map(cell => Pin { cell, placement: rock() }) }
+  Case { ..case, pins: case.pins + border(Shape(case.width, case.height, case.layers), "rock") }
 }
 
 test "a map that's easy to fill inside a border of rock isn't much harder without it" {

@@ -1,5 +1,6 @@
 import collapse { Cell, Grid, Placement, Search, Shape, Tile, Tileset }
-import ./helpers { fill, pin, roads, run, square }
+import ./helpers { fill, roads, run, square }
+import ./support/pins { pin }
 
 // Returns a row that reads "abaa", in which the b is pinned.
 fn row() -> Grid {

@@ -1,5 +1,6 @@
 import collapse { Cell, Placement, Rotation, Search, Shape, Tile, Tileset }
-import ./helpers { fill, pin, roads, run, square, turning }
+import ./helpers { fill, roads, run, square, turning }
+import ./support/pins { pin }
 
 test "layers stack by their up and down labels" {
   tower = Tileset([

@@ -1,6 +1,7 @@
-import collapse { Cell, Grid, Network, Order, Pin, Placement, Search, Shape, Tileset }
-import ./dungeon { broken_row, corridors, dungeon, end, facing, network, rock }
-import ./helpers { fill, pin, run }
+import collapse { Cell, Grid, Network, Order, Pin, Search, Shape, Tileset }
+import ./dungeon { broken_row, corridors, dungeon, end, network, rock }
+import ./helpers { fill, run }
+import ./support/pins { facing, pin }
 
 fn ends_only(width: Int, order: Order, networks: [Network]) -> Search {
   tiles = dungeon().filter(tile => tile.name == "corridor end")

@@ -3,30 +3,15 @@ import collapse {
 }
 import random
 import ./dungeon { network }
-import ./helpers { endless_roads, fill, pin, run, run_in_slices, turning }
+import ./helpers { endless_roads, fill, run, run_in_slices, turning }
 import ./model { Case }
+import ./support/pins { at, border, pin, pins_where, ring, yard }
 
-fn box(shape: Shape, from: (Int, Int), to: (Int, Int)) -> List<Cell> {
-  shape.cells_between(Cell { x: from.0, y: from.1 }, Cell { x: to.0, y: to.1 })
-}
-
-// Pins a tile on the border of a box.
-fn ring(shape: Shape, from: (Int, Int), to: (Int, Int), tile: Str) -> List<Pin> {
-  box(shape, from, to)
-    .filter(cell => cell.x == from.0 or cell.x == to.0 or cell.y == from.1 or cell.y == to.1)
-    .map(cell => pin(cell.x, cell.y, tile))
-}
-
-// A ring of grass around 3 x 3 cells, with a road through it at each of the gates.
-fn yard(shape: Shape, at: Int, gates: [(Int, Int)]) -> List<Pin> {
-  ring(shape, (at, at), (at + 4, at + 4), "grass").map((Pin { cell, .. }) => {
-    pin(cell.x, cell.y, if gates.has((cell.x, cell.y)) { "straight" } else { "grass" })
-  })
-}
-
-fn roads_with_yard(length: Int, at: Int, gates: [(Int, Int)], order: Order) -> Search {
+// A yard in a ring of grass, with a road through that at each of the gates.
+fn roads_with_yard(length: Int, corner: Int, gates: [Cell], order: Order) -> Search {
   shape = Shape(length, length)
-  Search(Tileset(endless_roads()), shape, yard(shape, at, gates), order)
+  roads_in = gates.map(gate => pin(gate.x, gate.y, "straight"))
+  Search(Tileset(endless_roads()), shape, yard(shape, corner, "grass", roads_in), order)
 }
 
 fn dominoes() -> Tileset {
@@ -37,22 +22,23 @@ fn dominoes() -> Tileset {
 }
 
 test "a yard with one road in is ruled out in the middle of a map" (seed: Int) {
-  expect run(roads_with_yard(30, 12, [(13, 12)], each(Order.all)), seed) is :contradiction
+  expect run(roads_with_yard(30, 12, [at(13, 12)], each(Order.all)), seed) is :contradiction
 }
 
 test "a yard with one road in is ruled out in the far corner of a large map" {
   set_time_limit(120s)
-  search = roads_with_yard(300, 290, [(291, 290)], each(Order.all))
+  search = roads_with_yard(300, 290, [at(291, 290)], each(Order.all))
   expect run(search, each(1, 2), 500_000) is :contradiction
 }
 
 test "a yard with a road in and a road out is filled" (seed: Int) {
-  expect run(roads_with_yard(30, 12, [(13, 12), (15, 16)], each(Order.all)), seed) is :filled(_)
+  search = roads_with_yard(30, 12, [at(13, 12), at(15, 16)], each(Order.all))
+  expect run(search, seed) is :filled(_)
 }
 
 test "a room that dominoes can't cover is ruled out" (seed: Int) {
   shape = Shape(10, 10)
-  search = Search(dominoes(), shape, ring(shape, (5, 5), (9, 9), "wall"), each(Order.all))
+  search = Search(dominoes(), shape, ring(shape, at(5, 5), at(9, 9), "wall"), each(Order.all))
   expect run(search, seed) is :contradiction
 }
 
@@ -60,7 +46,9 @@ test "a spot that the cells outside a repaint wall off is ruled out" (seed: Int)
   shape = Shape(30, 30)
   tileset = Tileset(endless_roads() + [Tile { ..turning("gate", "..r."), weight: 0.0 }])
   lawn = Grid.of(tileset, shape, List.filled(900, Placement { tile: "grass" }))
-  area = box(shape, (0, 0), (9, 29)) + box(shape, (20, 20), (22, 22)) + [Cell { x: 20, y: 19 }]
+  area = shape.cells_between(at(0, 0), at(9, 29))
+    + shape.cells_between(at(20, 20), at(22, 22))
+    + [at(20, 19)]
   search = Search.repaint(lawn, area, [pin(20, 19, "gate")], each(Order.all))
   expect run(search, seed) is :contradiction
 }
@@ -168,12 +156,12 @@ fn domino_rooms(rooms: [(Int, Int)], order: Order, networks: [Network] = []) -> 
   shape = Shape(rooms.sum(room => room.0 + 1) + 1, (rooms.map(room => room.1).max() else 0) + 2)
   var open = List<Cell>(), x = 1
   for (width, height) in rooms {
-    cells = box(shape, (x, 1), (x + width - 1, height))
+    cells = shape.cells_between(at(x, 1), at(x + width - 1, height))
     open.extend(if width == height and width % 2 == 0 { cells[1..cells.size - 1] } else { cells })
     x += width + 1
   }
 
-  walls = shape.cells().filter(cell => not open.has(cell)).map(cell => pin(cell.x, cell.y, "wall"))
+  walls = pins_where(shape, "wall", (column, row) => not open.has(at(column, row)))
   Search(dominoes(), shape, walls, order, networks)
 }
 
@@ -192,15 +180,14 @@ test "a spot is ruled out even if the sweep stalls before it gets there" {
   set_time_limit(120s)
   shape = Shape(200, 200)
   tileset = Tileset(endless_roads() + [turning("river", "w.w."), turning("oxbow", "ww..")])
-  pins = ring(shape, (0, 0), (199, 199), "grass") + yard(shape, 190, [(191, 190)])
+  pins = border(shape, "grass") + yard(shape, 190, "grass", [pin(191, 190, "straight")])
   expect run(Search(tileset, shape, pins, :sweep), 1, 200_000) is :contradiction
 }
 
 test "rooms that take turns are all filled, however often the search pauses" {
   set_time_limit(120s)
   shape = Shape(41, 41)
-  walls = shape.cells().filter(cell => cell.x % 20 == 0 or cell.y % 20 == 0)
-  pins = walls.map(cell => pin(cell.x, cell.y, "grass"))
+  pins = pins_where(shape, "grass", (x, y) => x % 20 == 0 or y % 20 == 0)
   tiles = endless_roads() + [turning("river", "w.w."), turning("oxbow", "ww..")]
   search = Search(Tileset(tiles), shape, pins, each(Order.all))
   var stuck = 0
@@ -208,7 +195,7 @@ test "rooms that take turns are all filled, however often the search pauses" {
     placements = fill(search, seed).placements()
     expect Case { tiles, width: 41, height: 41, pins }.accepts(placements)
     expect run_in_slices(search, seed, 1) is :filled(grid) and grid.placements() == placements
-    if run(search, seed, 2 * (shape.cell_count - walls.size)) is :paused(_) { stuck += 1 }
+    if run(search, seed, 2 * (shape.cell_count - pins.size)) is :paused(_) { stuck += 1 }
   }
 
   // The rooms only take turns once the search has wasted half of its steps.
@@ -222,17 +209,14 @@ test "a room that's slow to rule out is ruled out in the end, beside one that's 
 test "rooms that have taken turns are still filled so as to join a network" {
   // The road has to be one loop through every gate, so each room's filling depends on the others'.
   shape = Shape(13, 9)
-  walls = shape.cells().filter(cell => cell.x % 12 == 0 or cell.y % 4 == 0)
-  pins = walls.map(cell => {
-    pin(cell.x, cell.y, if cell.y == 4 and cell.x % 2 == 1 { "straight" } else { "grass" })
-  })
-
+  walls = pins_where(shape, "grass", (x, y) => x % 12 == 0 or y % 8 == 0 or (y == 4 and x % 2 == 0))
+  pins = walls + pins_where(shape, "straight", (x, y) => y == 4 and x % 2 == 1)
   case = Case { tiles: endless_roads(), width: 13, height: 9, pins, networks: [network(["r"])] }
   search = Search(Tileset(case.tiles), shape, pins, each(Order.all), case.networks)
   var stuck = 0
   for seed in 0..100 {
     expect case.accepts(fill(search, seed).placements())
-    if run(search, seed, 2 * (shape.cell_count - walls.size)) is :paused(_) { stuck += 1 }
+    if run(search, seed, 2 * (shape.cell_count - pins.size)) is :paused(_) { stuck += 1 }
   }
 
   expect stuck > 0
