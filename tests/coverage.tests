@@ -1,33 +1,23 @@
 // How much of a map a network covers, when nothing forces it to be large.
 
-import collapse { Grid, Order, Pin, Shape, Tile }
+import collapse { Order, Pin, Shape, Tile }
 import random
-import ./dungeon { bridge, checked_fill, dungeon, lines, network, square_dungeon, start, tile }
 import ./helpers { fill, run_in_slices }
 import ./model { Case }
+import ./support/dungeon { boulder, corridor_count, dungeon, network, rare_river, tile }
+import ./support/maps { checked_fill, square_dungeon, start }
 import ./support/pins { at, pin, pins_where, ring }
 
 fn entrance() -> List<Pin> { [pin(1, 1, "corridor end", :south)] }
 
-fn boulder(weight: F64) -> Tile { Tile { ..tile("boulder", weight), north: "boulder" } }
-
-fn rare_river(weight: F64) -> List<Tile> {
-  shapes = lines("river", 1.0, 1.0).filter(each => each.name != "river fork") + [bridge(1.0)]
-  shapes.map(each => Tile { ..each, weight })
-}
-
-fn corridor_cells(grid: Grid) -> Int {
-  grid.placements().count(each => each.tile.starts_with("corridor") or each.tile == "bridge")
-}
-
 fn is_covered(case: Case, order: Order, seed: Int) -> Bool {
-  4 * corridor_cells(checked_fill(case, order, seed, 300_000)) >= case.cells().size
+  4 * corridor_count(checked_fill(case, order, seed, 300_000)) >= case.cells().size
 }
 
 test "a plain dungeon is about half corridor" {
   set_time_limit(120s)
   grid = checked_fill(square_dungeon(100, entrance()), each(Order.all), each(1..=20), 300_000)
-  expect 4000 <= corridor_cells(grid) <= 6500
+  expect 4000 <= corridor_count(grid) <= 6500
 }
 
 test "one rare tile doesn't empty it" {
@@ -169,5 +159,5 @@ test "if walls part a map that has no entrance, corridors cover its largest room
   walls = pins_where(Shape(length, length), "rock", (x, y) => columns.has(x) or rows.has(y))
   var case = square_dungeon(length, walls)
   if rng.chance(0.5) { case.tiles.push(boulder(0.1)) }
-  expect 4 * corridor_cells(checked_fill(case, order, seed)) >= width * height
+  expect 4 * corridor_count(checked_fill(case, order, seed)) >= width * height
 }

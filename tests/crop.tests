@@ -1,6 +1,7 @@
 import collapse { Cell, Grid, Network, Order, Pin, Placement, Search, Shape, Tile, Tileset }
-import ./dungeon { corridors, dungeon, end, level, lines, network, rock }
 import ./helpers { fill, run }
+import ./support/dungeon { corridors, dungeon, end, lines, network, rock }
+import ./support/maps { level }
 import ./support/pins { at, facing, pin }
 
 fn spelled(word: Str) -> List<Placement> { word.char_list().map(c => Placement { tile: "{c}" }) }

@@ -1,23 +1,5 @@
-import collapse { Grid, Outcome, Rotation, Search, Tile, Tileset }
+import collapse { Grid, Outcome, Search }
 import random
-
-// Makes a tile with one letter for each label, in the order north, east, south, west.
-pub fn square(name: Str, sides: Str) -> Tile {
-  Tile { name, north: sides[0..1], east: sides[1..2], south: sides[2..3], west: sides[3..4] }
-}
-
-pub fn turning(name: Str, sides: Str) -> Tile {
-  Tile { ..square(name, sides), rotations: Rotation.quarter_turns() }
-}
-
-pub fn roads() -> Tileset {
-  Tileset([square("grass", "...."), turning("bend", "rr.."), turning("fork", "rrr.")])
-}
-
-// There's no fork or end among these, so a road that goes into a walled yard has to come out.
-pub fn endless_roads() -> List<Tile> {
-  [turning("grass", "...."), turning("straight", "r.r."), turning("bend", "rr..")]
-}
 
 pub fn run(take search: Search, seed: Int, steps: Size = 100_000) -> Outcome {
   var rng = random.new(seed)

@@ -1,10 +1,10 @@
 import collapse { Cell, Order, Pin, Search, Shape, Tile }
-import ./dungeon {
-  bridge, checked_fill, corridor_count, corridors, dungeon, end, level, lines, network,
-  square_dungeon, stairs, start, tile,
-}
 import ./helpers { fill, run, run_in_slices }
 import ./model { Case }
+import ./support/dungeon {
+  bridge, corridor_count, corridors, dungeon, end, lines, network, stairs, tile,
+}
+import ./support/maps { checked_fill, level, square_dungeon, start }
 import ./support/pins { pin, yard }
 
 test "a level is joined, and isn't left as rock" {

@@ -1,5 +1,5 @@
 import collapse { Cell, Grid, Network, Placement, Shape, Tile, Tileset }
-import ./dungeon { broken_row, corridors, dungeon, end, lines, network, rock, tile }
+import ./support/dungeon { broken_row, corridors, dungeon, end, lines, network, rock, tile }
 import ./support/pins { facing }
 
 fn load(shape: Shape, placements: [Placement], networks: [Network]) -> Grid {

@@ -2,11 +2,10 @@
 
 import collapse { Order, Pin, Shape, Tile }
 import random
-import ./dungeon {
-  bridge, checked_fill, corridors, dungeon, end, lines, network, square_dungeon, stairs, start,
-}
 import ./helpers { fill, run, run_in_slices }
 import ./model { Case }
+import ./support/dungeon { bridge, corridors, dungeon, end, lines, network, stairs }
+import ./support/maps { checked_fill, square_dungeon, start }
 import ./support/pins { border, facing, pin }
 
 // The corridor and the river each run from one corner to the opposite one.

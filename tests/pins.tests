@@ -1,6 +1,7 @@
 import collapse { Cell, Grid, Order, Search, Shape, Tileset }
-import ./helpers { endless_roads, fill }
+import ./helpers { fill }
 import ./support/pins { pin }
+import ./support/tilesets { endless_roads }
 
 // Returns a grid with grass pinned twice in one cell, and its repaint with a straight pinned too.
 fn pinned_in_two_rounds(order: Order, seed: Int) -> (Grid, Grid) {

@@ -1,8 +1,8 @@
 // When a call is refused is proved. These check that the refusal names the right thing.
 
 import collapse { Cell, Grid, Pin, Placement, Rotation, Shape, Tile, Tileset }
-import ./helpers { roads }
 import ./support/pins { pin }
+import ./support/tilesets { roads }
 
 fn tile_refusal(tile: Tile) -> Text {
   _ = Tileset([Tile { name: "grass" }, tile]) catch e { return "{e}" }

@@ -1,6 +1,7 @@
 import collapse { Cell, Grid, Placement, Search, Shape, Tile, Tileset }
-import ./helpers { fill, roads, run, square }
+import ./helpers { fill, run }
 import ./support/pins { pin }
+import ./support/tilesets { roads, square }
 
 // Returns a row that reads "abaa", in which the b is pinned.
 fn row() -> Grid {

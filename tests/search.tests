@@ -1,6 +1,7 @@
 import collapse { Cell, Placement, Rotation, Search, Shape, Tile, Tileset }
-import ./helpers { fill, roads, run, square, turning }
+import ./helpers { fill, run }
 import ./support/pins { pin }
+import ./support/tilesets { roads, square, turning }
 
 test "layers stack by their up and down labels" {
   tower = Tileset([

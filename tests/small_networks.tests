@@ -1,6 +1,6 @@
 import collapse { Cell, Grid, Network, Order, Pin, Search, Shape, Tileset }
-import ./dungeon { broken_row, corridors, dungeon, end, network, rock }
 import ./helpers { fill, run }
+import ./support/dungeon { broken_row, corridors, dungeon, end, network, rock }
 import ./support/pins { facing, pin }
 
 fn ends_only(width: Int, order: Order, networks: [Network]) -> Search {

@@ -2,23 +2,17 @@ import collapse {
   Cell, Grid, Network, Order, Pin, Placement, Rotation, Search, Shape, Side, Tile, Tileset,
 }
 import random
-import ./dungeon { network }
-import ./helpers { endless_roads, fill, run, run_in_slices, turning }
+import ./helpers { fill, run, run_in_slices }
 import ./model { Case }
+import ./support/dungeon { network }
 import ./support/pins { at, border, pin, pins_where, ring, yard }
+import ./support/tilesets { dominoes, endless_roads, loops, turning }
 
 // A yard in a ring of grass, with a road through that at each of the gates.
 fn roads_with_yard(length: Int, corner: Int, gates: [Cell], order: Order) -> Search {
   shape = Shape(length, length)
   roads_in = gates.map(gate => pin(gate.x, gate.y, "straight"))
   Search(Tileset(endless_roads()), shape, yard(shape, corner, "grass", roads_in), order)
-}
-
-fn dominoes() -> Tileset {
-  Tileset([
-    Tile { name: "half", north: "join", rotations: Rotation.quarter_turns() },
-    Tile { name: "wall", weight: 0.0 },
-  ])
 }
 
 test "a yard with one road in is ruled out in the middle of a map" (seed: Int) {
@@ -179,16 +173,15 @@ test "a spot is ruled out even if another room would take for ever" {
 test "a spot is ruled out even if the sweep stalls before it gets there" {
   set_time_limit(120s)
   shape = Shape(200, 200)
-  tileset = Tileset(endless_roads() + [turning("river", "w.w."), turning("oxbow", "ww..")])
   pins = border(shape, "grass") + yard(shape, 190, "grass", [pin(191, 190, "straight")])
-  expect run(Search(tileset, shape, pins, :sweep), 1, 200_000) is :contradiction
+  expect run(Search(Tileset(loops()), shape, pins, :sweep), 1, 200_000) is :contradiction
 }
 
 test "rooms that take turns are all filled, however often the search pauses" {
   set_time_limit(120s)
   shape = Shape(41, 41)
   pins = pins_where(shape, "grass", (x, y) => x % 20 == 0 or y % 20 == 0)
-  tiles = endless_roads() + [turning("river", "w.w."), turning("oxbow", "ww..")]
+  tiles = loops()
   search = Search(Tileset(tiles), shape, pins, each(Order.all))
   var stuck = 0
   for seed in 0..20 {

@@ -1,11 +1,7 @@
-// The tiles and maps that the tests of networks share.
+// The tiles and networks of a dungeon, and what the tests add to it.
 
-import collapse {
-  Grid, Network, Order, Pin, Placement, Rotation, Search, Shape, Side, Tile, Tileset,
-}
-import ./helpers { run }
-import ./model { Case }
-import ./support/pins { border, facing, pin }
+import collapse { Grid, Network, Placement, Rotation, Side, Tile }
+import ./pins { facing }
 
 pub fn network(labels: [Str]) -> Network { Set.of(labels.map(label => Text(label))) }
 
@@ -25,6 +21,7 @@ pub fn lines(label: Str, straight_weight: F64, bend_weight: F64) -> List<Tile> {
   ]
 }
 
+// The five tiles of README.md's joined dungeon.
 pub fn dungeon() -> List<Tile> { [tile("rock", 6.0)] + lines("corridor", 3.0, 2.0) }
 
 pub fn bridge(weight: F64) -> Tile {
@@ -39,6 +36,13 @@ pub fn stairs() -> List<Tile> {
   ]
 }
 
+pub fn boulder(weight: F64) -> Tile { Tile { ..tile("boulder", weight), north: "boulder" } }
+
+pub fn rare_river(weight: F64) -> List<Tile> {
+  shapes = lines("river", 1.0, 1.0).filter(each => each.name != "river fork") + [bridge(1.0)]
+  shapes.map(each => Tile { ..each, weight })
+}
+
 pub fn end(way: Side) -> Placement { facing("corridor end", way) }
 
 pub fn rock() -> Placement { Placement { tile: "rock" } }
@@ -46,27 +50,6 @@ pub fn rock() -> Placement { Placement { tile: "rock" } }
 // Two short corridors in a row, with rock between them.
 pub fn broken_row() -> List<Placement> { [end(:east), end(:west), rock(), end(:east), end(:west)] }
 
-// A border of rock, with an entrance in one corner and an exit in the other.
-pub fn level(length: Int) -> List<Pin> {
-  far = length - 2
-  border(Shape(length, length), "rock")
-    + [pin(1, 1, "corridor end", :south), pin(far, far, "corridor end")]
+pub fn corridor_count(grid: Grid) -> Int {
+  grid.placements().count(each => each.tile.starts_with("corridor") or each.tile == "bridge")
 }
-
-pub fn start(case: Case, order: Order) -> Search {
-  shape = Shape(case.width, case.height, case.layers)
-  Search(Tileset(case.tiles), shape, case.pins, order, case.networks)
-}
-
-// Fills a case, and has the model check the answer.
-pub fn checked_fill(case: Case, order: Order, seed: Int, steps: Size = 100_000) -> Grid {
-  :filled(grid) = run(start(case, order), seed, steps) else panic("seed {seed} wasn't filled")
-  expect case.accepts(grid.placements())
-  grid
-}
-
-pub fn square_dungeon(length: Int, pins: [Pin]) -> Case {
-  Case { tiles: dungeon(), width: length, height: length, pins, networks: corridors() }
-}
-
-pub fn corridor_count(grid: Grid) -> Int { grid.placements().count(each => each.tile != "rock") }
