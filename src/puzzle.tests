@@ -34,8 +34,6 @@ test "a pin that can't be obeyed is refused" {
   expect puzzle.add_pins([pin(x, 0, "grass")]) fails :outside_grid(_)
   expect puzzle.add_pins([pin(0, 0, "lava")]) fails :not_in_tileset(_)
   expect puzzle.add_pins([pin(0, 0, "left", :east)]) fails :not_in_tileset(_)
-  expect puzzle.add_pins([pin(1, 0, "grass"), pin(1, 0, "left")]) fails :already_fixed(Cell {
-    x: 1,
-    ..,
-  })
+  clashing = [pin(1, 0, "grass"), pin(1, 0, "left")]
+  expect puzzle.add_pins(clashing) fails :already_fixed(Cell { x: 1, .. })
 }

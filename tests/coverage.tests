@@ -1,14 +1,12 @@
 // How much of a map a network covers, when nothing forces it to be large.
 
-import collapse { Order, Pin, Shape, Tile }
+import collapse { Order, Shape, Tile }
 import random
 import ./helpers { fill, run_in_slices }
 import ./model { Case }
-import ./support/dungeon { boulder, corridor_count, dungeon, network, rare_river, tile }
+import ./support/dungeon { boulder, corridor_count, dungeon, entrance, network, rare_river, tile }
 import ./support/maps { checked_fill, square_dungeon, start }
 import ./support/pins { at, pin, pins_where, ring }
-
-fn entrance() -> List<Pin> { [pin(1, 1, "corridor end", :south)] }
 
 fn is_covered(case: Case, order: Order, seed: Int) -> Bool {
   4 * corridor_count(checked_fill(case, order, seed, 300_000)) >= case.cells().size
@@ -93,7 +91,7 @@ test "an entrance that only an end can follow makes a network of two cells" {
 
 // A dungeon with some rare tiles, some walls that each have a gap, and perhaps an entrance.
 // Corridors could reach all of it.
-fn random_map(seed: Int, order: Order) -> Case {
+fn cluttered_dungeon(seed: Int, order: Order) -> Case {
   var rng = random.new(seed)
   length = rng.between(30, 70)
   var case = square_dungeon(length, [])
@@ -132,12 +130,12 @@ fn random_map(seed: Int, order: Order) -> Case {
 test "corridors cover any map that they could, whatever its other tiles and its pins" {
   set_time_limit(120s)
   (order, seed) = (each(Order.all), each(0..100))
-  expect is_covered(random_map(seed, order), order, seed)
+  expect is_covered(cluttered_dungeon(seed, order), order, seed)
 }
 
 test "pausing between retries makes no difference" {
   (order, seed) = (each(Order.all), each(0..10))
-  search = start(random_map(seed, order), order)
+  search = start(cluttered_dungeon(seed, order), order)
   expect run_in_slices(search, seed, 1) is :filled(grid)
     and grid.placements() == fill(search, seed).placements()
 }

@@ -1,7 +1,7 @@
 import collapse { Cell, Grid, Network, Order, Pin, Placement, Search, Shape, Tile, Tileset }
 import ./helpers { fill, run }
 import ./support/dungeon { corridors, dungeon, end, lines, network, rock }
-import ./support/maps { level }
+import ./support/maps { level, start }
 import ./support/pins { at, facing, pin }
 
 fn spelled(word: Str) -> List<Placement> { word.char_list().map(c => Placement { tile: "{c}" }) }
@@ -79,7 +79,7 @@ test "a box may span layers" {
 
 test "a level's ring of rock can be trimmed off, and the rest saved and loaded" {
   tileset = Tileset(dungeon())
-  grid = fill(Search(tileset, Shape(30, 30), level(30), networks: corridors()), each(1..=20))
+  grid = fill(start(level(30)), each(1..=20))
   crop = grid.crop(at(1, 1), at(28, 28))
   expect crop.shape() == Shape(28, 28)
   for cell in crop.shape().cells() {

@@ -1,37 +1,31 @@
 import collapse { Cell, Order, Pin, Search, Shape, Tile }
 import ./helpers { fill, run, run_in_slices }
 import ./model { Case }
-import ./support/dungeon {
-  bridge, corridor_count, corridors, dungeon, end, lines, network, stairs, tile,
-}
-import ./support/maps { checked_fill, level, square_dungeon, start }
+import ./support/dungeon { corridor_count, dungeon, end, entrance, network, stairs, tile }
+import ./support/maps { checked_fill, crossing, level, square_dungeon, start, with_border }
 import ./support/pins { pin, yard }
 
 test "a level is joined, and isn't left as rock" {
-  (case, order) = (square_dungeon(30, level(30)), each(Order.all))
+  (case, order) = (level(30), each(Order.all))
   var total = 0
   for seed in 1..=20 { total += corridor_count(checked_fill(case, order, seed)) }
   expect total >= 20 * 300
 }
 
 test "nor is a dungeon with no exit, or no pins at all" {
-  case = square_dungeon(30, each([], [pin(1, 1, "corridor end", :south)]))
+  case = square_dungeon(30, each([], entrance()))
   expect corridor_count(checked_fill(case, each(Order.all), each(1..=20))) >= 150
 }
 
 test "nor is the entrance's side of a wall, however much of the map lies beyond it" {
   wall = List.filled_by(30, y => pin(15, y, "rock"))
-  case = Case {
-    ..square_dungeon(30, [pin(1, 1, "corridor end", :south)] + wall),
-    width: each(30, 60),
-  }
-
+  case = Case { ..square_dungeon(30, entrance() + wall), width: each(30, 60) }
   expect corridor_count(checked_fill(case, each(Order.all), each(1..=20))) >= 75
 }
 
 test "weights still guide the picks" {
   carpet = Tile { ..tile("carpet", 1.0), north: "corridor", south: "corridor" }
-  case = Case { ..square_dungeon(60, level(60)), tiles: dungeon() + [carpet] }
+  case = Case { ..level(60), tiles: dungeon() + [carpet] }
   placements = checked_fill(case, each(Order.all), 1).placements()
   carpets = placements.count(each => each.tile == "carpet")
   straights = placements.count(each => each.tile == "corridor straight")
@@ -46,7 +40,7 @@ test "a network that can only be small is still filled" {
 
 test "a level of 100 is joined" {
   set_time_limit(120s)
-  _ = checked_fill(square_dungeon(100, level(100)), :most_constrained, each(1..=20), 200_000)
+  _ = checked_fill(level(100), :most_constrained, each(1..=20), 200_000)
 }
 
 // A level with a wall down the middle, which may have a gate.
@@ -55,7 +49,7 @@ fn parted_level(has_gate: Bool) -> Case {
     if has_gate and y == 10 { pin(15, y, "corridor straight", :east) } else { pin(15, y, "rock") }
   })
 
-  square_dungeon(30, level(30) + wall)
+  square_dungeon(30, level(30).pins + wall)
 }
 
 test "a wall between the entrance and the exit is a contradiction, unless it has a gate" {
@@ -64,29 +58,20 @@ test "a wall between the entrance and the exit is a contradiction, unless it has
   _ = checked_fill(parted_level(has_gate: true), order, seed)
 }
 
-fn level_with_river() -> Case {
-  springs = [pin(28, 1, "river end", :south), pin(1, 28, "river end")]
-  Case {
-    ..square_dungeon(30, level(30) + springs),
-    tiles: dungeon() + lines("river", 1.0, 1.0) + [bridge(1.0)],
-    networks: corridors() + [network(["river"])],
-  }
-}
-
 test "corridors and a river that have to cross are both joined" {
-  _ = checked_fill(level_with_river(), each(Order.all), each(1..=20))
+  _ = checked_fill(with_border(crossing(30)), each(Order.all), each(1..=20))
 }
 
 test "pausing makes no difference to a joined grid" {
-  (search, seed) = (start(level_with_river(), each(Order.all)), each(1..=5))
+  (search, seed) = (start(with_border(crossing(30)), each(Order.all)), each(1..=5))
   expect run_in_slices(search, seed, 1) is :filled(grid)
     and grid.placements() == fill(search, seed).placements()
 }
 
 fn three_floors(labels: [Str]) -> Case {
-  exit = Pin { cell: Cell { x: 8, y: 8, z: 2 }, placement: end(:north) }
+  top_exit = Pin { cell: Cell { x: 8, y: 8, z: 2 }, placement: end(:north) }
   Case {
-    ..square_dungeon(10, [pin(1, 1, "corridor end", :south), exit]),
+    ..square_dungeon(10, entrance() + [top_exit]),
     tiles: dungeon() + stairs(),
     layers: 3,
     networks: [network(labels)],
@@ -102,7 +87,7 @@ test "floors are joined by stairs, if those are on the network" {
 }
 
 test "a repaint never cuts a corridor that runs through its area" {
-  (case, order, seed) = (square_dungeon(30, level(30)), each(Order.all), each(1..=20))
+  (case, order, seed) = (level(30), each(Order.all), each(1..=20))
   before = checked_fill(case, order, seed)
   area = before.shape().cells_between(Cell { x: 10, y: 0 }, Cell { x: 13, y: 29 })
   after = fill(Search.repaint(before, area, order: order), seed + 1)

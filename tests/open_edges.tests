@@ -1,29 +1,12 @@
 // Networks in maps with no border, where they can run off the grid's edge.
 
-import collapse { Order, Pin, Shape, Tile }
+import collapse { Order, Pin, Tile }
 import random
 import ./helpers { fill, run, run_in_slices }
 import ./model { Case }
 import ./support/dungeon { bridge, corridors, dungeon, end, lines, network, stairs }
-import ./support/maps { checked_fill, square_dungeon, start }
-import ./support/pins { border, facing, pin }
-
-// The corridor and the river each run from one corner to the opposite one.
-fn crossing(length: Int) -> Case {
-  far = length - 2
-  pins = [
-    pin(1, 1, "corridor end", :south),
-    pin(far, far, "corridor end"),
-    pin(far, 1, "river end", :south),
-    pin(1, far, "river end"),
-  ]
-
-  Case {
-    ..square_dungeon(length, pins),
-    tiles: dungeon() + lines("river", 1.0, 1.0) + [bridge(1.0)],
-    networks: corridors() + [network(["river"])],
-  }
-}
+import ./support/maps { checked_fill, crossing, start, with_border }
+import ./support/pins { facing }
 
 test "a dungeon with a river is filled without a border" {
   set_time_limit(120s)
@@ -36,7 +19,7 @@ test "so is a larger one" {
 }
 
 // A flat map with a river, or one with floors, that has a few ends pinned away from its sides.
-fn random_map(seed: Int) -> Case {
+fn borderless_map(seed: Int) -> Case {
   var rng = random.new(seed)
   var case = if rng.chance(0.6) {
     river = lines("river", 1.0 + 2.0 * rng.float(), 1.0 + rng.float())
@@ -66,16 +49,12 @@ fn random_map(seed: Int) -> Case {
   case
 }
 
-fn with_border(case: Case) -> Case {
-  Case { ..case, pins: case.pins + border(Shape(case.width, case.height, case.layers), "rock") }
-}
-
 test "a map that's easy to fill inside a border of rock isn't much harder without it" {
   set_time_limit(120s)
   order = each(Order.all)
   var easy = 0
   for seed in 0..30 {
-    case = random_map(seed)
+    case = borderless_map(seed)
     size = case.cells().size
     if run(start(with_border(case), order), seed, 2 * size) is not :filled(_) { continue }
     _ = checked_fill(case, order, seed, 20 * size)

@@ -1,9 +1,10 @@
 import collapse {
-  Cell, Grid, Order, Outcome, Pin, Placement, Rotation, Search, Shape, Side, Tile, Tileset,
+  Cell, Grid, Order, Outcome, Pin, Placement, Rotation, Search, Side, Tile, Tileset,
 }
 import random
 import ./helpers { fill, run, run_in_slices }
 import ./model { Case }
+import ./support/maps { shape_of, start }
 
 fn random_tile(
   edit rng: random.Rng,
@@ -59,16 +60,6 @@ fn random_case(seed: Int) -> Case {
   }
 
   case
-}
-
-fn start(case: Case, order: Order = :most_constrained) -> Search {
-  Search(
-    Tileset(case.tiles),
-    Shape(case.width, case.height, case.layers),
-    case.pins,
-    order,
-    case.networks,
-  )
 }
 
 test "a grid is filled correctly if it can be, and otherwise there's a contradiction" {
@@ -440,7 +431,7 @@ test "a crop is the model's, and is refused just if its box is empty or cuts a n
         }
         some(expected) if expected.accepts(placed) => {
           crop = grid.crop(a, b)
-          expect crop.shape() == Shape(expected.width, expected.height, expected.layers)
+          expect crop.shape() == shape_of(expected)
           expect crop.placements() == placed and crop.pins() == expected.pins
           expect crop.networks() == grid.networks()
           expect expected.accepts(fill(Search.repaint(crop, expected.cells()), seed).placements())

@@ -5,6 +5,7 @@ import random
 import ./helpers { fill, run, run_in_slices }
 import ./model { Case }
 import ./support/dungeon { network }
+import ./support/maps { start }
 import ./support/pins { at, border, pin, pins_where, ring, yard }
 import ./support/tilesets { dominoes, endless_roads, loops, turning }
 
@@ -205,7 +206,7 @@ test "rooms that have taken turns are still filled so as to join a network" {
   walls = pins_where(shape, "grass", (x, y) => x % 12 == 0 or y % 8 == 0 or (y == 4 and x % 2 == 0))
   pins = walls + pins_where(shape, "straight", (x, y) => y == 4 and x % 2 == 1)
   case = Case { tiles: endless_roads(), width: 13, height: 9, pins, networks: [network(["r"])] }
-  search = Search(Tileset(case.tiles), shape, pins, each(Order.all), case.networks)
+  search = start(case, each(Order.all))
   var stuck = 0
   for seed in 0..100 {
     expect case.accepts(fill(search, seed).placements())

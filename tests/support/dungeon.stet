@@ -1,7 +1,7 @@
 // The tiles and networks of a dungeon, and what the tests add to it.
 
-import collapse { Grid, Network, Placement, Rotation, Side, Tile }
-import ./pins { facing }
+import collapse { Grid, Network, Pin, Placement, Rotation, Side, Tile }
+import ./pins { facing, pin }
 
 pub fn network(labels: [Str]) -> Network { Set.of(labels.map(label => Text(label))) }
 
@@ -53,3 +53,9 @@ pub fn broken_row() -> List<Placement> { [end(:east), end(:west), rock(), end(:e
 pub fn corridor_count(grid: Grid) -> Int {
   grid.placements().count(each => each.tile.starts_with("corridor") or each.tile == "bridge")
 }
+
+// A corridor's end near the northwest corner.
+pub fn entrance() -> List<Pin> { [pin(1, 1, "corridor end", :south)] }
+
+// A corridor's end near the southeast corner of a square.
+pub fn exit(length: Int) -> List<Pin> { [pin(length - 2, length - 2, "corridor end")] }
