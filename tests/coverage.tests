@@ -2,11 +2,11 @@
 
 import collapse { Order, Shape, Tile }
 import random
-import ./helpers { fill, run_in_slices }
 import ./model { Case }
 import ./support/dungeon { boulder, corridor_count, dungeon, entrance, network, rare_river, tile }
 import ./support/maps { checked_fill, square_dungeon, start }
 import ./support/pins { at, pin, pins_where, ring }
+import ./support/runs { fill, run_in_slices }
 
 fn is_covered(case: Case, order: Order, seed: Int) -> Bool {
   4 * corridor_count(checked_fill(case, order, seed, 300_000)) >= case.cells().size

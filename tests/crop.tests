@@ -1,8 +1,8 @@
-import collapse { Cell, Grid, Network, Order, Pin, Placement, Search, Shape, Tile, Tileset }
-import ./helpers { fill, run }
+import collapse { Grid, Network, Order, Pin, Placement, Search, Shape, Tile, Tileset }
 import ./support/dungeon { corridors, dungeon, end, lines, network, rock }
 import ./support/maps { level, start }
 import ./support/pins { at, facing, pin }
+import ./support/runs { fill, refusal, run }
 
 fn spelled(word: Str) -> List<Placement> { word.char_list().map(c => Placement { tile: "{c}" }) }
 
@@ -54,15 +54,10 @@ test "a box may hang over the edge" {
   expect_letters(page().crop(a, b), Shape(4, 3), "abcdefghijkl", page_pins())
 }
 
-fn refusal(grid: Grid, a: Cell, b: Cell) -> Text {
-  _ = grid.crop(a, b) catch e { return "{e}" }
-  "accepted"
-}
-
 test "a box with none of the grid's cells is refused" {
   expect page().crop(at(4, 0), at(6, 2)) fails :box_outside_grid
   expect page().crop(at(0, 0, 1), at(3, 2, 1)) fails :box_outside_grid
-  expect refusal(page(), at(0, -1), at(3, -1)) == "the box has none of the grid's cells"
+  expect refusal(() => page().crop(at(0, -1), at(3, -1))) == "the box has none of the grid's cells"
 }
 
 test "a crop can be cropped" {
@@ -113,9 +108,9 @@ fn two_us(networks: [Network]) -> Grid {
 test "a box that cuts a network is refused, naming the first such network and the grid's cell" {
   networks = [network(["river"])] + corridors()
   grid = two_us(networks)
-  expect refusal(grid, at(0, 1), at(3, 1))
+  expect refusal(() => grid.crop(at(0, 1), at(3, 1)))
     == "{at(3, 1)} can't reach the first cell on the network of river"
-  expect refusal(grid, at(0, 1), at(2, 1))
+  expect refusal(() => grid.crop(at(0, 1), at(2, 1)))
     == "{at(1, 1)} can't reach the first cell on the network of corridor"
   expect grid.crop(at(1, 1), at(2, 1)).networks() == networks
   expect two_us([]).crop(at(0, 1), at(3, 1)).placements() == grid.placements()[4..8]

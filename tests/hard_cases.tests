@@ -1,7 +1,7 @@
 import collapse { Cell, Search, Shape, Tileset }
-import ./helpers { fill, run, run_in_slices }
 import ./model { Case }
 import ./support/pins { at, border, pin }
+import ./support/runs { fill, run, run_in_slices }
 import ./support/tilesets { dominoes, loops }
 
 // A square board inside a wall, with its northwest corner and one other cell cut out.

@@ -1,9 +1,9 @@
 import collapse { Cell, Order, Pin, Search, Shape, Tile }
-import ./helpers { fill, run, run_in_slices }
 import ./model { Case }
 import ./support/dungeon { corridor_count, dungeon, end, entrance, network, stairs, tile }
 import ./support/maps { checked_fill, crossing, level, square_dungeon, start, with_border }
 import ./support/pins { pin, yard }
+import ./support/runs { fill, run, run_in_slices }
 
 test "a level is joined, and isn't left as rock" {
   (case, order) = (level(30), each(Order.all))

@@ -1,6 +1,7 @@
 import collapse { Cell, Grid, Network, Placement, Shape, Tile, Tileset }
 import ./support/dungeon { broken_row, corridors, dungeon, end, lines, network, rock, tile }
 import ./support/pins { facing }
+import ./support/runs { refusal }
 
 fn load(shape: Shape, placements: [Placement], networks: [Network]) -> Grid {
   others = [
@@ -17,9 +18,8 @@ fn load(shape: Shape, placements: [Placement], networks: [Network]) -> Grid {
   Grid.of(Tileset(dungeon() + lines("river", 1.0, 1.0) + others), shape, placements, [], networks)
 }
 
-fn refusal(placements: [Placement], networks: [Network]) -> Text {
-  _ = load(Shape(placements.size, 1), placements, networks) catch e { return "{e}" }
-  "accepted"
+fn row_refusal(row: [Placement], networks: [Network]) -> Text {
+  refusal(() => load(Shape(row.size, 1), row, networks))
 }
 
 test "a grid with a broken network is refused, and is accepted without that network" {
@@ -31,24 +31,24 @@ test "the refusal names the first broken network, and its first cell that's cut 
   (road, river) = (network(["corridor"]), network(["river"]))
   spring = facing("river end", :north)
   row = [rock(), spring] + broken_row() + [spring, spring]
-  expect refusal(row, [network(["stairs"]), road, river])
+  expect row_refusal(row, [network(["stairs"]), road, river])
     == "{Cell { x: 5, y: 0 }} can't reach the first cell on the network of corridor"
-  expect refusal(row, [river, road])
+  expect row_refusal(row, [river, road])
     == "{Cell { x: 7, y: 0 }} can't reach the first cell on the network of river"
-  expect refusal(row, [network(["river", "corridor"])])
+  expect row_refusal(row, [network(["river", "corridor"])])
     == "{Cell { x: 2, y: 0 }} can't reach the first cell on the network of river, corridor"
 }
 
 test "a network with one cell or none is joined, and a side at the grid's edge counts" {
-  expect refusal([rock(), rock()], corridors()) == "accepted"
-  expect refusal([rock(), end(:north)], corridors()) == "accepted"
-  expect refusal([end(:north), end(:north)], corridors()) != "accepted"
+  expect row_refusal([rock(), rock()], corridors()) == "accepted"
+  expect row_refusal([rock(), end(:north)], corridors()) == "accepted"
+  expect row_refusal([end(:north), end(:north)], corridors()) != "accepted"
 }
 
 test "a side counts whatever its arrow" {
   chute = Placement { tile: "chute" }
-  expect refusal([end(:east), chute], corridors()) == "accepted"
-  expect refusal([end(:north), rock(), end(:east), chute], corridors()) != "accepted"
+  expect row_refusal([end(:east), chute], corridors()) == "accepted"
+  expect row_refusal([end(:north), rock(), end(:east), chute], corridors()) != "accepted"
 }
 
 test "cells are linked up and down, by the network's own labels alone" {
@@ -69,7 +69,7 @@ test "a grid lists each network once, in the order that they were first given" {
 }
 
 test "a network is refused if it has no labels, or one that no tile has" {
-  expect refusal([rock()], [network([])]) == "a network must have at least one label"
-  expect refusal([rock()], [network(["river", "coridor"])]) == "no tile has the label coridor"
-  expect refusal([rock(), rock()], [network([""])]) == "accepted"
+  expect row_refusal([rock()], [network([])]) == "a network must have at least one label"
+  expect row_refusal([rock()], [network(["river", "coridor"])]) == "no tile has the label coridor"
+  expect row_refusal([rock(), rock()], [network([""])]) == "accepted"
 }

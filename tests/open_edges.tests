@@ -2,11 +2,11 @@
 
 import collapse { Order, Pin, Tile }
 import random
-import ./helpers { fill, run, run_in_slices }
 import ./model { Case }
 import ./support/dungeon { bridge, corridors, dungeon, end, lines, network, stairs }
 import ./support/maps { checked_fill, crossing, start, with_border }
 import ./support/pins { facing }
+import ./support/runs { fill, run, run_in_slices }
 
 test "a dungeon with a river is filled without a border" {
   set_time_limit(120s)

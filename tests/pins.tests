@@ -1,6 +1,6 @@
 import collapse { Cell, Grid, Order, Search, Shape, Tileset }
-import ./helpers { fill }
 import ./support/pins { pin }
+import ./support/runs { fill }
 import ./support/tilesets { endless_roads }
 
 // Returns a grid with grass pinned twice in one cell, and its repaint with a straight pinned too.

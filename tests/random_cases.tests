@@ -1,10 +1,8 @@
-import collapse {
-  Cell, Grid, Order, Outcome, Pin, Placement, Rotation, Search, Side, Tile, Tileset,
-}
+import collapse { Cell, Grid, Order, Pin, Placement, Rotation, Search, Side, Tile, Tileset }
 import random
-import ./helpers { fill, run, run_in_slices }
 import ./model { Case }
 import ./support/maps { shape_of, start }
+import ./support/runs { count_steps, fill, placements_of, run, run_in_slices }
 
 fn random_tile(
   edit rng: random.Rng,
@@ -169,23 +167,9 @@ test "copies of the tiles make no difference, even where the search has to back 
   expect backed_up > 10 and hidden_contradictions > 5
 }
 
-fn count_steps(take search: Search, seed: Int) -> Size {
-  var rng = random.new(seed), outcome = Outcome.paused(search), steps = 0
-  while outcome is :paused(paused) {
-    outcome = paused.run(1, () => rng.next())
-    steps += 1
-  }
-
-  steps
-}
-
-fn placements(outcome: Outcome) -> List<Placement>? {
-  if outcome is :filled(grid) { grid.placements() } else { none }
-}
-
 test "pausing makes no difference to the outcome" (seed: Int) {
   search = start(random_case(seed))
-  expect placements(run_in_slices(search, seed, each(1, 3))) == placements(run(search, seed))
+  expect placements_of(run_in_slices(search, seed, each(1, 3))) == placements_of(run(search, seed))
 }
 
 // Pins up to two cells. One that has to stay as it is can only be pinned to what it holds.
@@ -285,7 +269,7 @@ fn check_steps(take case: Case, take search: Search, order: Order, seed: Int) ->
     counts = choices.map(options => options.size)
     open = counts.filter(count => count > 1)
     if open.is_empty() {
-      expect placements(outcome) == choices.map(options => options[0]) and drawn == guesses
+      expect placements_of(outcome) == choices.map(options => options[0]) and drawn == guesses
       return guesses
     }
 

@@ -2,12 +2,10 @@
 
 import collapse { Cell, Grid, Pin, Placement, Rotation, Shape, Tile, Tileset }
 import ./support/pins { pin }
+import ./support/runs { refusal }
 import ./support/tilesets { roads }
 
-fn tile_refusal(tile: Tile) -> Text {
-  _ = Tileset([Tile { name: "grass" }, tile]) catch e { return "{e}" }
-  "accepted"
-}
+fn tile_refusal(tile: Tile) -> Text { refusal(() => Tileset([Tile { name: "grass" }, tile])) }
 
 test tile_refusal {
   Tile { name: "grass" }              => "two tiles are named grass"
@@ -16,10 +14,7 @@ test tile_refusal {
   Tile { name: "pit", rotations: [] } => "tile pit has no allowed rotations"
 }
 
-fn shape_refusal(width: Int, height: Int) -> Text {
-  _ = Shape(width, height) catch e { return "{e}" }
-  "accepted"
-}
+fn shape_refusal(width: Int, height: Int) -> Text { refusal(() => Shape(width, height)) }
 
 test shape_refusal {
   0, 1                   => "a grid's width, height and layers must each be at least 1"
@@ -28,11 +23,7 @@ test shape_refusal {
 }
 
 fn load_refusal(tiles: [Str], pins: [Pin]) -> Text {
-  _ = Grid.of(roads(), Shape(3, 1), tiles.map(tile => Placement { tile }), pins) catch e {
-    return "{e}"
-  }
-
-  "accepted"
+  refusal(() => Grid.of(roads(), Shape(3, 1), tiles.map(tile => Placement { tile }), pins))
 }
 
 test "a grid that can't be loaded says which cell or tile is at fault" {

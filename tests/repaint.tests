@@ -1,6 +1,6 @@
 import collapse { Cell, Grid, Placement, Search, Shape, Tile, Tileset }
-import ./helpers { fill, run }
 import ./support/pins { pin }
+import ./support/runs { fill, run }
 import ./support/tilesets { roads, square }
 
 // Returns a row that reads "abaa", in which the b is pinned.

@@ -1,6 +1,6 @@
 import collapse { Cell, Placement, Rotation, Search, Shape, Tile, Tileset }
-import ./helpers { fill, run }
 import ./support/pins { pin }
+import ./support/runs { fill, run }
 import ./support/tilesets { roads, square, turning }
 
 test "layers stack by their up and down labels" {

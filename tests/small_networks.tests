@@ -1,7 +1,7 @@
 import collapse { Cell, Grid, Network, Order, Pin, Search, Shape, Tileset }
-import ./helpers { fill, run }
 import ./support/dungeon { broken_row, corridors, dungeon, end, network, rock }
 import ./support/pins { facing, pin }
+import ./support/runs { fill, run }
 
 fn ends_only(width: Int, order: Order, networks: [Network]) -> Search {
   tiles = dungeon().filter(tile => tile.name == "corridor end")

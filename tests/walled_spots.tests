@@ -2,11 +2,11 @@ import collapse {
   Cell, Grid, Network, Order, Pin, Placement, Rotation, Search, Shape, Side, Tile, Tileset,
 }
 import random
-import ./helpers { fill, run, run_in_slices }
 import ./model { Case }
 import ./support/dungeon { network }
 import ./support/maps { start }
 import ./support/pins { at, border, pin, pins_where, ring, yard }
+import ./support/runs { fill, run, run_in_slices }
 import ./support/tilesets { dominoes, endless_roads, loops, turning }
 
 // A yard in a ring of grass, with a road through that at each of the gates.

@@ -1,10 +1,10 @@
 // The maps that several files of tests share, each as a case that the model can check.
 
 import collapse { Grid, Order, Pin, Search, Shape, Tileset }
-import /tests/helpers { run }
 import /tests/model { Case }
 import ./dungeon { bridge, corridors, dungeon, entrance, exit, lines, network }
 import ./pins { border, pin }
+import ./runs { fill }
 
 pub fn shape_of(case: Case) -> Shape { Shape(case.width, case.height, case.layers) }
 
@@ -14,7 +14,7 @@ pub fn start(case: Case, order: Order = :most_constrained) -> Search {
 
 // Fills a case, and has the model check the answer.
 pub fn checked_fill(case: Case, order: Order, seed: Int, steps: Size = 100_000) -> Grid {
-  :filled(grid) = run(start(case, order), seed, steps) else panic("seed {seed} wasn't filled")
+  grid = fill(start(case, order), seed, steps)
   expect case.accepts(grid.placements())
   grid
 }
