@@ -1,6 +1,9 @@
-import collapse { Grid, Network, Order, Pin, Placement, Search, Shape, Tile, Tileset }
+import collapse { Cell, Grid, Network, Order, Pin, Placement, Search, Shape, Side, Tile, Tileset }
+import random
+import ./model { Case }
+import ./support/drawn_cases { network_case }
 import ./support/dungeon { corridors, dungeon, end, lines, network, rock }
-import ./support/maps { level, start }
+import ./support/maps { level, shape_of, start }
 import ./support/pins { at, facing, pin }
 import ./support/runs { fill, refusal, run }
 
@@ -123,4 +126,46 @@ test "a crop keeps a network that has no cell in its box, and a repaint has to j
 
   apart = [pin(0, 0, "river end"), pin(1, 0, "river end")]
   expect run(Search.repaint(crop, crop.shape().cells(), apart), 1) is :contradiction
+}
+
+// Returns a cell of the grid, or now and then one that's just outside it.
+fn random_corner(edit rng: random.Rng, case: Case) -> Cell {
+  cell = case.cells()[rng.below(case.cells().size)]
+  if rng.chance(0.5) { cell.beside(Side.all[rng.below(6)]) } else { cell }
+}
+
+test "a crop is the model's, and is refused just if its box is empty or cuts a network" {
+  set_time_limit(120s)
+  var cropped = 0, empty = 0, cut = 0
+  for seed in 0..1000 {
+    var case = network_case(seed), rng = random.new(seed)
+    :filled(filled) = run(start(case), seed) else continue
+
+    // After a repaint, some cells are pinned, some were picked and some were left alone.
+    grid = fill(Search.repaint(filled, case.cells().filter(_ => rng.chance(0.5))), seed)
+    for _ in 0..30 {
+      (a, b) = (random_corner(edit rng, case), random_corner(edit rng, case))
+      placed = case.cells_in(a, b).map(cell => copy (grid.get(cell) else panic("no such cell")))
+      match case.cropped(a, b) {
+        none => {
+          expect grid.crop(a, b) fails :box_outside_grid
+          empty += 1
+        }
+        some(expected) if expected.accepts(placed) => {
+          crop = grid.crop(a, b)
+          expect crop.shape() == shape_of(expected)
+          expect crop.placements() == placed and crop.pins() == expected.pins
+          expect crop.networks() == grid.networks()
+          expect expected.accepts(fill(Search.repaint(crop, expected.cells()), seed).placements())
+          cropped += 1
+        }
+        else => {
+          expect grid.crop(a, b) fails :not_joined(_, _)
+          cut += 1
+        }
+      }
+    }
+  }
+
+  expect cropped > 1000 and empty > 50 and cut > 50
 }

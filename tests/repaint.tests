@@ -1,4 +1,8 @@
-import collapse { Cell, Grid, Placement, Search, Shape, Tile, Tileset }
+import collapse { Cell, Grid, Order, Pin, Placement, Search, Shape, Tile, Tileset }
+import random
+import ./model { Case }
+import ./support/drawn_cases { network_case, random_case, with_copies }
+import ./support/maps { start }
 import ./support/pins { pin }
 import ./support/runs { fill, run }
 import ./support/tilesets { roads, square }
@@ -67,4 +71,125 @@ test "a grid that breaks a rule can't be loaded" {
   })
 
   expect Grid.of(roads(), shape, [grass, grass], [pin(1, 0, "bend")]) fails :already_fixed(_)
+}
+
+test "a repaint is like a fill in which every cell outside the area is pinned" (seed: Int) {
+  _ = check_repaints(random_case(seed), seed, each(Order.all))
+}
+
+test "that's so in many small cases, with new pins that may not fit, and with many tiles" {
+  set_time_limit(120s)
+  order = each(Order.all)
+  is_wide = each(false, true)
+  var filled = 0, contradictions = 0
+  for seed in 0..200 {
+    case = if is_wide { with_copies(random_case(seed), seed) } else { random_case(seed) }
+    for is_filled in check_repaints(case, seed, order) {
+      if is_filled { filled += 1 } else { contradictions += 1 }
+    }
+  }
+
+  expect filled > 200 and contradictions > 40
+}
+
+test "a repaint keeps a grid's networks joined, if it can" {
+  set_time_limit(120s)
+  order = each(Order.all)
+  var filled = 0, contradictions = 0
+  for seed in 0..400 {
+    for is_filled in check_repaints(network_case(seed), seed, order) {
+      if is_filled { filled += 1 } else { contradictions += 1 }
+    }
+  }
+
+  expect filled > 200 and contradictions > 40
+}
+
+// Fills a case if it can, and then repaints it a few times. Returns whether each repaint was
+// filled.
+fn check_repaints(take case: Case, seed: Int, order: Order) -> List<Bool> {
+  :filled(first) = run(start(case), seed) else return []
+  var rng = random.new(seed), grid = first, verdicts = List<Bool>()
+  for round in 0..4 {
+    area = case.cells().filter(_ => rng.chance(0.7))
+    var expected = copy case
+    for at, cell in case.cells() {
+      if not area.has(cell) {
+        expected.pins.push(Pin { cell, placement: grid.placements()[at] })
+      }
+    }
+
+    pins = if round == 0 { [] } else { random_pins(edit rng, case, expected.pins) }
+    expected.pins.extend(pins)
+    outcome = run(Search.repaint(grid, area, pins, order), round)
+    verdicts.push(outcome is :filled(_))
+    match outcome {
+      :filled(repainted) => {
+        expect expected.accepts(repainted.placements())
+        grid = repainted
+        case.pins.extend(pins)
+        expect grid.pins()
+          == case.cells().filter_map(cell => case.pins.first_where(pin => pin.cell == cell))
+      }
+      :contradiction =>
+        expect not pins.is_empty() and not picking_originals(expected).can_be_filled()
+      :paused(_) => panic("case {seed} is too small to take so long")
+    }
+  }
+
+  verdicts
+}
+
+// Pins up to two cells. One that has to stay as it is can only be pinned to what it holds.
+fn random_pins(edit rng: random.Rng, case: Case, fixed: [Pin]) -> List<Pin> {
+  rng.sample(case.cells(), rng.below(3)).map(cell => {
+    tile = case.tiles[rng.below(case.tiles.size)]
+    fixed.first_where(pin => pin.cell == cell)
+      else Pin { cell, placement: Placement { tile: tile.name, rotation: tile.rotations[0] } }
+  })
+}
+
+// Leaves the copies for pins alone, so that brute force needn't try each of them.
+fn picking_originals(case: Case) -> Case {
+  tiles = case.tiles.map(tile => {
+    Tile { ..tile, weight: if tile.name.starts_with("copy") { 0.0 } else { tile.weight } }
+  })
+
+  Case { ..case, tiles }
+}
+
+test "an old map loads with networks just if they're joined, and is mended just if it can be" {
+  set_time_limit(120s)
+  order = each(Order.all)
+  var mended = 0, contradictions = 0
+  for seed in 0..600 {
+    var case = network_case(seed), rng = random.new(seed)
+    :filled(grid) = run(start(Case { ..case, networks: [] }), seed) else continue
+    (tileset, placed) = (Tileset(case.tiles), grid.placements())
+    was_joined = case.accepts(placed)
+    if was_joined {
+      expect Grid.of(tileset, grid.shape(), placed, [], case.networks).placements() == placed
+    } else {
+      expect Grid.of(tileset, grid.shape(), placed, [], case.networks) fails :not_joined(_, _)
+    }
+
+    area = case.cells().filter(_ => rng.chance(0.7))
+    for at, cell in case.cells() {
+      if not area.has(cell) { case.pins.push(Pin { cell, placement: placed[at] }) }
+    }
+
+    match run(Search.repaint(grid, area, [], order, case.networks), seed) {
+      :filled(repainted) => {
+        expect case.accepts(repainted.placements())
+        if not was_joined { mended += 1 }
+      }
+      :contradiction => {
+        expect not case.can_be_filled()
+        contradictions += 1
+      }
+      :paused(_) => panic("case {seed} is too small to take so long")
+    }
+  }
+
+  expect mended > 10 and contradictions > 40
 }

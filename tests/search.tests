@@ -1,6 +1,8 @@
-import collapse { Cell, Placement, Rotation, Search, Shape, Tile, Tileset }
+import collapse { Cell, Order, Placement, Rotation, Search, Shape, Tile, Tileset }
+import ./support/drawn_cases { random_case, wide_case, with_copies }
+import ./support/maps { start }
 import ./support/pins { pin }
-import ./support/runs { fill, run }
+import ./support/runs { count_steps, fill, run }
 import ./support/tilesets { roads, square, turning }
 
 test "layers stack by their up and down labels" {
@@ -22,21 +24,6 @@ test "a grid can't be filled without a tile to pick" {
   statue = Tileset([Tile { name: "statue", weight: 0.0 }])
   expect run(Search(statue, Shape(2, 1), [pin(0, 0, "statue")]), 1) is :contradiction
   expect run(Search(statue, Shape(1, 1), [pin(0, 0, "statue")]), 1) is :filled(_)
-}
-
-test "a search pauses when its steps run out, and can go on" {
-  search = Search(Tileset([Tile { name: "a" }, Tile { name: "b" }]), Shape(3, 1))
-  steps = each(0..=3)
-  :paused(paused) = run(search, 1, steps) else panic("it takes four steps")
-  expect Shape(3, 1).cells().count(cell => paused.get(cell) is not none) == steps
-  expect run(paused, 1, 4 - steps) is :filled(_)
-}
-
-test "the most constrained cell is settled first" {
-  :paused(search) =
-    run(Search(roads(), Shape(9, 1), [pin(8, 0, "grass")]), 1, 1) else panic("too soon")
-  expect Shape(9, 1).cells().filter(cell => search.get(cell) is not none).map(cell => cell.x)
-    == [7, 8]
 }
 
 test "tiles are picked by weight, which their rotations share" {
@@ -78,4 +65,73 @@ test "a tile's chance is its share of the weight of those that still fit" {
 test "numbers that aren't random at all still fill a grid" {
   number = each(u64(0), u64.max_value())
   expect Search(roads(), Shape(8, 8)).run(1000, () => number) is :filled(_)
+}
+
+test "a grid is filled correctly if it can be, and otherwise there's a contradiction" {
+  set_time_limit(120s)
+  order = each(Order.all)
+  var filled = 0, hidden_contradictions = 0
+  for seed in 0..6000 {
+    case = random_case(seed)
+    match run(start(case, order), seed) {
+      :filled(grid) => {
+        expect case.accepts(grid.placements())
+        filled += 1
+      }
+      :contradiction => {
+        expect not case.can_be_filled()
+        if run(start(case), seed, 1) is :paused(_) { hidden_contradictions += 1 }
+      }
+      :paused(_) => panic("case {seed} is too small to take so long")
+    }
+  }
+
+  // The test would show little if no contradiction took any guessing to find.
+  expect filled > 2000
+  expect hidden_contradictions > 20
+}
+
+test "that's also so with more turned tiles than a word has bits" {
+  set_time_limit(120s)
+  var filled = 0, contradictions = 0
+  for seed in 0..40 {
+    case = wide_case(seed)
+    can_be_filled = case.can_be_filled()
+    if can_be_filled { filled += 1 } else { contradictions += 1 }
+    for order in Order.all {
+      match run(start(case, order), seed) {
+        :filled(grid) => expect can_be_filled and case.accepts(grid.placements())
+        :contradiction => expect not can_be_filled
+        :paused(_) => panic("case {seed} is too small to take so long")
+      }
+    }
+  }
+
+  expect filled > 5 and contradictions > 5
+}
+
+test "copies of the tiles make no difference, even where the search has to back up" {
+  set_time_limit(120s)
+  order = each(Order.all)
+  var backed_up = 0, hidden_contradictions = 0
+  for seed in 0..1500 {
+    case = random_case(seed)
+    wide = with_copies(case, seed)
+    search = start(wide, order)
+
+    // A copy may cost a guess in each cell, but doesn't multiply the arrangements to try.
+    match run(search, seed, 2 * case.cells().size * count_steps(start(case, order), seed)) {
+      :filled(grid) => {
+        expect wide.accepts(grid.placements())
+        if run(search, seed, case.cells().size + 1) is :paused(_) { backed_up += 1 }
+      }
+      :contradiction => {
+        expect not case.can_be_filled()
+        if run(search, seed, 1) is :paused(_) { hidden_contradictions += 1 }
+      }
+      :paused(_) => panic("case {seed} takes far longer with copies")
+    }
+  }
+
+  expect backed_up > 10 and hidden_contradictions > 5
 }

@@ -1,5 +1,8 @@
 import collapse { Cell, Grid, Network, Order, Pin, Search, Shape, Tileset }
+import ./model { Case }
+import ./support/drawn_cases { network_case }
 import ./support/dungeon { broken_row, corridors, dungeon, end, network, rock }
+import ./support/maps { start }
 import ./support/pins { facing, pin }
 import ./support/runs { fill, run }
 
@@ -66,4 +69,28 @@ test "a grid keeps its networks through saving, loading and repainting" {
 test "a fill refuses a network that has no labels, or one that no tile has" {
   expect ends_only(1, :sweep, [network(["coridor"])]) fails :unknown_label("coridor")
   expect ends_only(1, :sweep, [network([])]) fails :empty_network
+}
+
+test "with networks too, there's a contradiction just if brute force finds no arrangement" {
+  set_time_limit(120s)
+  order = each(Order.all)
+  var filled = 0, ruled_out_by_networks = 0
+  for seed in 0..2000 {
+    case = network_case(seed)
+    match run(start(case, order), seed) {
+      :filled(grid) => {
+        expect case.accepts(grid.placements())
+        filled += 1
+      }
+      :contradiction => {
+        expect not case.can_be_filled()
+        if run(start(Case { ..case, networks: [] }), seed) is :filled(_) {
+          ruled_out_by_networks += 1
+        }
+      }
+      :paused(_) => panic("case {seed} is too small to take so long")
+    }
+  }
+
+  expect filled > 300 and ruled_out_by_networks > 100
 }
