@@ -4,12 +4,30 @@ import collapse { Order, Shape, Tile }
 import random
 import ./model { Case }
 import ./support/dungeon { boulder, corridor_count, dungeon, entrance, network, rare_river, tile }
-import ./support/maps { checked_fill, square_dungeon, start }
+import ./support/maps { checked_fill, level, square_dungeon, start }
 import ./support/pins { at, pin, pins_where, ring }
 import ./support/runs { fill, run_in_slices }
 
 fn is_covered(case: Case, order: Order, seed: Int) -> Bool {
   4 * corridor_count(checked_fill(case, order, seed, 300_000)) >= case.cells().size
+}
+
+test "a level is joined, and isn't left as rock" {
+  (case, order) = (level(30), each(Order.all))
+  var total = 0
+  for seed in 1..=20 { total += corridor_count(checked_fill(case, order, seed)) }
+  expect total >= 20 * 300
+}
+
+test "nor is a dungeon with no exit, or no pins at all" {
+  case = square_dungeon(30, each([], entrance()))
+  expect corridor_count(checked_fill(case, each(Order.all), each(1..=20))) >= 150
+}
+
+test "nor is the entrance's side of a wall, however much of the map lies beyond it" {
+  wall = List.filled_by(30, y => pin(15, y, "rock"))
+  case = Case { ..square_dungeon(30, entrance() + wall), width: each(30, 60) }
+  expect corridor_count(checked_fill(case, each(Order.all), each(1..=20))) >= 75
 }
 
 test "a plain dungeon is about half corridor" {
@@ -77,6 +95,12 @@ test "a network that's pinned inside a sealed room stays there" {
   expect case.cells().all(cell => {
     (45 < cell.x < 55 and 45 < cell.y < 55) or placements[100 * cell.y + cell.x].tile == "rock"
   })
+}
+
+test "a network that can only be small is still filled" {
+  tiles = dungeon().filter(each => each.name is ("rock" | "corridor end"))
+  case = Case { ..square_dungeon(30, []), tiles }
+  expect corridor_count(checked_fill(case, each(Order.all), each(1..=5), 9 * 900)) <= 2
 }
 
 test "an entrance that only an end can follow makes a network of two cells" {

@@ -157,39 +157,3 @@ fn picking_originals(case: Case) -> Case {
 
   Case { ..case, tiles }
 }
-
-test "an old map loads with networks just if they're joined, and is mended just if it can be" {
-  set_time_limit(120s)
-  order = each(Order.all)
-  var mended = 0, contradictions = 0
-  for seed in 0..600 {
-    var case = network_case(seed), rng = random.new(seed)
-    :filled(grid) = run(start(Case { ..case, networks: [] }), seed) else continue
-    (tileset, placed) = (Tileset(case.tiles), grid.placements())
-    was_joined = case.accepts(placed)
-    if was_joined {
-      expect Grid.of(tileset, grid.shape(), placed, [], case.networks).placements() == placed
-    } else {
-      expect Grid.of(tileset, grid.shape(), placed, [], case.networks) fails :not_joined(_, _)
-    }
-
-    area = case.cells().filter(_ => rng.chance(0.7))
-    for at, cell in case.cells() {
-      if not area.has(cell) { case.pins.push(Pin { cell, placement: placed[at] }) }
-    }
-
-    match run(Search.repaint(grid, area, [], order, case.networks), seed) {
-      :filled(repainted) => {
-        expect case.accepts(repainted.placements())
-        if not was_joined { mended += 1 }
-      }
-      :contradiction => {
-        expect not case.can_be_filled()
-        contradictions += 1
-      }
-      :paused(_) => panic("case {seed} is too small to take so long")
-    }
-  }
-
-  expect mended > 10 and contradictions > 40
-}

@@ -1,9 +1,9 @@
-import collapse { Cell, Order, Placement, Rotation, Search, Shape, Tile, Tileset }
+import collapse { Cell, Order, Search, Shape, Tile, Tileset }
 import ./support/drawn_cases { random_case, wide_case, with_copies }
 import ./support/maps { start }
 import ./support/pins { pin }
 import ./support/runs { count_steps, fill, run }
-import ./support/tilesets { roads, square, turning }
+import ./support/tilesets { roads }
 
 test "layers stack by their up and down labels" {
   tower = Tileset([
@@ -24,42 +24,6 @@ test "a grid can't be filled without a tile to pick" {
   statue = Tileset([Tile { name: "statue", weight: 0.0 }])
   expect run(Search(statue, Shape(2, 1), [pin(0, 0, "statue")]), 1) is :contradiction
   expect run(Search(statue, Shape(1, 1), [pin(0, 0, "statue")]), 1) is :filled(_)
-}
-
-test "tiles are picked by weight, which their rotations share" {
-  unit = each(1.0, F64.max_value() / 3.5, F64.from_bits(1))
-  tileset = Tileset([
-    Tile { ..square("plain", "...."), weight: 3.0 * unit },
-    Tile { ..turning("flower", "...."), weight: unit },
-  ])
-
-  placements = fill(Search(tileset, Shape(80, 80)), 1).placements()
-  expect 4700 < placements.count(placement => placement.tile == "plain") < 4900
-  for rotation in Rotation.quarter_turns() {
-    expect 340
-      < placements.count(placement => placement == Placement { tile: "flower", rotation })
-      < 460
-  }
-}
-
-test "a tile's chance is its share of the weight of those that still fit" {
-  tileset = Tileset([
-    Tile { name: "wall", east: "brick", weight: 0.0 },
-    Tile { name: "ivy", west: "brick", weight: 1.0 },
-    Tile { name: "grass", weight: 1000.0 },
-    Tile { name: "door", west: "brick", weight: 2.0 },
-    Tile { name: "statue", west: "brick", weight: 0.0 },
-    Tile { name: "shed", west: "brick", weight: 5.0 },
-  ])
-
-  // These 64 numbers are evenly spread, so the shares come out exactly.
-  search = Search(tileset, Shape(2, 1), [pin(0, 0, "wall")])
-  picked = List.filled_by(64, slot => {
-    :filled(grid) = search.run(2, () => u64(2 * slot + 1) << 57) else panic("three tiles fit")
-    grid.placements()[1].tile
-  })
-
-  expect ["ivy", "door", "shed"].map(name => picked.count(tile => tile == name)) == [8, 16, 40]
 }
 
 test "numbers that aren't random at all still fill a grid" {

@@ -3,8 +3,8 @@ import collapse {
 }
 import random
 import ./model { Case }
-import ./support/dungeon { network }
-import ./support/maps { start }
+import ./support/dungeon { dungeon, network }
+import ./support/maps { square_dungeon, start }
 import ./support/pins { at, border, pin, pins_where, ring, yard }
 import ./support/runs { fill, run, run_in_slices }
 import ./support/tilesets { dominoes, endless_roads, loops, turning }
@@ -29,6 +29,13 @@ test "a yard with one road in is ruled out in the far corner of a large map" {
 test "a yard with a road in and a road out is filled" (seed: Int) {
   search = roads_with_yard(30, 12, [at(13, 12), at(15, 16)], each(Order.all))
   expect run(search, seed) is :filled(_)
+}
+
+test "a yard with one corridor in is ruled out" {
+  tiles = dungeon()[..3].map(each => Tile { ..each, weight: 1.0 })
+  pins = yard(Shape(30, 30), 12, "rock", [pin(13, 12, "corridor straight")])
+  search = start(Case { ..square_dungeon(30, pins), tiles }, each(Order.all))
+  expect run(search, each(1..=20)) is :contradiction
 }
 
 test "a room that dominoes can't cover is ruled out" (seed: Int) {

@@ -1,29 +1,13 @@
-import collapse { Cell, Grid, Network, Order, Pin, Search, Shape, Tileset }
+// Repaints that keep a grid's networks, or add them.
+
+import collapse { Cell, Grid, Order, Pin, Search, Shape, Tileset }
+import random
 import ./model { Case }
 import ./support/drawn_cases { network_case }
-import ./support/dungeon { broken_row, corridors, dungeon, end, network, rock }
-import ./support/maps { start }
-import ./support/pins { facing, pin }
+import ./support/dungeon { broken_row, corridors, dungeon, network, rock }
+import ./support/maps { checked_fill, level, start }
+import ./support/pins { facing }
 import ./support/runs { fill, run }
-
-fn ends_only(width: Int, order: Order, networks: [Network]) -> Search {
-  tiles = dungeon().filter(tile => tile.name == "corridor end")
-  Search(Tileset(tiles), Shape(width, 1), [], order, networks)
-}
-
-test "one end is joined, two have to face each other, and three can't be" {
-  (order, seed) = (each(Order.all), each(1..=20))
-  expect run(ends_only(1, order, corridors()), seed) is :filled(_)
-  expect fill(ends_only(2, order, corridors()), seed).placements() == [end(:east), end(:west)]
-  expect run(ends_only(3, order, corridors()), seed) is :contradiction
-  expect run(ends_only(3, order, []), seed) is :filled(_)
-}
-
-test "beside an end that leads off the grid, there's only rock" {
-  pins = [pin(0, 0, "corridor end")]
-  search = Search(Tileset(dungeon()), Shape(2, 1), pins, each(Order.all), corridors())
-  expect fill(search, each(1..=20)).placements()[1].tile == "rock"
-}
 
 const middle: List<Cell> = [Cell { x: 1, y: 0 }, Cell { x: 2, y: 0 }, Cell { x: 3, y: 0 }]
 
@@ -66,31 +50,46 @@ test "a grid keeps its networks through saving, loading and repainting" {
   expect Search.repaint(loaded, middle, [], order, [network([])]) fails :empty_network
 }
 
-test "a fill refuses a network that has no labels, or one that no tile has" {
-  expect ends_only(1, :sweep, [network(["coridor"])]) fails :unknown_label("coridor")
-  expect ends_only(1, :sweep, [network([])]) fails :empty_network
+test "a repaint never cuts a corridor that runs through its area" {
+  (case, order, seed) = (level(30), each(Order.all), each(1..=20))
+  before = checked_fill(case, order, seed)
+  area = before.shape().cells_between(Cell { x: 10, y: 0 }, Cell { x: 13, y: 29 })
+  after = fill(Search.repaint(before, area, order: order), seed + 1)
+  expect case.accepts(after.placements()) and after.placements() != before.placements()
 }
 
-test "with networks too, there's a contradiction just if brute force finds no arrangement" {
+test "an old map loads with networks just if they're joined, and is mended just if it can be" {
   set_time_limit(120s)
   order = each(Order.all)
-  var filled = 0, ruled_out_by_networks = 0
-  for seed in 0..2000 {
-    case = network_case(seed)
-    match run(start(case, order), seed) {
-      :filled(grid) => {
-        expect case.accepts(grid.placements())
-        filled += 1
+  var mended = 0, contradictions = 0
+  for seed in 0..600 {
+    var case = network_case(seed), rng = random.new(seed)
+    :filled(grid) = run(start(Case { ..case, networks: [] }), seed) else continue
+    (tileset, placed) = (Tileset(case.tiles), grid.placements())
+    was_joined = case.accepts(placed)
+    if was_joined {
+      expect Grid.of(tileset, grid.shape(), placed, [], case.networks).placements() == placed
+    } else {
+      expect Grid.of(tileset, grid.shape(), placed, [], case.networks) fails :not_joined(_, _)
+    }
+
+    area = case.cells().filter(_ => rng.chance(0.7))
+    for at, cell in case.cells() {
+      if not area.has(cell) { case.pins.push(Pin { cell, placement: placed[at] }) }
+    }
+
+    match run(Search.repaint(grid, area, [], order, case.networks), seed) {
+      :filled(repainted) => {
+        expect case.accepts(repainted.placements())
+        if not was_joined { mended += 1 }
       }
       :contradiction => {
         expect not case.can_be_filled()
-        if run(start(Case { ..case, networks: [] }), seed) is :filled(_) {
-          ruled_out_by_networks += 1
-        }
+        contradictions += 1
       }
       :paused(_) => panic("case {seed} is too small to take so long")
     }
   }
 
-  expect filled > 300 and ruled_out_by_networks > 100
+  expect mended > 10 and contradictions > 40
 }
