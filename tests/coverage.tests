@@ -1,12 +1,11 @@
 // How much of a map a network covers, when nothing forces it to be large.
 
-import collapse { Order, Shape, Tile }
+import collapse { Order, Shape }
 import random
 import ./model { Case }
-import ./support/dungeon { boulder, corridor_count, dungeon, entrance, network, rare_river, tile }
-import ./support/maps { checked_fill, level, square_dungeon, start }
+import ./support/dungeon { boulder, corridor_count, dungeon, entrance, network, rare_river }
+import ./support/maps { checked_fill, cluttered_dungeon, level, square_dungeon }
 import ./support/pins { at, pin, pins_where, ring }
-import ./support/runs { fill, run_in_slices }
 
 fn is_covered(case: Case, order: Order, seed: Int) -> Bool {
   4 * corridor_count(checked_fill(case, order, seed, 300_000)) >= case.cells().size
@@ -113,55 +112,10 @@ test "an entrance that only an end can follow makes a network of two cells" {
     == [(1, 1), (1, 2)]
 }
 
-// A dungeon with some rare tiles, some walls that each have a gap, and perhaps an entrance.
-// Corridors could reach all of it.
-fn cluttered_dungeon(seed: Int, order: Order) -> Case {
-  var rng = random.new(seed)
-  length = rng.between(30, 70)
-  var case = square_dungeon(length, [])
-  for label in rng.sample(["boulder", "pool", "tree"], rng.below(3)) {
-    weight = 0.5.powi(rng.between(1, 10))
-    case.tiles.push(Tile {
-      ..tile(label, weight),
-      north: label,
-      east: if rng.chance(0.3) { label } else { "" },
-    })
-  }
-
-  // A sweep stalls on a rare river that has to be joined.
-  if rng.chance(0.3) {
-    case.tiles.append(rare_river(0.05 + 0.3 * rng.float()))
-    if order is not :sweep { case.networks.insert(rng.below(2), network(["river"])) }
-  }
-
-  runs_south = rng.chance(0.5)
-  for slot in rng.sample(List.filled_by(length / 6 - 1, slot => slot + 1), rng.below(4)) {
-    (line, gap) = (6 * slot, rng.below(length))
-    case.pins.append(pins_where(Shape(length, length), "rock", (x, y) => {
-      if runs_south { x == line and y != gap } else { y == line and x != gap }
-    }))
-  }
-
-  if rng.chance(0.6) {
-    case.pins.push(
-      pin(6 * rng.below(length / 6) + 2, 6 * rng.below(length / 6) + 2, "corridor end", :south)
-    )
-  }
-
-  case
-}
-
 test "corridors cover any map that they could, whatever its other tiles and its pins" {
   set_time_limit(120s)
   (order, seed) = (each(Order.all), each(0..100))
   expect is_covered(cluttered_dungeon(seed, order), order, seed)
-}
-
-test "pausing between retries makes no difference" {
-  (order, seed) = (each(Order.all), each(0..10))
-  search = start(cluttered_dungeon(seed, order), order)
-  expect run_in_slices(search, seed, 1) is :filled(grid)
-    and grid.placements() == fill(search, seed).placements()
 }
 
 // Draws up to three places for walls, and returns them with the widest space that they leave.

@@ -1,3 +1,5 @@
+// Crops to a box.
+
 import collapse { Cell, Grid, Network, Order, Pin, Placement, Search, Shape, Side, Tile, Tileset }
 import random
 import ./model { Case }

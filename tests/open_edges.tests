@@ -6,7 +6,7 @@ import ./model { Case }
 import ./support/dungeon { bridge, corridors, dungeon, end, lines, network, stairs }
 import ./support/maps { checked_fill, crossing, start, with_border }
 import ./support/pins { facing }
-import ./support/runs { fill, run, run_in_slices }
+import ./support/runs { run }
 
 test "a dungeon with a river is filled without a border" {
   set_time_limit(120s)
@@ -75,11 +75,4 @@ test "a network that has to run off the grid still does, after the search has be
     :most_constrained,
     each(1..=10),
   )
-}
-
-test "pausing makes no difference to a search that starts afresh" {
-  (search, seed) = (start(crossing(40), each(Order.all)), each(1..=3))
-  expect run(search, seed, 2 * 40 * 40) is :paused(_)
-  expect run_in_slices(search, seed, 1) is :filled(grid)
-    and grid.placements() == fill(search, seed).placements()
 }

@@ -1,3 +1,5 @@
+// The pins that a grid lists.
+
 import collapse { Cell, Grid, Order, Search, Shape, Tileset }
 import ./support/pins { pin }
 import ./support/runs { fill }

@@ -1,3 +1,5 @@
+// Repaints of an area. Those that are about networks are in network_repaints.tests.
+
 import collapse { Cell, Grid, Order, Pin, Placement, Search, Shape, Tile, Tileset }
 import random
 import ./model { Case }
@@ -5,7 +7,7 @@ import ./support/drawn_cases { network_case, random_case, with_copies }
 import ./support/maps { start }
 import ./support/pins { pin }
 import ./support/runs { fill, run }
-import ./support/tilesets { roads, square }
+import ./support/tilesets { square }
 
 // Returns a row that reads "abaa", in which the b is pinned.
 fn row() -> Grid {
@@ -48,29 +50,6 @@ test "a repaint can't reach outside the grid, or pin over a cell that has to sta
   expect Search.repaint(row(), columns([4])) fails :outside_grid(Cell { x: 4, .. })
   expect Search.repaint(row(), columns([1]), [pin(1, 0, "a")]) fails :already_fixed(_)
   expect Search.repaint(row(), columns([1]), [pin(0, 0, "b")]) fails :already_fixed(_)
-}
-
-test "a saved grid can be loaded and repainted" {
-  pins = [pin(2, 2, "fork")]
-  grid = fill(Search(roads(), Shape(6, 5), pins), 1)
-  loaded = Grid.of(roads(), Shape(6, 5), grid.placements(), pins)
-  expect loaded.placements() == grid.placements()
-  area = grid.shape().cells_between(Cell { x: 1, y: 1 }, Cell { x: 4, y: 3 })
-  expect fill(Search.repaint(loaded, area), 2).placements()
-    == fill(Search.repaint(grid, area), 2).placements()
-}
-
-test "a grid that breaks a rule can't be loaded" {
-  grass = Placement { tile: "grass" }
-  shape = Shape(2, 1)
-  expect Grid.of(roads(), shape, [grass]) fails :wrong_count
-  expect Grid.of(roads(), shape, [grass, Placement { tile: "lava" }]) fails :not_in_tileset(_)
-  expect Grid.of(roads(), shape, [Placement { tile: "bend" }, grass]) fails :mismatch(Cell {
-    x: 0,
-    ..,
-  })
-
-  expect Grid.of(roads(), shape, [grass, grass], [pin(1, 0, "bend")]) fails :already_fixed(_)
 }
 
 test "a repaint is like a fill in which every cell outside the area is pinned" (seed: Int) {

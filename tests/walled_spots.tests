@@ -1,3 +1,5 @@
+// Spots that are walled off from the other open cells, and regions that take turns.
+
 import collapse {
   Cell, Grid, Network, Order, Pin, Placement, Rotation, Search, Shape, Side, Tile, Tileset,
 }

@@ -1,15 +1,11 @@
-import collapse { Cell, Search, Shape, Tileset }
-import ./model { Case }
-import ./support/pins { at, border, pin }
-import ./support/runs { fill, run, run_in_slices }
-import ./support/tilesets { dominoes, loops }
+// Searches that have to back up a long way, or try a great many arrangements.
 
-// A square board inside a wall, with its northwest corner and one other cell cut out.
-fn cut_board(length: Int, cut: Cell, pictures: Size = 1) -> Search {
-  shape = Shape(length + 2, length + 2)
-  walls = border(shape, "wall") + [pin(1, 1, "wall"), pin(cut.x, cut.y, "wall")]
-  Search(dominoes(pictures), shape, walls)
-}
+import collapse { Search, Shape, Tileset }
+import ./model { Case }
+import ./support/maps { cut_board }
+import ./support/pins { at }
+import ./support/runs { fill, run }
+import ./support/tilesets { loops }
 
 test "dominoes can't cover a board without two opposite corners, which takes many steps to show" {
   expect run(cut_board(6, at(6, 6)), 1, 100) is :paused(_)
@@ -27,13 +23,6 @@ test "dominoes can cover a board without two neighboring corners" (seed: Int) {
 test "a search gets out of a trap that it set many guesses ago" {
   grid = fill(Search(Tileset(loops()), Shape(50, 50)), each(0..5))
   expect Case { tiles: loops(), width: 50, height: 50 }.accepts(grid.placements())
-}
-
-test "pausing between retreats makes no difference" {
-  search = Search(Tileset(loops()), Shape(40, 40))
-  expect run_in_slices(search, 1, 7) is :filled(grid)
-    and grid.placements() == fill(search, 1).placements()
-  expect run_in_slices(cut_board(6, at(6, 6)), 1, 1) is :contradiction
 }
 
 test "a sweep fills a large grid of loops in no more than a step for each cell" {

@@ -1,3 +1,5 @@
+// Fills without networks: each ends in a right grid, or a contradiction if there is none.
+
 import collapse { Cell, Order, Search, Shape, Tile, Tileset }
 import ./support/drawn_cases { random_case, wide_case, with_copies }
 import ./support/maps { start }

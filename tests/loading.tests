@@ -1,7 +1,33 @@
-import collapse { Cell, Grid, Network, Placement, Shape, Tile, Tileset }
+// What `Grid.of` accepts, and what the loaded grid has.
+
+import collapse { Cell, Grid, Network, Placement, Search, Shape, Tile, Tileset }
 import ./support/dungeon { broken_row, corridors, dungeon, end, lines, network, rock, tile }
-import ./support/pins { facing }
-import ./support/runs { refusal }
+import ./support/pins { facing, pin }
+import ./support/runs { fill, refusal }
+import ./support/tilesets { roads }
+
+test "a saved grid can be loaded and repainted" {
+  pins = [pin(2, 2, "fork")]
+  grid = fill(Search(roads(), Shape(6, 5), pins), 1)
+  loaded = Grid.of(roads(), Shape(6, 5), grid.placements(), pins)
+  expect loaded.placements() == grid.placements()
+  area = grid.shape().cells_between(Cell { x: 1, y: 1 }, Cell { x: 4, y: 3 })
+  expect fill(Search.repaint(loaded, area), 2).placements()
+    == fill(Search.repaint(grid, area), 2).placements()
+}
+
+test "a grid that breaks a rule can't be loaded" {
+  grass = Placement { tile: "grass" }
+  shape = Shape(2, 1)
+  expect Grid.of(roads(), shape, [grass]) fails :wrong_count
+  expect Grid.of(roads(), shape, [grass, Placement { tile: "lava" }]) fails :not_in_tileset(_)
+  expect Grid.of(roads(), shape, [Placement { tile: "bend" }, grass]) fails :mismatch(Cell {
+    x: 0,
+    ..,
+  })
+
+  expect Grid.of(roads(), shape, [grass, grass], [pin(1, 0, "bend")]) fails :already_fixed(_)
+}
 
 fn load(shape: Shape, placements: [Placement], networks: [Network]) -> Grid {
   others = [
