@@ -7,7 +7,7 @@ type Divisor = Int where 1 <= it <= 70
 // `keep` narrows a cell to the pieces that are one less than a multiple of the divisor.
 type Step = keep(CellNumber, Divisor) | mark | restore
 
-test "it behaves like lists of pieces that are copied at each mark" (steps: List<Step>) {
+test "choices behave like lists of pieces that are copied at each mark" (steps: List<Step>) {
   var choices = Choices(3, piece_set.of(List.filled(piece_count, true)), :most_constrained)
   var model = List.filled(3, List.filled_by(piece_count, piece => Size(piece)))
   var saved = List<(Size, List<List<Size>>)>()

@@ -1,7 +1,7 @@
 type CellCount = Int where 1 <= it <= 20
 type ChoiceCount = Int where 0 <= it <= 5
 
-test "it finds the same cell as a plain scan" (
+test "a ranking finds the same cell as a plain scan" (
   order: Order,
   size: CellCount,
   start: ChoiceCount,

@@ -39,12 +39,12 @@ fn cells_of_part(shape: Shape, a: Cell, b: Cell) -> List<Cell> {
   part.shape.cells().map(cell => part.outer_cell(cell))
 }
 
-test "the part in a box has those cells too" (a: Cell, b: Cell) {
+test "the part in a box has the same cells as the box" (a: Cell, b: Cell) {
   shape = Shape(4, 3, 2)
   expect cells_of_part(shape, a, b) == shape.cells_between(a, b)
 }
 
-test "that's so for corners on either side of each edge, and as far off as they can be" {
+test "a part has its box's cells, with corners on either side of each edge or far beyond it" {
   shape = Shape(4, 3, 2)
   ends = [Int.min_value(), -1, 0, 1, 2, 3, 4, Int.max_value()]
   (from, to) = (each(ends), each(ends))

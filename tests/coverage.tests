@@ -18,12 +18,12 @@ test "a level is joined, and isn't left as rock" {
   expect total >= 20 * 300
 }
 
-test "nor is a dungeon with no exit, or no pins at all" {
+test "a dungeon with no exit, or no pins at all, isn't left as rock" {
   case = square_dungeon(30, each([], entrance()))
   expect corridor_count(checked_fill(case, each(Order.all), each(1..=20))) >= 150
 }
 
-test "nor is the entrance's side of a wall, however much of the map lies beyond it" {
+test "the entrance's side of a wall isn't left as rock, however much of the map lies beyond it" {
   wall = List.filled_by(30, y => pin(15, y, "rock"))
   case = Case { ..square_dungeon(30, entrance() + wall), width: each(30, 60) }
   expect corridor_count(checked_fill(case, each(Order.all), each(1..=20))) >= 75
@@ -35,7 +35,7 @@ test "a plain dungeon is about half corridor" {
   expect 4000 <= corridor_count(grid) <= 6500
 }
 
-test "one rare tile doesn't empty it" {
+test "one rare tile doesn't empty a dungeon" {
   set_time_limit(120s)
   (weight, pins) = each((0.1, entrance()), (0.001, entrance()), (0.1, []))
   case = Case { ..square_dungeon(100, pins), tiles: dungeon() + [boulder(weight)] }
@@ -50,22 +50,22 @@ fn with_joined_river(labels: [Str]) -> Case {
   }
 }
 
-test "nor does a second network" {
+test "a second network doesn't empty a dungeon" {
   set_time_limit(120s)
   expect is_covered(with_joined_river(["corridor", "river"]), :most_constrained, each(1..=20))
 }
 
-test "nor does one that's given first" {
+test "a network that's given before the corridors doesn't empty a dungeon" {
   set_time_limit(120s)
   expect is_covered(with_joined_river(["river", "corridor"]), :most_constrained, each(1..=20))
 }
 
-test "nor do walls that each have a gap" {
+test "walls that each have a gap don't empty a dungeon" {
   walls = pins_where(Shape(60, 60), "rock", (x, y) => x is (10 | 20) and y != 30)
   expect is_covered(square_dungeon(60, entrance() + walls), each(Order.all), each(1..=20))
 }
 
-test "nor do many such walls, with a rare tile and no entrance" {
+test "many walls with gaps don't empty a dungeon that has a rare tile and no entrance" {
   set_time_limit(120s)
   walls = pins_where(Shape(100, 100), "rock", (x, y) => y % 10 == 9 and x != 30)
   case = Case { ..square_dungeon(100, walls), tiles: dungeon() + [boulder(0.1)] }
@@ -76,13 +76,13 @@ fn with_sealed_room(length: Int, from: Int, to: Int) -> Case {
   square_dungeon(length, ring(Shape(length, length), at(from, from), at(to, to), "rock"))
 }
 
-test "nor does a sealed room, in the middle or in a corner" {
+test "a small sealed room, in the middle or in a corner, doesn't empty a dungeon" {
   set_time_limit(120s)
   case = each(with_sealed_room(100, 45, 55), with_sealed_room(30, -1, 8))
   expect is_covered(case, each(Order.all), each(1..=20))
 }
 
-test "nor does a larger room" {
+test "a sealed room that takes a third of the map doesn't empty a dungeon" {
   set_time_limit(120s)
   expect is_covered(with_sealed_room(100, 20, 80), each(Order.all), each(1..=20))
 }

@@ -52,7 +52,7 @@ test "a crop can be repainted with a tile that was only outside its box" {
   expect_letters(grid, Shape(1, 1), "b", [pin(0, 0, "b")])
 }
 
-test "a box may hang over the edge" {
+test "a crop's box may hang over the edge" {
   expect_letters(page().crop(at(-5, 1), at(1, 9)), Shape(2, 2), "efij", [pin(1, 1, "j")])
   (low, high) = (Int.min_value(), Int.max_value())
   (a, b) = each((at(-1, -1), at(9, 9)), (at(low, high, low), at(high, low, high)))
@@ -70,7 +70,7 @@ test "a crop can be cropped" {
   expect_letters(crop, Shape(1, 1), "g", [pin(0, 0, "g")])
 }
 
-test "a box may span layers" {
+test "a crop's box may span layers" {
   last = Placement { tile: "l" }
   grid = letters(Shape(2, 2, 3), [Pin { cell: at(1, 1, 2), placement: last }])
   crop = grid.crop(at(1, 1, 2), at(1, 0, 1))
@@ -94,7 +94,7 @@ test "a level's ring of rock can be trimmed off, and the rest saved and loaded" 
   expect loaded.pins() == crop.pins() and loaded.networks() == crop.networks()
 }
 
-test "a corridor may run off the new edge" {
+test "a corridor may run off a crop's edge" {
   row = [end(:east), facing("corridor straight", :east), end(:west), rock(), rock()]
   crop = Grid.of(Tileset(dungeon()), Shape(5, 1), row, [], corridors()).crop(at(1, 0), at(3, 0))
   expect crop.placements() == row[1..4]

@@ -12,7 +12,7 @@ test "dominoes can't cover a board without two opposite corners, which takes man
   expect run(cut_board(6, at(6, 6)), 1) is :contradiction
 }
 
-test "that's still shown if a tile comes in several pictures" {
+test "a board that dominoes can't cover is ruled out even if they come in several pictures" {
   expect run(cut_board(6, at(6, 6), each(2, 20)), 1, 1_000_000) is :contradiction
 }
 

@@ -57,7 +57,7 @@ test "a grid is filled correctly if it can be, and otherwise there's a contradic
   expect hidden_contradictions > 20
 }
 
-test "that's also so with more turned tiles than a word has bits" {
+test "a fill agrees with brute force when there are more turned tiles than a word has bits" {
   set_time_limit(120s)
   var filled = 0, contradictions = 0
   for seed in 0..40 {

@@ -53,7 +53,7 @@ test "a grid with a broken network is refused, and is accepted without that netw
   expect load(Shape(5, 1), broken_row(), []).networks().is_empty()
 }
 
-test "the refusal names the first broken network, and its first cell that's cut off" {
+test "loading names the first broken network, and its first cell that's cut off" {
   (road, river) = (network(["corridor"]), network(["river"]))
   spring = facing("river end", :north)
   row = [rock(), spring] + broken_row() + [spring, spring]
@@ -71,7 +71,7 @@ test "a network with one cell or none is joined, and a side at the grid's edge c
   expect row_refusal([end(:north), end(:north)], corridors()) != "accepted"
 }
 
-test "a side counts whatever its arrow" {
+test "a side is on a network whatever its arrow" {
   chute = Placement { tile: "chute" }
   expect row_refusal([end(:east), chute], corridors()) == "accepted"
   expect row_refusal([end(:north), rock(), end(:east), chute], corridors()) != "accepted"

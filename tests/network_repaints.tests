@@ -3,6 +3,7 @@
 import collapse { Cell, Grid, Order, Pin, Search, Shape, Tileset }
 import random
 import ./model { Case }
+import ./repaint { check_repaints }
 import ./support/drawn_cases { network_case }
 import ./support/dungeon { broken_row, corridors, dungeon, network, rock }
 import ./support/maps { checked_fill, level, start }
@@ -92,4 +93,17 @@ test "an old map loads with networks just if they're joined, and is mended just 
   }
 
   expect mended > 10 and contradictions > 40
+}
+
+test "a repaint keeps a grid's networks joined, if it can" {
+  set_time_limit(120s)
+  order = each(Order.all)
+  var filled = 0, contradictions = 0
+  for seed in 0..400 {
+    for is_filled in check_repaints(network_case(seed), seed, order) {
+      if is_filled { filled += 1 } else { contradictions += 1 }
+    }
+  }
+
+  expect filled > 200 and contradictions > 40
 }

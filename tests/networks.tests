@@ -32,7 +32,7 @@ test "a fill refuses a network that has no labels, or one that no tile has" {
   expect ends_only(1, :sweep, [network([])]) fails :empty_network
 }
 
-test "a level of 100 is joined" {
+test "a level of 100 x 100 is joined" {
   set_time_limit(120s)
   _ = checked_fill(level(100), :most_constrained, each(1..=20), 200_000)
 }
@@ -74,7 +74,7 @@ test "floors are joined by stairs, if those are on the network" {
   }
 }
 
-test "with networks too, there's a contradiction just if brute force finds no arrangement" {
+test "a fill with networks is a contradiction just if brute force finds no arrangement" {
   set_time_limit(120s)
   order = each(Order.all)
   var filled = 0, ruled_out_by_networks = 0

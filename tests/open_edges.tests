@@ -8,12 +8,12 @@ import ./support/maps { checked_fill, crossing, start, with_border }
 import ./support/pins { facing }
 import ./support/runs { run }
 
-test "a dungeon with a river is filled without a border" {
+test "a dungeon of 100 x 100 with a river is filled without a border" {
   set_time_limit(120s)
   _ = checked_fill(crossing(100), :most_constrained, each(1..=20), 300_000)
 }
 
-test "so is a larger one" {
+test "a dungeon of 200 x 200 with a river is filled without a border" {
   set_time_limit(120s)
   _ = checked_fill(crossing(200), :most_constrained, each(1..=3), 1_000_000)
 }

@@ -3,7 +3,7 @@
 import collapse { Cell, Grid, Order, Pin, Placement, Search, Shape, Tile, Tileset }
 import random
 import ./model { Case }
-import ./support/drawn_cases { network_case, random_case, with_copies }
+import ./support/drawn_cases { random_case, with_copies }
 import ./support/maps { start }
 import ./support/pins { pin }
 import ./support/runs { fill, run }
@@ -35,7 +35,7 @@ test "a repaint changes its area, apart from pinned cells, however often it's do
   expect letters(fill(Search.repaint(third, []), 1)) == "bbab"
 }
 
-test "pins that are added in a repaint last too" {
+test "pins that are added in a repaint last through later ones" {
   second = fill_with(Search.repaint(row(), columns([2]), [pin(2, 0, "b"), pin(0, 0, "a")]), 0)
   everything = Search.repaint(second, second.shape().cells())
   expect letters(fill_with(everything, 0)) == "abba"
@@ -56,7 +56,7 @@ test "a repaint is like a fill in which every cell outside the area is pinned" (
   _ = check_repaints(random_case(seed), seed, each(Order.all))
 }
 
-test "that's so in many small cases, with new pins that may not fit, and with many tiles" {
+test "repaints agree with brute force, with new pins that may not fit, and with many tiles" {
   set_time_limit(120s)
   order = each(Order.all)
   is_wide = each(false, true)
@@ -71,22 +71,9 @@ test "that's so in many small cases, with new pins that may not fit, and with ma
   expect filled > 200 and contradictions > 40
 }
 
-test "a repaint keeps a grid's networks joined, if it can" {
-  set_time_limit(120s)
-  order = each(Order.all)
-  var filled = 0, contradictions = 0
-  for seed in 0..400 {
-    for is_filled in check_repaints(network_case(seed), seed, order) {
-      if is_filled { filled += 1 } else { contradictions += 1 }
-    }
-  }
-
-  expect filled > 200 and contradictions > 40
-}
-
 // Fills a case if it can, and then repaints it a few times. Returns whether each repaint was
 // filled.
-fn check_repaints(take case: Case, seed: Int, order: Order) -> List<Bool> {
+pub fn check_repaints(take case: Case, seed: Int, order: Order) -> List<Bool> {
   :filled(first) = run(start(case), seed) else return []
   var rng = random.new(seed), grid = first, verdicts = List<Bool>()
   for round in 0..4 {

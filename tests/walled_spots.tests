@@ -128,7 +128,7 @@ test "a spot that's quick to rule out alone only adds to the steps of any map th
   expect filled > 10 and hidden_contradictions > 5
 }
 
-test "that's also so with a network, whether the spot's roads lead out of it or not" {
+test "a spot only adds to the steps of a map with a network, whether or not its roads lead out" {
   set_time_limit(120s)
   (order, is_solid) = (each(Order.all), each(false, true))
   (label, gate) = each(("r", "gate"), ("r", "straight"), (".", "gate"))

@@ -44,7 +44,7 @@ test "a tile's chance is its share of the weight of those that still fit" {
   expect ["ivy", "door", "shed"].map(name => picked.count(tile => tile == name)) == [8, 16, 40]
 }
 
-test "weights still guide the picks" {
+test "weights guide the picks when there's a network" {
   carpet = Tile { ..tile("carpet", 1.0), north: "corridor", south: "corridor" }
   case = Case { ..level(60), tiles: dungeon() + [carpet] }
   placements = checked_fill(case, each(Order.all), 1).placements()
