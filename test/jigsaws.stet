@@ -1,27 +1,14 @@
 // Times jigsaws, in which every join has a label of its own.
 
-import collapse { Cell, Grid, Pin, Placement, Rotation, Search, Shape, Tile, Tileset }
+import collapse { Cell, Grid, Pin, Rotation, Search, Shape, Tile, Tileset }
 import random
-
-fn name_of(cell: Cell) -> Text { "{cell.x},{cell.y}" }
-
-fn tile_for(cell: Cell) -> Tile {
-  Tile {
-    name: name_of(cell),
-    north: "h{name_of(cell)}",
-    south: "h{name_of(cell.beside(:south))}",
-    west: "v{name_of(cell)}",
-    east: "v{name_of(cell.beside(:east))}",
-  }
-}
-
-fn in_place(cell: Cell) -> Pin { Pin { cell, placement: Placement { tile: name_of(cell) } } }
+import /tests/support/jigsaw { in_place, name_of, tile_for }
+import /tests/support/runs { run }
 
 fn fill_in_time(title: Str, tiles: [Tile], shape: Shape, pins: [Pin]) -> Grid {
-  var rng = random.new(1)
-  start = Clock.monotonic()
-  outcome = Search(Tileset(tiles), shape, pins).run(300_000, () => rng.next())
-  time = Clock.monotonic() - start
+  began_at = Clock.monotonic()
+  outcome = run(Search(Tileset(tiles), shape, pins), 1, 300_000)
+  time = Clock.monotonic() - began_at
   Console.print("{title}: {time.ms()} ms")
   if time > 10s { panic("{title} took {time}") }
   :filled(grid) = outcome else panic("{title} wasn't filled")

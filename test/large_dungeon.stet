@@ -1,49 +1,40 @@
-// Fills a joined dungeon of a million cells, loads it, crops it, and repaints part of it. Then a
-// repaint that walls off the exit has to be ruled out at once.
+// Runs each call on a joined dungeon of a million cells.
 
-import collapse { Cell, Grid, Network, Pin, Placement, Rotation, Search, Shape, Tile, Tileset }
-import random
+import collapse { Cell, Grid, Pin, Search, Shape, Tileset }
+import /tests/support/dungeon { corridor_count, corridors, dungeon }
+import /tests/support/pins { at, pin, pins_where }
+import /tests/support/runs { fill, run }
 
-fn fill(take search: Search, edit rng: random.Rng) -> Grid {
-  :filled(grid) = search.run(2_000_000, () => rng.next()) else panic("the grid wasn't filled")
-  grid
-}
+fn ends() -> List<Pin> { [pin(1, 1, "corridor end"), pin(998, 998, "corridor end")] }
 
 fn main() {
-  (way, rotations) = ("corridor", Rotation.quarter_turns())
-  tileset = Tileset([
-    Tile { name: "rock", weight: 6.0, rotations },
-    Tile { name: "straight", north: way, south: way, weight: 3.0, rotations },
-    Tile { name: "bend", north: way, east: way, weight: 2.0, rotations },
-    Tile { name: "fork", north: way, east: way, south: way, weight: 0.5, rotations },
-    Tile { name: "end", north: way, weight: 0.3, rotations },
-  ])
+  tileset = Tileset(dungeon())
+  saved = fill(Search(tileset, Shape(1000, 1000), ends(), networks: corridors()), 1, 2_000_000)
+  if corridor_count(saved) < 333_333 { panic("it's mostly rock") }
 
-  shape = Shape(1000, 1000)
-  pins = [Cell { x: 1, y: 1 }, Cell { x: 998, y: 998 }].map(cell => Pin {
-    cell,
-    placement: Placement { tile: "end" },
-  })
+  loaded = Grid.of(tileset, saved.shape(), saved.placements(), saved.pins(), saved.networks())
+  check_whole_crop_loses_nothing(loaded, saved)
+  check_repaint_keeps_the_network(loaded)
+  check_wall_is_ruled_out_at_once(loaded)
+}
 
-  networks: List<Network> = [Set.of([way])]
-  var rng = random.new(1)
-  saved = fill(Search(tileset, shape, pins, networks: networks), edit rng)
-  if saved.placements().count(each => each.tile != "rock") < 333_333 { panic("it's mostly rock") }
+fn check_whole_crop_loses_nothing(loaded: Grid, saved: Grid) {
+  crop = loaded.crop(at(-1, -1), at(1000, 1000))
+  if crop.placements() != saved.placements() { panic("a crop of everything changed a cell") }
+  if crop.pins() != ends() { panic("a crop of everything changed the pins") }
+  if crop.networks() != corridors() { panic("a crop of everything changed the networks") }
+}
 
-  loaded = Grid.of(tileset, shape, saved.placements(), saved.pins(), saved.networks())
-  crop = loaded.crop(Cell { x: -1, y: -1 }, Cell { x: 1000, y: 1000 })
-  if crop.placements() != saved.placements() or crop.pins() != pins or crop.networks() != networks {
-    panic("a crop of everything lost something")
-  }
+// A band from north to south, which every route between the two ends has to cross.
+fn middle_band(grid: Grid) -> List<Cell> { grid.shape().cells_between(at(490, 0), at(509, 999)) }
 
-  area = shape.cells_between(Cell { x: 490, y: 0 }, Cell { x: 509, y: 999 })
-  if fill(Search.repaint(loaded, area), edit rng).networks() != networks {
-    panic("the network was lost")
-  }
+fn check_repaint_keeps_the_network(grid: Grid) {
+  repainted = fill(Search.repaint(grid, middle_band(grid)), 2, 2_000_000)
+  if repainted.networks() != corridors() { panic("the network was lost") }
+}
 
-  wall = area
-    .filter(cell => cell.x == 500)
-    .map(cell => Pin { cell, placement: Placement { tile: "rock" } })
-  outcome = Search.repaint(loaded, area, wall).run(1, () => rng.next())
+fn check_wall_is_ruled_out_at_once(grid: Grid) {
+  wall = pins_where(grid.shape(), "rock", (x, _) => x == 500)
+  outcome = run(Search.repaint(grid, middle_band(grid), wall), 1, steps: 1)
   if outcome is not :contradiction { panic("the wall wasn't ruled out") }
 }
