@@ -1,11 +1,14 @@
 // How much of a map a network covers, when nothing forces it to be large.
 
-import collapse { Order, Shape }
+import collapse { Grid, Order, Search, Shape, Tileset }
 import random
 import ./model { Case }
-import ./support/dungeon { boulder, corridor_count, dungeon, entrance, network, rare_river }
+import ./support/dungeon {
+  boulder, corridor_count, corridors, dungeon, entrance, network, rare_river, rock,
+}
 import ./support/maps { checked_fill, cluttered_dungeon, level, square_dungeon }
 import ./support/pins { at, pin, pins_where, ring }
+import ./support/runs { fill }
 
 fn is_covered(case: Case, order: Order, seed: Int) -> Bool {
   4 * corridor_count(checked_fill(case, order, seed, 300_000)) >= case.cells().size
@@ -136,4 +139,14 @@ test "if walls part a map that has no entrance, corridors cover its largest room
   var case = square_dungeon(length, walls)
   if rng.chance(0.5) { case.tiles.push(boulder(0.1)) }
   expect 4 * corridor_count(checked_fill(case, order, seed)) >= width * height
+}
+
+test "a repaint of two boxes in solid rock puts the corridors in the larger" {
+  set_time_limit(120s)
+  shape = Shape(60, 60)
+  solid = Grid.of(Tileset(dungeon()), shape, List.filled(shape.cell_count, rock()), [], corridors())
+  area = shape.cells_between(at(1, 1), at(5, 5)) + shape.cells_between(at(15, 15), at(54, 54))
+  grid = fill(Search.repaint(solid, area, order: each(Order.all)), each(1..=20), 100_000)
+  in_large_box = corridor_count(grid.crop(at(15, 15), at(54, 54)))
+  expect in_large_box >= 400 and corridor_count(grid) == in_large_box
 }

@@ -1,7 +1,8 @@
 // Searches that have to back up a long way, or try a great many arrangements.
 
-import collapse { Search, Shape, Tileset }
+import collapse { Order, Search, Shape, Tileset }
 import ./model { Case }
+import ./support/dungeon { network }
 import ./support/maps { cut_board }
 import ./support/pins { at }
 import ./support/runs { fill, run }
@@ -18,6 +19,15 @@ test "a board that dominoes can't cover is ruled out even if they come in severa
 
 test "dominoes can cover a board without two neighboring corners" (seed: Int) {
   expect run(cut_board(6, at(6, 1)), seed) is :filled(_)
+}
+
+test "a network that every cell is on doesn't change which boards dominoes can cover" {
+  set_time_limit(120s)
+  (order, seed, networks) = (each(Order.all), each(1..=20), [network([""])])
+  hopeless = cut_board(6, at(6, 6), order: order, networks: networks)
+  expect run(hopeless, seed, 1000) is :paused(_)
+  expect run(hopeless, seed, 100_000) is :contradiction
+  expect run(cut_board(6, at(6, 1), order: order, networks: networks), seed, 100_000) is :filled(_)
 }
 
 test "a search gets out of a trap that it set many guesses ago" {

@@ -2,6 +2,7 @@
 
 import collapse { Cell, Order, Search, Shape, Tile, Tileset }
 import ./support/drawn_cases { random_case, wide_case, with_copies }
+import ./support/jigsaw { in_place, tile_for }
 import ./support/maps { start }
 import ./support/pins { pin }
 import ./support/runs { count_steps, fill, run }
@@ -26,6 +27,15 @@ test "a grid can't be filled without a tile to pick" {
   statue = Tileset([Tile { name: "statue", weight: 0.0 }])
   expect run(Search(statue, Shape(2, 1), [pin(0, 0, "statue")]), 1) is :contradiction
   expect run(Search(statue, Shape(1, 1), [pin(0, 0, "statue")]), 1) is :filled(_)
+}
+
+test "one step solves a jigsaw, or rules it out if a tile is pinned in the wrong cell" {
+  shape = Shape(30, 30)
+  tileset = Tileset(shape.cells().map(tile_for))
+  (order, seed) = (each(Order.all), each(1..=20))
+  expect fill(Search(tileset, shape, [], order), seed, steps: 1).placements()
+    == shape.cells().map(cell => in_place(cell).placement)
+  expect run(Search(tileset, shape, [pin(0, 0, "1,0")], order), seed, steps: 1) is :contradiction
 }
 
 test "numbers that aren't random at all still fill a grid" {

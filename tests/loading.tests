@@ -1,8 +1,8 @@
 // What `Grid.of` accepts, and what the loaded grid has.
 
-import collapse { Cell, Grid, Network, Placement, Search, Shape, Tile, Tileset }
-import ./support/dungeon { broken_row, corridors, dungeon, end, lines, network, rock, tile }
-import ./support/pins { facing, pin }
+import collapse { Cell, Grid, Network, Placement, Rotation, Search, Shape, Tile, Tileset }
+import ./support/dungeon { bridge, broken_row, corridors, dungeon, end, lines, network, rock, tile }
+import ./support/pins { at, facing, pin }
 import ./support/runs { fill, refusal }
 import ./support/tilesets { roads }
 
@@ -86,6 +86,21 @@ test "cells are linked up and down, by the network's own labels alone" {
     y: 0,
     z: 1,
   })
+}
+
+test "a bridge joins a corridor and a river as one network or as two, and so does a crop of it" {
+  river_end = Tile { ..tile("river end", 0.3), north: "river" }
+  tileset = Tileset(dungeon() + [river_end, Tile { ..bridge(1.0), rotations: [Rotation {}] }])
+  rows: List<List<Placement>> = [
+    [rock(), end(:south), rock()],
+    [facing("river end", :east), Placement { tile: "bridge" }, facing("river end", :west)],
+    [rock(), end(:north), rock()],
+  ]
+
+  networks = each([network(["corridor", "river"])], corridors() + [network(["river"])])
+  grid = Grid.of(tileset, Shape(3, 3), rows[0] + rows[1] + rows[2], [], networks)
+  crop = grid.crop(at(0, 0), at(2, 1))
+  expect crop.placements() == rows[0] + rows[1] and crop.networks() == networks
 }
 
 test "a grid lists each network once, in the order that they were first given" {

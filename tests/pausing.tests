@@ -1,10 +1,10 @@
 // A search that runs out of steps, and goes on later.
 
-import collapse { Order, Search, Shape, Tile, Tileset }
+import collapse { Order, Placement, Search, Shape, Tile, Tileset }
 import ./support/drawn_cases { random_case }
 import ./support/maps { cluttered_dungeon, crossing, cut_board, start, with_border }
-import ./support/pins { at }
-import ./support/runs { fill, placements_of, run, run_in_slices }
+import ./support/pins { at, pin }
+import ./support/runs { fill, fill_with, placements_of, run, run_in_slices, spelling }
 import ./support/tilesets { loops }
 
 test "a search pauses when its steps run out, and can go on" {
@@ -14,6 +14,31 @@ test "a search pauses when its steps run out, and can go on" {
   expect Shape(3, 1).cells().count(cell => paused.get(cell) is not none) == steps
   expect run(paused, 1, 4 - steps) is :filled(_)
 }
+
+test "a paused search shows just its settled cells, and can go on twice with other numbers" {
+  tileset = Tileset([Tile { name: "a" }, Tile { name: "b" }])
+  search = Search(tileset, Shape(3, 1), order: each(Order.all))
+  :paused(paused) = search.run(1, () => 0) else panic("it takes four steps")
+  expect paused.get(at(0, 0)) == Placement { tile: "a" }
+  for x in [1, 2, -1, 3] { expect paused.get(at(x, 0)) is none }
+
+  expect spelling(fill_with(paused, u64.max_value())) == "abb"
+  expect spelling(fill_with(paused, 0)) == "aaa"
+}
+
+test "a grid that's all pinned takes one step to fill or rule out, and no random number" {
+  tileset = Tileset([Tile { name: "a", east: "x" }, Tile { name: "b" }])
+  order = each(Order.all)
+  clashing = Search(tileset, Shape(2, 1), [pin(0, 0, "a"), pin(1, 0, "b")], order)
+  expect clashing.run(0, no_number) is :paused(_)
+  expect clashing.run(1, no_number) is :contradiction
+
+  fitting = Search(tileset, Shape(2, 1), [pin(0, 0, "b"), pin(1, 0, "b")], order)
+  expect fitting.run(0, no_number) is :paused(_)
+  expect fitting.run(1, no_number) is :filled(grid) and spelling(grid) == "bb"
+}
+
+fn no_number() -> u64 { panic("the search asked for a random number") }
 
 test "pausing makes no difference to the outcome" (seed: Int) {
   search = start(random_case(seed))

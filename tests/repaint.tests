@@ -5,8 +5,8 @@ import random
 import ./model { Case }
 import ./support/drawn_cases { random_case, with_copies }
 import ./support/maps { start }
-import ./support/pins { pin }
-import ./support/runs { fill, run }
+import ./support/pins { at, pin }
+import ./support/runs { fill, fill_with, run, spelling }
 import ./support/tilesets { square }
 
 // Returns a row that reads "abaa", in which the b is pinned.
@@ -16,34 +16,42 @@ fn row() -> Grid {
   fill_with(Search(tileset, Shape(4, 1), [pin(1, 0, "b")]), 0)
 }
 
-// The lowest number always picks a, and the highest always picks b.
-fn fill_with(take search: Search, number: u64) -> Grid {
-  :filled(grid) = search.run(100, () => number) else panic("a and b fit anywhere")
-  grid
-}
-
 fn columns(xs: [Int]) -> List<Cell> { xs.map(x => Cell { x, y: 0 }) }
-
-fn letters(grid: Grid) -> Text { grid.placements().map(placement => placement.tile).join("") }
 
 test "a repaint changes its area, apart from pinned cells, however often it's done" {
   second = fill_with(Search.repaint(row(), columns([3, 3])), u64.max_value())
-  expect letters(second) == "abab"
+  expect spelling(second) == "abab"
   third = fill_with(Search.repaint(second, columns([0, 1])), u64.max_value())
-  expect letters(third) == "bbab"
-  expect letters(fill_with(Search.repaint(third, third.shape().cells()), 0)) == "abaa"
-  expect letters(fill(Search.repaint(third, []), 1)) == "bbab"
+  expect spelling(third) == "bbab"
+  expect spelling(fill_with(Search.repaint(third, third.shape().cells()), 0)) == "abaa"
+  expect spelling(fill(Search.repaint(third, []), 1)) == "bbab"
 }
 
 test "pins that are added in a repaint last through later ones" {
   second = fill_with(Search.repaint(row(), columns([2]), [pin(2, 0, "b"), pin(0, 0, "a")]), 0)
   everything = Search.repaint(second, second.shape().cells())
-  expect letters(fill_with(everything, 0)) == "abba"
-  expect letters(fill_with(everything, u64.max_value())) == "abbb"
+  expect spelling(fill_with(everything, 0)) == "abba"
+  expect spelling(fill_with(everything, u64.max_value())) == "abbb"
 }
 
 test "a new pin that doesn't fit the surroundings is a contradiction" {
   expect run(Search.repaint(row(), columns([3]), [pin(3, 0, "x")]), 1) is :contradiction
+}
+
+test "a repaint of a door of weight 0 is a contradiction, unless the door is pinned" {
+  tileset = Tileset([
+    Tile { name: "corridor", north: "c", south: "c" },
+    Tile { name: "hall", north: "h", south: "h" },
+    Tile { name: "door", north: "c", south: "h", weight: 0.0 },
+  ])
+
+  column = ["corridor", "door", "hall"].map(tile => Placement { tile })
+  grid = Grid.of(tileset, Shape(1, 3), column)
+  (order, seed) = (each(Order.all), each(1..=20))
+  expect run(Search.repaint(grid, [at(0, 1)], [], order), seed) is :contradiction
+
+  repainted = fill(Search.repaint(grid, [at(0, 1)], [pin(0, 1, "door")], order), seed)
+  expect repainted.placements() == column and repainted.pins() == [pin(0, 1, "door")]
 }
 
 test "a repaint can't reach outside the grid, or pin over a cell that has to stay" {

@@ -1,6 +1,6 @@
 // The maps that several files of tests share. Most are cases, which the model can check.
 
-import collapse { Cell, Grid, Order, Pin, Search, Shape, Tile, Tileset }
+import collapse { Cell, Grid, Network, Order, Pin, Search, Shape, Tile, Tileset }
 import random
 import /tests/model { Case }
 import ./dungeon { bridge, corridors, dungeon, entrance, exit, lines, network, rare_river, tile }
@@ -45,10 +45,16 @@ pub fn crossing(length: Int) -> Case {
 }
 
 // A square board inside a wall, with its northwest corner and one other cell cut out.
-pub fn cut_board(length: Int, cut: Cell, pictures: Size = 1) -> Search {
+pub fn cut_board(
+  length: Int,
+  cut: Cell,
+  pictures: Size = 1,
+  order: Order = :most_constrained,
+  networks: [Network] = [],
+) -> Search {
   shape = Shape(length + 2, length + 2)
   walls = border(shape, "wall") + [pin(1, 1, "wall"), pin(cut.x, cut.y, "wall")]
-  Search(dominoes(pictures), shape, walls)
+  Search(dominoes(pictures), shape, walls, order, networks)
 }
 
 // A dungeon with some rare tiles, some walls that each have a gap, and perhaps an entrance.
