@@ -1,4 +1,5 @@
-// Decides when a search with networks starts afresh.
+// Decides when a search with networks starts afresh. An attempt is all that it does from one start
+// to the next.
 //
 // Networks can leave more loose ends than the last open cells can join, and the guesses at fault
 // may be too far back for a retreat to reach. It's worst along the grid's edge. Where a bridge may
@@ -15,8 +16,9 @@ type FreshStarts = Int where 0 <= it <= max_fresh_starts
 
 pub type Attempt {
   pub readonly fresh_starts: FreshStarts = 0,
-  record_depth: Size = 0,
-  steps_since_record: Int = 0,
+  // An attempt makes progress whenever it has more guesses standing than it has had before.
+  most_guesses: Size = 0,
+  steps_without_progress: Int = 0,
 }
 
 pub fn Attempt.new() -> Attempt { Attempt {} }
@@ -27,18 +29,18 @@ pub fn Attempt.is_last(self) -> Bool { @fresh_starts == max_fresh_starts }
 
 // Notes a step that begins with this many guesses.
 pub fn Attempt.note_step(edit self, depth: Size) {
-  @steps_since_record = if depth > @record_depth {
+  @steps_without_progress = if depth > @most_guesses {
     0
   } else {
-    @steps_since_record.saturating_add(1)
+    @steps_without_progress.saturating_add(1)
   }
 
-  @record_depth = max(@record_depth, depth)
+  @most_guesses = max(@most_guesses, depth)
 }
 
 // Whether it has got no further for as many steps as a fresh start would take.
 pub fn Attempt.is_stuck(self, puzzle: Puzzle) -> Bool {
-  not puzzle.networks.is_empty() and @steps_since_record > puzzle.shape.cell_count
+  not puzzle.networks.is_empty() and @steps_without_progress > puzzle.shape.cell_count
 }
 
 pub fn Attempt.next(self) -> Attempt {

@@ -1,10 +1,10 @@
 // Decides which region a search works on, and for how long.
 //
 // A search starts on the whole grid. There it mixes the guesses of all the regions, so it would try
-// a hopeless one again for every way to fill the others. So once it's stuck, the regions take
-// turns. One that's filled stays filled. One that's stuck starts again later with more steps, so it
-// can't keep the search from a region that's quick to rule out. No decision here can make an answer
-// wrong.
+// a hopeless one again for every way to fill the others. So once it has wasted half of its steps,
+// the regions take turns. One that's filled stays filled. One that runs out of steps starts again
+// later with more, so it can't keep the search from a region that's quick to rule out. No decision
+// here can make an answer wrong.
 //
 // Networks tie the regions together, so there a turn only shows whether its region can be filled.
 // Once each has passed, the search starts again on the whole grid.

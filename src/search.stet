@@ -10,7 +10,7 @@ import ./network { Network }
 import ./piece_set
 import ./puzzle { Pin, Puzzle, SetupError, agree, are_usable, merged }
 import ./ranking { Order }
-import ./retreat { Patience }
+import ./patience { Patience }
 import ./schedule { Schedule }
 import ./space { Cell, Shape }
 import ./space
@@ -231,8 +231,8 @@ pub fn Search.repaint(
 // cell, backs up, retries, starts afresh, moves on to another region or ends the search. Each call
 // of `next_random` should return 64 random bits.
 pub fn Search.run(take self, steps: Size, next_random: fn() -> u64) -> Outcome {
-  // Only its count of dead ends could overflow, after 2^56 of them.
-  claim never panics except [Patience.note_dead_end]
+  // Only its count of setbacks could overflow, after 2^56 of them.
+  claim never panics except [Patience.note_setback]
   claim terminates
 
   // A contradiction means that no arrangement exists.
@@ -255,7 +255,7 @@ pub fn Search.run(take self, steps: Size, next_random: fn() -> u64) -> Outcome {
         @start_next_region()
       } else if @is_stuck() {
         @start_afresh()
-      } else if @patience.note_dead_end(@guesses.size) is some(depth) {
+      } else if @patience.note_setback(@guesses.size) is some(depth) {
         @retreat_to(depth)
       } else {
         @back_up()
@@ -366,7 +366,7 @@ fn Search.start_afresh(edit self) {
 // Takes back a guess that cut too much off a network, without ruling it out.
 fn Search.retry(edit self) {
   proved require @guesses.size > 0
-  claim never panics except [Patience.note_dead_end]
+  claim never panics except [Patience.note_setback]
   claim identical(@puzzle(), (old self).puzzle())
 
   if @board.cut is some(:false_start(network)) {
@@ -374,7 +374,9 @@ fn Search.retry(edit self) {
     @board.seed(network)
     @patience = Patience()
   } else {
-    depth = @patience.note_dead_end(@guesses.size) else (@guesses.size - 1)
+    // If an earlier guess made the cut certain, retrying just the last would only use up the
+    // leeway. So a retry is a setback, as a dead end is, and a run of them takes back more.
+    depth = @patience.note_setback(@guesses.size) else (@guesses.size - 1)
     @retreat_to(depth)
   }
 }

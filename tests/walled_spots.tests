@@ -193,16 +193,16 @@ test "rooms that take turns are all filled, however often the search pauses" {
   pins = pins_where(shape, "grass", (x, y) => x % 20 == 0 or y % 20 == 0)
   tiles = loops()
   search = Search(Tileset(tiles), shape, pins, each(Order.all))
-  var stuck = 0
+  var took_turns = 0
   for seed in 0..20 {
     placements = fill(search, seed).placements()
     expect Case { tiles, width: 41, height: 41, pins }.accepts(placements)
     expect run_in_slices(search, seed, 1) is :filled(grid) and grid.placements() == placements
-    if run(search, seed, 2 * (shape.cell_count - pins.size)) is :paused(_) { stuck += 1 }
+    if run(search, seed, 2 * (shape.cell_count - pins.size)) is :paused(_) { took_turns += 1 }
   }
 
   // The rooms only take turns once the search has wasted half of its steps.
-  expect stuck > 0
+  expect took_turns > 0
 }
 
 test "a room that's slow to rule out is ruled out in the end, beside one that's far slower" {
@@ -216,11 +216,11 @@ test "rooms that have taken turns are still filled so as to join a network" {
   pins = walls + pins_where(shape, "straight", (x, y) => y == 4 and x % 2 == 1)
   case = Case { tiles: endless_roads(), width: 13, height: 9, pins, networks: [network(["r"])] }
   search = start(case, each(Order.all))
-  var stuck = 0
+  var took_turns = 0
   for seed in 0..100 {
     expect case.accepts(fill(search, seed).placements())
-    if run(search, seed, 2 * (shape.cell_count - pins.size)) is :paused(_) { stuck += 1 }
+    if run(search, seed, 2 * (shape.cell_count - pins.size)) is :paused(_) { took_turns += 1 }
   }
 
-  expect stuck > 0
+  expect took_turns > 0
 }
