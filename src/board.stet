@@ -40,7 +40,7 @@ pub type Board {
   claim are_watching(@lookouts, @puzzle, @choices)
   claim @leeways.size == @puzzle.networks.size
   claim every leeway in @leeways {
-    if leeway.seed is some(seed) { seed.cell < @puzzle.shape.cell_count }
+    if leeway.foothold is some(foothold) { foothold.cell < @puzzle.shape.cell_count }
   }
   claim if @cut is some(:false_start(network)) { network < @puzzle.networks.size }
 
@@ -97,8 +97,8 @@ pub fn Board.new(take puzzle: Puzzle, order: Order, fresh_starts: Size = 0) -> B
   Board { puzzle, choices, adjacency, changed, lookouts, leeways }
 }
 
-// Picks a piece by weight for this cell, unless a network that has no cell yet has a seed. Then it
-// picks one of the network's pieces for that. Returns the cell and the piece.
+// Picks a piece by weight for this cell, unless a network that has no cell yet has a foothold. Then
+// it picks one of the network's pieces for that. Returns the cell and the piece.
 internal fn Board.propose(self, cell: Size, random: u64) -> (Size, Size) {
   proved require cell < @puzzle.shape.cell_count and @choices.focus.has(cell)
   proved require is_consistent(@puzzle, @choices.sets())
@@ -109,23 +109,23 @@ internal fn Board.propose(self, cell: Size, random: u64) -> (Size, Size) {
 
   for at, lookout in @lookouts {
     if lookout.has_anchor() or @choices.focus is :part(_) { continue }
-    seed = @leeways[at].seed else continue
-    var on = copy @choices.at(seed.cell)
+    foothold = @leeways[at].foothold else continue
+    var on = copy @choices.at(foothold.cell)
     piece_set.remove_all(edit on, lookout.off)
     pieces = piece_set.list(on)
-    if not pieces.is_empty() { return (seed.cell, @puzzle.tileset.pick(pieces, random)) }
+    if not pieces.is_empty() { return (foothold.cell, @puzzle.tileset.pick(pieces, random)) }
   }
 
   (cell, @puzzle.tileset.pick(piece_set.list(@choices.at(cell)), random))
 }
 
 // Chooses where a network's first cell should go.
-internal fn Board.seed(edit self, network: Size) {
+internal fn Board.choose_foothold(edit self, network: Size) {
   proved require network < @puzzle.networks.size
   claim never panics
   claim identical(@puzzle, old @puzzle) and identical(@choices, old @choices)
 
-  @leeways[network].start_at(@lookouts[network].find_seed(@puzzle.shape, @choices))
+  @leeways[network].start_at(@lookouts[network].find_foothold(@puzzle.shape, @choices))
 }
 
 // Leaves a cell with just this piece.

@@ -10,7 +10,7 @@
 //
 // None of this rules anything out, so no decision here can make an answer wrong.
 
-import ./lookout { Seed }
+import ./lookout { Foothold }
 
 // These were chosen by experiment. A retry may look at the whole grid, so the leeway widens by a
 // share of itself, and a million cells only get about 1,700 retries.
@@ -22,7 +22,7 @@ pub type Leeway {
   cells: Int where it >= 0,
   divisor: Int where it >= 1,
   false_starts: Size = 0,
-  pub readonly seed: Seed? = none,
+  pub readonly foothold: Foothold? = none,
 }
 
 // Keeping a network alive can be what a search is stuck on, as with a rare river among corridors.
@@ -41,7 +41,7 @@ pub fn Leeway.refuses(edit self, cut: Size, is_start: Bool) -> Bool {
   claim never panics
 
   if is_start {
-    out_of_reach = @seed?.out_of_reach else 0
+    out_of_reach = @foothold?.out_of_reach else 0
     if cut - out_of_reach <= @cells or @false_starts >= max_false_starts { return false }
     @false_starts += 1
   } else {
@@ -54,6 +54,6 @@ pub fn Leeway.refuses(edit self, cut: Size, is_start: Bool) -> Bool {
 
 // A network that has used up its false starts is probably small wherever it is, so it's left to the
 // weights again.
-pub fn Leeway.start_at(edit self, seed: Seed?) {
-  @seed = if @false_starts < max_false_starts { seed } else { none }
+pub fn Leeway.start_at(edit self, foothold: Foothold?) {
+  @foothold = if @false_starts < max_false_starts { foothold } else { none }
 }

@@ -16,12 +16,12 @@ test "a cut that can't be avoided stands in the end, and sooner after each fresh
   expect count_retries(9, 0) == 6
 }
 
-test "a network is seeded after each false start but the last, and only answers for its own area" {
+test "each false start but the last gives a network a foothold, and it only answers for that area" {
   var leeway = Leeway(10_000, 0)
   for count in 1..=16 {
     expect leeway.refuses(3101, true)
-    leeway.start_at(Seed { cell: 7, out_of_reach: 3000 })
-    expect (leeway.seed is not none) == (count < 16)
+    leeway.start_at(Foothold { cell: 7, out_of_reach: 3000 })
+    expect (leeway.foothold is not none) == (count < 16)
     expect not leeway.refuses(3100, true)
   }
 

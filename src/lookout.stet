@@ -97,14 +97,14 @@ internal fn Lookout.find_stranded(edit self, shape: Shape, choices: Choices) -> 
 pub fn Lookout.has_anchor(self) -> Bool { @anchor is not none }
 
 // A place for a network's first cell. `out_of_reach` counts the cells that it would cut off.
-pub data Seed { cell: Size, out_of_reach: Size }
+pub data Foothold { cell: Size, out_of_reach: Size }
 
 // Returns the first cell of the largest island, if any cell may be on the network.
-internal fn Lookout.find_seed(self, shape: Shape, choices: Choices) -> Seed? {
+internal fn Lookout.find_foothold(self, shape: Shape, choices: Choices) -> Foothold? {
   proved require @can_read(shape, choices)
   claim never panics
   claim terminates
-  claim if result is some(seed) { seed.cell < shape.cell_count }
+  claim if result is some(foothold) { foothold.cell < shape.cell_count }
 
   var is_seen = List.filled(shape.cell_count, false), largest = Set<Size>()
   for cell in 0..shape.cell_count {
@@ -116,7 +116,7 @@ internal fn Lookout.find_seed(self, shape: Shape, choices: Choices) -> Seed? {
 
   if largest.is_empty() { return none }
   out_of_reach = shape.indexes().count(cell => is_seen[cell] and not largest.has(cell))
-  Seed { cell: largest.key_at(0), out_of_reach }
+  Foothold { cell: largest.key_at(0), out_of_reach }
 }
 
 fn Lookout.island_around(self, shape: Shape, choices: Choices, start: Size) -> Set<Size> {

@@ -371,7 +371,7 @@ fn Search.retry(edit self) {
 
   if @board.cut is some(:false_start(network)) {
     @retreat_to(0)
-    @board.seed(network)
+    @board.choose_foothold(network)
     @patience = Patience()
   } else {
     // If an earlier guess made the cut certain, retrying just the last would only use up the
