@@ -14,6 +14,7 @@ import ./patience { Patience }
 import ./schedule { Schedule }
 import ./space { Cell, Shape }
 import ./space
+import ./steering { Cut, Steering, Verdict, fence_in, still_suits }
 import ./tiles { Placement, Tileset }
 
 // `mark` names the board as it was just before the guess.
@@ -23,6 +24,7 @@ type Guess { cell: Size, piece: Size, mark: Size }
 // numbers.
 pub type Search {
   board: Board,
+  steering: Steering,
   // Those of the region in focus.
   guesses: List<Guess> = [],
   patience: Patience = Patience(),
@@ -33,6 +35,7 @@ pub type Search {
   claim @attempt.is_fenced() or keeps_a_solution(@board.puzzle, unguessed(@board, @guesses))
   claim loses_no_solution(@board, @guesses)
   claim @board.choices.focus.is_walled_off(@board.puzzle)
+  claim @steering.suits(@board.puzzle, @board.choices)
   claim are_in_force(@guesses, @board.choices)
   claim @schedule.is_within(@board.puzzle.shape.cell_count)
   claim every guess in @guesses {
@@ -189,7 +192,8 @@ pub fn Search.new(
   var puzzle = Puzzle(tileset, shape)
   puzzle.add_pins(pins)
   puzzle.add_networks(networks)
-  Search { board: Board(puzzle, order) }
+  board = Board(puzzle, order)
+  Search { steering: Steering(board), board }
 }
 
 // Prepares to fill an area of a grid afresh. The grid's pins and networks still hold, and so do any
@@ -224,7 +228,8 @@ pub fn Search.repaint(
   var puzzle = grid.puzzle.reopened(grid.pieces, area)
   puzzle.add_pins(pins)
   puzzle.add_networks(networks)
-  Search { board: Board(puzzle, order) }
+  board = Board(puzzle, order)
+  Search { steering: Steering(board), board }
 }
 
 // Takes at most this many steps. A step removes the choices that no longer fit, and then settles a
@@ -246,7 +251,8 @@ pub fn Search.run(take self, steps: Size, next_random: fn() -> u64) -> Outcome {
   for _ in 0..steps {
     @schedule.note_step()
     if @board.choices.focus is :whole_grid { @attempt.note_step(@guesses.size) }
-    if not @propagate() {
+    verdict = @propagate()
+    if verdict is :dead_end {
       if @guesses.is_empty() {
         if not @attempt.is_fenced() { return :contradiction }
         @start_afresh()
@@ -260,10 +266,10 @@ pub fn Search.run(take self, steps: Size, next_random: fn() -> u64) -> Outcome {
       } else {
         @back_up()
       }
-    } else if @board.cut is not none {
-      @retry()
+    } else if verdict is :cut(cut) {
+      @retry(cut)
     } else if @board.choices.next_cell() is some(next) {
-      (cell, piece) = @board.propose(next, next_random())
+      (cell, piece) = @steering.propose(@board, next, next_random())
       @guess(cell, piece)
     } else if @board.choices.focus is :part(_) {
       // A network may need this region filled another way, to suit the others.
@@ -301,23 +307,21 @@ pub fn Search.get(self, cell: Cell) -> read Placement? {
 
 internal spec fn Search.puzzle(self) -> Puzzle { @board.puzzle }
 
-// Passes on every loss, and returns false at a dead end.
-fn Search.propagate(edit self) -> Bool {
+// Passes on every loss, and says what the board has come to.
+fn Search.propagate(edit self) -> Verdict {
   claim never panics
   claim identical(@puzzle(), (old self).puzzle())
-  claim if result {
-    is_consistent(@puzzle(), @board.choices.sets()) and @is_joined_if_filled()
-  }
-
-  claim if @board.cut is not none { @guesses.size > 0 }
+  claim if result is not :dead_end { is_consistent(@puzzle(), @board.choices.sets()) }
+  claim if result is :consistent { @is_joined_if_filled() }
+  claim if result is :cut(cut) { @guesses.size > 0 and cut.is_within(@puzzle()) }
   claim every pieces: List<Size> {
-    if @puzzle().is_solved_by(pieces) and @board.choices.admits(pieces) { result }
+    if @puzzle().is_solved_by(pieces) and @board.choices.admits(pieces) { result is not :dead_end }
   }
 
   may_retry = not @guesses.is_empty() and @board.choices.focus is :whole_grid
-  is_alive = @board.propagate(may_retry)
+  verdict = @steering.propagate(edit @board, may_retry)
   proof choices_only_shrink(@board.choices, old @board.choices.mark())
-  is_alive and not @is_filled_with_a_break()
+  if verdict is :consistent and @is_filled_with_a_break() { :dead_end } else { verdict }
 }
 
 // Whether every cell is settled, and yet some network isn't joined.
@@ -358,20 +362,21 @@ fn Search.start_afresh(edit self) {
   claim identical(@puzzle(), (old self).puzzle())
 
   attempt = @attempt.next()
-  var board = Board(@board.puzzle, @board.choices.order(), attempt.fresh_starts)
-  if attempt.is_fenced() { board.fence_in() }
-  self = Search { board, schedule: @schedule, attempt }
+  var board = Board(@board.puzzle, @board.choices.order())
+  if attempt.is_fenced() { fence_in(edit board) }
+  steering = Steering(board, attempt.fresh_starts)
+  self = Search { board, steering, schedule: @schedule, attempt }
 }
 
 // Takes back a guess that cut too much off a network, without ruling it out.
-fn Search.retry(edit self) {
-  proved require @guesses.size > 0
+fn Search.retry(edit self, cut: Cut) {
+  proved require @guesses.size > 0 and cut.is_within(@puzzle())
   claim never panics except [Patience.note_setback]
   claim identical(@puzzle(), (old self).puzzle())
 
-  if @board.cut is some(:false_start(network)) {
+  if cut is :false_start(network) {
     @retreat_to(0)
-    @board.choose_foothold(network)
+    @steering.choose_foothold(@board, network)
     @patience = Patience()
   } else {
     // If an earlier guess made the cut certain, retrying just the last would only use up the
@@ -391,6 +396,7 @@ fn Search.guess(edit self, cell: Size, piece: Size) {
 
   @guesses.push(Guess { cell, piece, mark: @board.choices.mark() })
   @board.settle(cell, piece)
+  proof still_suits(@steering, @board, old @board)
   proof choices_only_shrink(@board.choices, old @board.choices.mark())
 }
 
@@ -409,7 +415,9 @@ fn Search.back_up(edit self) {
   spec sets = @board.choices.sets_at(guess.mark)
   proof consistency.alike_pieces_fail(@puzzle(), sets, guess.cell, guess.piece)
   @retreat_to(@guesses.size - 1)
+  spec restored = @board
   @board.rule_out(guess.cell, guess.piece)
+  proof still_suits(@steering, @board, restored)
   proof choices_only_shrink(@board.choices, guess.mark)
 }
 
@@ -419,7 +427,7 @@ fn Search.retreat_to(edit self, depth: Size) {
   claim never panics
   claim identical(@puzzle(), (old self).puzzle()) and @guesses == (old @guesses)[..depth]
 
-  @board.restore(@guesses[depth].mark)
+  @steering.restore(edit @board, @guesses[depth].mark)
   @guesses.truncate(depth)
 }
 
