@@ -1,4 +1,18 @@
-// The search: guess a piece for the most constrained cell, and back up at a dead end.
+// The search. Each step passes on the board's losses, and then guesses a piece for the next cell.
+// At a dead end, it backs up: it takes back the last guess, and rules that out.
+//
+// That alone would end on every grid, but can take for ever, or leave a network tiny. So four
+// helpers can have it take back guesses without ruling them out. Each has a file of its own.
+//
+// - `Leeway` has it retry a guess that cut too many cells off a network. The steering asks it as
+//   losses are passed on, so it comes first, and needs no dead end.
+// - `Schedule` has walled-off regions take turns, once half of the steps have been wasted.
+// - `Attempt` has a search with networks start afresh, once it's stuck.
+// - `Patience` has it retreat by many guesses, after a run of dead ends or retries.
+//
+// They nest. The schedule lasts for the whole search. Each attempt has a new board and new leeways,
+// and patience is renewed with each attempt, turn and false start. Each helper gives way in the
+// end, so that backing up is left to try everything.
 
 import ./attempt { Attempt }
 import ./board { Board }
@@ -136,62 +150,6 @@ pub fn Search.repaint(
   Search { steering: Steering(board), board }
 }
 
-// Takes at most this many steps. A step removes the choices that no longer fit, and then settles a
-// cell, backs up, retries, starts afresh, moves on to another region or ends the search. Each call
-// of `next_random` should return 64 random bits.
-pub fn Search.run(take self, steps: Size, next_random: fn() -> u64) -> Outcome {
-  // Only its count of setbacks could overflow, after 2^56 of them.
-  claim never panics except [Patience.note_setback]
-  claim terminates
-
-  // A contradiction means that no arrangement exists.
-  claim if result is :contradiction {
-    every pieces: List<Size> { not (old self).puzzle().is_solved_by(pieces) }
-  }
-
-  claim if result is :filled(grid) { identical(grid.puzzle, (old self).puzzle()) }
-  claim if result is :paused(search) { identical(search.puzzle(), (old self).puzzle()) }
-
-  for _ in 0..steps {
-    @schedule.note_step()
-    if @board.choices.focus is :whole_grid { @attempt.note_step(@guesses.size) }
-    verdict = @propagate()
-    if verdict is :dead_end {
-      if @guesses.is_empty() {
-        if not @attempt.is_fenced() { return :contradiction }
-        @start_afresh()
-      } else if @schedule.gives_up(@board.puzzle, @guesses.size) {
-        @retreat_to(0)
-        @start_next_region()
-      } else if @is_stuck() {
-        @start_afresh()
-      } else if @patience.note_setback(@guesses.size) is some(depth) {
-        @retreat_to(depth)
-      } else {
-        @back_up()
-      }
-    } else if verdict is :cut(cut) {
-      @retry(cut)
-    } else if @board.choices.next_cell() is some(next) {
-      (cell, piece) = @steering.propose(@board, next, next_random())
-      @guess(cell, piece)
-    } else if @board.choices.focus is :part(_) {
-      // A network may need this region filled another way, to suit the others.
-      if @board.puzzle.networks.is_empty() {
-        @keep_guesses()
-      } else if not @guesses.is_empty() {
-        @retreat_to(0)
-      }
-
-      @start_next_region()
-    } else {
-      return :filled(Grid.checked(@board.puzzle, @settled_pieces()))
-    }
-  }
-
-  :paused(self)
-}
-
 // Returns what a cell holds so far, if it has just one choice left. That may change if the search
 // backs up.
 pub fn Search.get(self, cell: Cell) -> read Placement? {
@@ -210,6 +168,53 @@ pub fn Search.get(self, cell: Cell) -> read Placement? {
 }
 
 internal spec fn Search.puzzle(self) -> Puzzle { @board.puzzle }
+
+// Takes at most this many steps. A step removes the choices that no longer fit, and then settles a
+// cell, backs up, retries, starts afresh, moves on to another region or ends the search. Each call
+// of `next_random` should return 64 random bits.
+pub fn Search.run(take self, steps: Size, next_random: fn() -> u64) -> Outcome {
+  // Only its count of setbacks could overflow, after 2^56 of them.
+  claim never panics except [Patience.note_setback]
+  claim terminates
+
+  // A contradiction means that no arrangement exists.
+  claim if result is :contradiction {
+    every pieces: List<Size> { not (old self).puzzle().is_solved_by(pieces) }
+  }
+
+  claim if result is :filled(grid) { identical(grid.puzzle, (old self).puzzle()) }
+  claim if result is :paused(search) { identical(search.puzzle(), (old self).puzzle()) }
+
+  for _ in 0..steps {
+    @note_step()
+    match @propagate() {
+      :dead_end => {
+        if @has_tried_everything() { return :contradiction }
+        @leave_dead_end()
+      }
+      :cut(cut) => @retry(cut)
+      :consistent => if @board.choices.next_cell() is some(next) {
+        (cell, piece) = @steering.propose(@board, next, next_random())
+        @guess(cell, piece)
+      } else if @board.choices.focus is :part(_) {
+        @finish_region()
+      } else {
+        return :filled(Grid.checked(@board.puzzle, @settled_pieces()))
+      }
+    }
+  }
+
+  :paused(self)
+}
+
+// A region's turn counts only its own guesses, which say nothing of how far the attempt has got.
+fn Search.note_step(edit self) {
+  claim never panics
+  claim identical(@puzzle(), (old self).puzzle())
+
+  @schedule.note_step()
+  if @board.choices.focus is :whole_grid { @attempt.note_step(@guesses.size) }
+}
 
 // Passes on every loss, and says what the board has come to.
 fn Search.propagate(edit self) -> Verdict {
@@ -254,6 +259,40 @@ spec fn Search.is_joined_if_filled(self) -> Bool {
   }
 }
 
+// Whether a dead end now shows that there's no arrangement. In a fenced attempt, it may only show
+// that a network has to lead off the grid.
+fn Search.has_tried_everything(self) -> Bool { @guesses.is_empty() and not @attempt.is_fenced() }
+
+// Takes the first way out that applies. They're in order of how much trouble they can get out of,
+// since a smaller one would only lead back into it.
+fn Search.leave_dead_end(edit self) {
+  proved require not @has_tried_everything()
+  proved require every pieces: List<Size> {
+    not (@puzzle().is_solved_by(pieces) and @board.choices.admits(pieces))
+  }
+
+  claim never panics except [Patience.note_setback]
+  claim identical(@puzzle(), (old self).puzzle())
+
+  if @guesses.is_empty() {
+    // There's nothing to take back, but the fence may be at fault.
+    @start_afresh()
+  } else if @schedule.gives_up(@board.puzzle, @guesses.size) {
+    // One region may be hopeless, and then it would spoil every fresh start too.
+    @retreat_to(0)
+    @start_next_region()
+  } else if @is_stuck() {
+    // Retreats have got no further, in as many steps as it takes to start again.
+    @start_afresh()
+  } else if @patience.note_setback(@guesses.size) is some(depth) {
+    // Backing up keeps leading to dead ends, so the guess at fault is probably an older one.
+    @retreat_to(depth)
+  } else {
+    @back_up()
+  }
+}
+
+// Whether it's time to start afresh. The last attempt never does, and nor does a region's turn.
 fn Search.is_stuck(self) -> Bool {
   @attempt.is_stuck(@board.puzzle)
     and not @attempt.is_last()
@@ -270,38 +309,6 @@ fn Search.start_afresh(edit self) {
   if attempt.is_fenced() { fence_in(edit board) }
   steering = Steering(board, attempt.fresh_starts)
   self = Search { board, steering, schedule: @schedule, attempt }
-}
-
-// Takes back a guess that cut too much off a network, without ruling it out.
-fn Search.retry(edit self, cut: Cut) {
-  proved require @guesses.size > 0 and cut.is_within(@puzzle())
-  claim never panics except [Patience.note_setback]
-  claim identical(@puzzle(), (old self).puzzle())
-
-  if cut is :false_start(network) {
-    @retreat_to(0)
-    @steering.choose_foothold(@board, network)
-    @patience = Patience()
-  } else {
-    // If an earlier guess made the cut certain, retrying just the last would only use up the
-    // leeway. So a retry is a setback, as a dead end is, and a run of them takes back more.
-    depth = @patience.note_setback(@guesses.size) else (@guesses.size - 1)
-    @retreat_to(depth)
-  }
-}
-
-fn Search.guess(edit self, cell: Size, piece: Size) {
-  proved require cell < @puzzle().shape.cell_count and @board.choices.focus.has(cell)
-  proved require piece < @puzzle().tileset.pieces.size
-    and piece_set.has(@board.choices.sets()[cell], piece)
-  proved require is_consistent(@puzzle(), @board.choices.sets())
-  claim never panics
-  claim identical(@puzzle(), (old self).puzzle())
-
-  @guesses.push(Guess { cell, piece, mark: @board.choices.mark() })
-  @board.settle(cell, piece)
-  proof still_suits(@steering, @board, old @board)
-  proof choices_only_shrink(@board.choices, old @board.choices.mark())
 }
 
 // Takes back the last guess and rules it out, along with the pieces that would fail in just the
@@ -333,6 +340,56 @@ fn Search.retreat_to(edit self, depth: Size) {
 
   @steering.restore(edit @board, @guesses[depth].mark)
   @guesses.truncate(depth)
+}
+
+// Takes back a guess that cut too much off a network, without ruling it out.
+fn Search.retry(edit self, cut: Cut) {
+  proved require @guesses.size > 0 and cut.is_within(@puzzle())
+  claim never panics except [Patience.note_setback]
+  claim identical(@puzzle(), (old self).puzzle())
+
+  if cut is :false_start(network) {
+    // Earlier guesses may have walled the network in, so it starts again before any of them.
+    @retreat_to(0)
+    @steering.choose_foothold(@board, network)
+    @patience = Patience()
+  } else {
+    // If an earlier guess made the cut certain, retrying just the last would only use up the
+    // leeway. So a retry is a setback, as a dead end is, and a run of them takes back more.
+    depth = @patience.note_setback(@guesses.size) else (@guesses.size - 1)
+    @retreat_to(depth)
+  }
+}
+
+fn Search.guess(edit self, cell: Size, piece: Size) {
+  proved require cell < @puzzle().shape.cell_count and @board.choices.focus.has(cell)
+  proved require piece < @puzzle().tileset.pieces.size
+    and piece_set.has(@board.choices.sets()[cell], piece)
+  proved require is_consistent(@puzzle(), @board.choices.sets())
+  claim never panics
+  claim identical(@puzzle(), (old self).puzzle())
+
+  @guesses.push(Guess { cell, piece, mark: @board.choices.mark() })
+  @board.settle(cell, piece)
+  proof still_suits(@steering, @board, old @board)
+  proof choices_only_shrink(@board.choices, old @board.choices.mark())
+}
+
+// Ends the turn of a region that's filled.
+fn Search.finish_region(edit self) {
+  proved require is_consistent(@puzzle(), @board.choices.sets())
+  proved require @board.choices.next_cell() is none
+  claim never panics
+  claim identical(@puzzle(), (old self).puzzle())
+
+  if @board.puzzle.networks.is_empty() {
+    @keep_guesses()
+  } else if not @guesses.is_empty() {
+    // A network may need this region filled another way, to suit the others.
+    @retreat_to(0)
+  }
+
+  @start_next_region()
 }
 
 // Makes a filled region final. No dead end elsewhere can be its fault.
