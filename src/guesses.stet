@@ -106,3 +106,28 @@ pub proof fn graft_is_admitted(board: Board, guesses: [Guess], pieces: [Size]) {
     agreeing_survives(graft, board, guesses, guesses.size)
   }
 }
+
+// A solution is left after ruling out pieces that no solution has.
+pub proof fn ruling_out_keeps_a_solution(
+  puzzle: Puzzle,
+  before: [List<u64>],
+  after: [List<u64>],
+  guess: Guess,
+) {
+  require guess.piece < puzzle.tileset.pieces.size
+  require every pieces: List<Size> {
+    if puzzle.is_solved_by(pieces) and are_among(pieces, before) {
+      guess.cell < pieces.size and not puzzle.are_alike(guess.cell, guess.piece, pieces[guess.cell])
+    }
+  }
+
+  require every pieces: List<Size> {
+    if are_among(pieces, before)
+        and guess.cell < pieces.size
+        and pieces[guess.cell] < puzzle.tileset.pieces.size {
+      are_among(pieces, after) == not puzzle.are_alike(guess.cell, guess.piece, pieces[guess.cell])
+    }
+  }
+
+  claim if has_solution(puzzle, before) { has_solution(puzzle, after) }
+}

@@ -22,7 +22,7 @@ import ./consistency
 import ./grid { Grid }
 import ./guesses {
   Guess, are_in_force, graft_is_admitted, has_solution, keeps_a_solution, loses_no_solution,
-  unguessed,
+  ruling_out_keeps_a_solution, unguessed,
 }
 import ./network { Network }
 import ./patience { Patience }
@@ -330,6 +330,7 @@ fn Search.back_up(edit self) {
   @board.rule_out(guess.cell, guess.piece)
   proof still_suits(@steering, @board, restored)
   proof choices_only_shrink(@board.choices, guess.mark)
+  proof ruling_out_keeps_a_solution(old @board.puzzle, sets, @board.choices.sets(), guess)
 }
 
 // Takes back all but the first `depth` guesses.
@@ -337,6 +338,8 @@ fn Search.retreat_to(edit self, depth: Size) {
   proved require depth < @guesses.size
   claim never panics
   claim identical(@puzzle(), (old self).puzzle()) and @guesses == (old @guesses)[..depth]
+  claim @board.choices.sets() == (old @board).choices.sets_at((old @guesses)[depth].mark)
+  claim unguessed(@board, @guesses) == unguessed(old @board, old @guesses)
 
   @steering.restore(edit @board, @guesses[depth].mark)
   @guesses.truncate(depth)
