@@ -7,7 +7,7 @@ import ./ranking { Order }
 import ./rules { is_fill, is_repaint, joins_all, solves }
 import ./rules
 import ./search { Outcome, Search }
-import ./space { Cell, Part, Shape, Side }
+import ./space { Cell, Part, Shape }
 import ./space
 import ./tiles { Placement, Tile, Tileset }
 
@@ -272,66 +272,33 @@ pub fn crop(
   grid.crop(a, b)
 }
 
-// In any grid, two cells that are one step apart have matching sides.
-pub proof fn touching_sides_match(grid: Grid, cell: Cell, side: Side) {
-  require grid.shape().has(cell)
-
-  spec pieces = grid.puzzle.tileset.pieces.value
-  claim if grid.shape().index_of(cell) is some(here)
-      and grid.shape().index_of(cell.beside(side)) is some(there) {
-    pieces[grid.pieces[here]].labels[Int(side)]
-      == pieces[grid.pieces[there]].labels[Int(side.opposite())]
-  }
-
-  space.index_leads_back(grid.shape())
-}
-
-// A grid can always be saved and loaded, with any of its pins, and every cell comes back the same.
-pub fn save_and_load(saved: Grid, pins: [Pin]) -> Grid {
+// A grid can always be saved and loaded, with any of its pins, and with its networks or none.
+pub fn save_and_load(saved: Grid, pins: [Pin], networks: [Network]) -> Grid {
   proved require every pin in pins { saved.puzzle.has_pin(pin) }
+  proved require networks.is_empty() or identical(networks, saved.networks())
   claim succeeds
-  claim if succeeds {
-    every cell: Cell { result.get(cell) == saved.get(cell) }
-  }
 
-  Grid.of(saved.puzzle.tileset, saved.shape(), saved.placements(), pins)
-}
-
-// A grid that's loaded from its placements and its list of pins has just the cells and pins that it
-// had.
-pub fn save_and_load_with_pins(saved: Grid) -> Grid {
-  claim succeeds
-  claim if succeeds {
-    result.placements() == saved.placements() and result.pins() == saved.pins()
-  }
-
-  loaded = Grid.of(saved.puzzle.tileset, saved.shape(), saved.placements(), saved.pins())
-  proof same_members_sorted(
-    loaded.pins(),
-    saved.pins(),
-    (a, b) => space.reads_before(a.cell, b.cell),
-  )
-  loaded
-}
-
-// With its list of networks as well, it also has just the networks that it had.
-pub fn save_and_load_with_networks(saved: Grid) -> Grid {
-  claim succeeds
+  // Every cell comes back the same.
   claim if succeeds {
     result.placements() == saved.placements()
-      and result.pins() == saved.pins()
-      and identical(result.networks(), saved.networks())
+      and every cell: Cell { result.get(cell) == saved.get(cell) }
   }
 
-  proof merging_keeps_distinct(saved.puzzle.networks)
+  // It has just the pins and networks that it's given, so the grid's own lists come back the same.
+  claim if succeeds {
+    every pin: Pin { result.pins().has(pin) == pins.has(pin) }
+  }
+
+  claim if succeeds and pins == saved.pins() { result.pins() == pins }
+  claim if succeeds { identical(result.networks(), networks) }
+
+  proof merging_keeps_distinct(networks)
   prove numbers_of(saved.puzzle.tileset, saved.placements()) == saved.pieces
-  loaded =
-    Grid.of(saved.puzzle.tileset, saved.shape(), saved.placements(), saved.pins(), saved.networks())
-  proof same_members_sorted(
-    loaded.pins(),
-    saved.pins(),
-    (a, b) => space.reads_before(a.cell, b.cell),
-  )
+  loaded = Grid.of(saved.puzzle.tileset, saved.shape(), saved.placements(), pins, networks)
+  prove if pins == saved.pins() { loaded.pins() == pins } by {
+    same_members_sorted(loaded.pins(), saved.pins(), (a, b) => space.reads_before(a.cell, b.cell))
+  }
+
   loaded
 }
 
