@@ -25,30 +25,30 @@ spec fn has_room(showing: [[List<u64>; 6]], labels: [[Size; 6]]) -> Bool {
 }
 
 // Whether `other` may touch this side of `piece`.
-pub spec fn Adjacency.joins(self, piece: Size, side: Side, other: Size) -> Bool {
+pub spec fn Adjacency.may_touch(self, piece: Size, side: Side, other: Size) -> Bool {
   piece < @labels.size
     and other < @labels.size
     and @labels[piece][Int(side)] == @labels[other][Int(side.opposite())]
 }
 
-pub spec fn Adjacency.joins_just_what_fits(self, pieces: [Piece]) -> Bool {
+pub spec fn Adjacency.allows_just_what_fits(self, pieces: [Piece]) -> Bool {
   @labels.size == pieces.size and every piece in 0..pieces.size {
     every other in 0..pieces.size {
       every side: Side {
-        pieces[piece].fits(side, pieces[other]) == @joins(piece, side, other)
+        pieces[piece].fits(side, pieces[other]) == @may_touch(piece, side, other)
       }
     }
   }
 }
 
 // Whether `other` may touch this side of one of the set's pieces.
-pub spec fn Adjacency.joins_any(self, set: [u64], side: Side, other: Size) -> Bool {
-  any piece in 0..@labels.size { piece_set.has(set, piece) and @joins(piece, side, other) }
+pub spec fn Adjacency.may_touch_any(self, set: [u64], side: Side, other: Size) -> Bool {
+  any piece in 0..@labels.size { piece_set.has(set, piece) and @may_touch(piece, side, other) }
 }
 
 pub fn Adjacency.new(pieces: [Piece]) -> Adjacency {
   claim never panics
-  claim result.joins_just_what_fits(pieces)
+  claim result.allows_just_what_fits(pieces)
 
   var numbers = Map<Label, Size>()
   for at, piece in pieces {
@@ -123,14 +123,14 @@ internal fn Adjacency.find_fitting(self, edit pieces: [u64], side: Side, edit fi
   claim never panics
   claim every piece: Size {
     every other: Size {
-      if piece_set.has(old pieces, piece) and @joins(piece, side, other) {
+      if piece_set.has(old pieces, piece) and @may_touch(piece, side, other) {
         piece_set.has(fitting, other)
       }
     }
   }
 
   claim every other in 0..@labels.size {
-    if piece_set.has(fitting, other) { @joins_any(old pieces, side, other) }
+    if piece_set.has(fitting, other) { @may_touch_any(old pieces, side, other) }
   }
 
   if @showing.size > many_labels and piece_set.count(pieces) > many_labels {
@@ -147,7 +147,7 @@ internal fn Adjacency.find_fitting(self, edit pieces: [u64], side: Side, edit fi
 
     invariant every each: Size {
       every other: Size {
-        if piece_set.has(old pieces, each) and @joins(each, side, other) {
+        if piece_set.has(old pieces, each) and @may_touch(each, side, other) {
           piece_set.has(pieces, each) or piece_set.has(fitting, other)
         }
       }
@@ -167,7 +167,7 @@ fn Adjacency.fitting_by_piece(self, pieces: [u64], side: Side) -> List<u64> {
   claim never panics
   claim result.size == piece_set.word_count(@labels.size)
   claim every other in 0..@labels.size {
-    piece_set.has(result, other) == @joins_any(pieces, side, other)
+    piece_set.has(result, other) == @may_touch_any(pieces, side, other)
   }
 
   var is_shown = List.filled(@showing.size, false)

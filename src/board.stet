@@ -18,7 +18,7 @@ pub type Board {
   adjacency: Adjacency,
   changed: CellQueue,
 }
-  claim @adjacency.joins_just_what_fits(@puzzle.tileset.pieces.value)
+  claim @adjacency.allows_just_what_fits(@puzzle.tileset.pieces.value)
   claim are_allowed(@puzzle, @choices.sets())
   // No loss is forgotten.
   claim every cell in 0..@puzzle.demands.size {
@@ -215,7 +215,8 @@ inline fn Board.pass_on(
   // This is why it's safe: a solution's piece over there fits its piece here.
   prove every placed: List<Size> {
     if @puzzle.is_solved_by(placed) and @choices.admits(placed) {
-      @adjacency.joins(placed[cell], side, placed[other]) and piece_set.has(fitting, placed[other])
+      @adjacency.may_touch(placed[cell], side, placed[other])
+        and piece_set.has(fitting, placed[other])
     }
   }
 

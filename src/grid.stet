@@ -1,7 +1,7 @@
 // A finished arrangement.
 
 import ./network { Network, exits_by_piece, is_joined_by }
-import ./puzzle { Demand, Pin, Puzzle, SetupError, are_usable, merged }
+import ./puzzle { Demand, Pin, Puzzle, SetupError, are_usable_networks, merged }
 import ./space { Cell, Part, Shape, Side, reads_before }
 import ./space
 import ./tiles { Placement, Tileset }
@@ -40,7 +40,7 @@ pub fn Grid.of(
   // networks.
   claim succeeds
     == (fit_together(tileset, shape, placements)
-      and are_usable(networks, tileset)
+      and are_usable_networks(networks, tileset)
       and join_together(tileset, shape, placements, merged([], networks))
       and every pin in pins { holds(shape, placements, pin) })
 

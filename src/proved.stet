@@ -2,7 +2,7 @@
 
 import ./grid { Grid, fit_together, holds, join_together, numbers_of }
 import ./network { Network }
-import ./puzzle { Pin, are_usable, merged }
+import ./puzzle { Pin, are_usable_networks, merged }
 import ./ranking { Order }
 import ./rules { is_fill, is_repaint, joins_all, solves }
 import ./rules
@@ -200,7 +200,7 @@ pub fn load(
   proved require tileset.is_made_from(tiles)
   claim succeeds
     == (rules.is_arrangement(tiles, shape, placements)
-      and are_usable(networks, tileset)
+      and are_usable_networks(networks, tileset)
       and joins_all(tiles, shape, networks, placements)
       and every pin in pins { holds(shape, placements, pin) })
 

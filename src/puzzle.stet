@@ -26,7 +26,7 @@ pub type Puzzle {
   claim every demand in @demands {
     if demand is (:pinned(piece) | :kept(piece)) { piece < @tileset.pieces.size }
   }
-  claim are_usable(@networks, @tileset)
+  claim are_usable_networks(@networks, @tileset)
   // No network is listed twice.
   claim every at, network in @networks { not @networks[..at].has(network) }
 
@@ -155,7 +155,7 @@ pub fn Puzzle.add_pins(edit self, pins: [Pin]) fails SetupError {
 pub fn Puzzle.add_networks(edit self, networks: [Network]) fails SetupError {
   claim never panics
   claim identical(@tileset, old @tileset) and @shape == old @shape and @demands == old @demands
-  claim succeeds == are_usable(networks, @tileset)
+  claim succeeds == are_usable_networks(networks, @tileset)
   claim if succeeds { identical(@networks, merged(old @networks, networks)) }
 
   for network in networks {
@@ -169,7 +169,7 @@ pub fn Puzzle.add_networks(edit self, networks: [Network]) fails SetupError {
 }
 
 // Whether each network has some labels, and only ones that a tile has.
-pub spec fn are_usable(networks: [Network], tileset: Tileset) -> Bool {
+pub spec fn are_usable_networks(networks: [Network], tileset: Tileset) -> Bool {
   every network in networks {
     not network.is_empty() and every label in network { tileset.has_label(label) }
   }
@@ -219,11 +219,11 @@ pub fn Puzzle.allows(self, cell: Size, piece: Size) -> Bool {
 }
 
 pub spec fn Puzzle.is_solved_by(self, pieces: [Size]) -> Bool {
-  @is_fitted_by(pieces) and @is_joined_by(pieces)
+  @is_fitted_by(pieces) and @has_networks_joined_by(pieces)
 }
 
 // Whether every network is joined.
-pub spec fn Puzzle.is_joined_by(self, pieces: [Size]) -> Bool {
+pub spec fn Puzzle.has_networks_joined_by(self, pieces: [Size]) -> Bool {
   opaque
 
   every network in @networks {
@@ -324,7 +324,7 @@ internal fn Puzzle.find_break(self, pieces: [Size]) -> (Network, Size)? {
   proved require every piece in pieces { piece < @tileset.pieces.size }
   claim never panics
   claim terminates
-  claim (result is none) == @is_joined_by(pieces)
+  claim (result is none) == @has_networks_joined_by(pieces)
   claim if result is some((network, cell)) { @is_first_break(pieces, network, cell) }
 
   for network in @networks {

@@ -4,7 +4,7 @@
 
 import ./grid { Grid, fit_together, holds, join_together, numbers_of }
 import ./network { Exits, Network, exits_by_piece, is_joined, is_joined_by, layout_of }
-import ./puzzle { Pin, Puzzle, are_usable, merged }
+import ./puzzle { Pin, Puzzle, are_usable_networks, merged }
 import ./space { Cell, Shape, Side }
 import ./space
 import ./tiles { Piece, Placement, Tile, Tileset }
@@ -167,7 +167,7 @@ pub proof fn fitting_is_arranging(
 // A network is accepted if it has some labels, and the user wrote each of them on a tile.
 pub proof fn labels_come_from_tiles(tiles: [Tile], tileset: Tileset, network: Network) {
   require tileset.is_made_from(tiles)
-  claim are_usable([network], tileset)
+  claim are_usable_networks([network], tileset)
     == (not network.is_empty() and every label in network {
       any tile in tiles { is_written_on(tile, label) }
     })

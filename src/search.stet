@@ -27,7 +27,7 @@ import ./guesses {
 import ./network { Network }
 import ./patience { Patience }
 import ./piece_set
-import ./puzzle { Pin, Puzzle, SetupError, agree, are_usable, merged }
+import ./puzzle { Pin, Puzzle, SetupError, agree, are_usable_networks, merged }
 import ./ranking { Order }
 import ./schedule { Schedule }
 import ./space { Cell, Shape }
@@ -86,7 +86,7 @@ pub fn Search.new(
 
   // Pins are accepted if they're in the grid and the tileset, and give no cell two placements.
   claim succeeds
-    == (are_usable(networks, tileset)
+    == (are_usable_networks(networks, tileset)
       and agree(pins)
       and every pin in pins { shape.has(pin.cell) and tileset.has(pin.placement) })
 
@@ -127,7 +127,7 @@ pub fn Search.repaint(
 
   // Any area of the grid is accepted, and so are pins that change nothing that has to stay.
   claim succeeds
-    == (are_usable(networks, grid.puzzle.tileset)
+    == (are_usable_networks(networks, grid.puzzle.tileset)
       and agree(pins)
       and (every cell in area { grid.shape().has(cell) })
       and every pin in pins {
@@ -253,7 +253,7 @@ spec fn Search.is_joined_if_filled(self) -> Bool {
   if @board.choices.focus is :whole_grid and @board.choices.next_cell() is none {
     every pieces: List<Size> {
       if pieces.size == @puzzle().shape.cell_count and @board.choices.admits(pieces) {
-        @puzzle().is_joined_by(pieces)
+        @puzzle().has_networks_joined_by(pieces)
       }
     }
   }

@@ -169,15 +169,15 @@ internal fn Shape.part_between(self, a: Cell, b: Cell) -> Part? {
   claim (result is none) == every cell: Cell { not (@has(cell) and is_in_box(cell, a, b)) }
   claim if result is some(part) { part.is_within(self) and part.is_box_of(self, a, b) }
 
-  (x, width) = try overlap(a.x, b.x, @width)
-  (y, height) = try overlap(a.y, b.y, @height)
-  (z, layers) = try overlap(a.z, b.z, @layers)
+  (x, width) = try span_between(a.x, b.x, @width)
+  (y, height) = try span_between(a.y, b.y, @height)
+  (z, layers) = try span_between(a.z, b.z, @layers)
   shape = Shape { width, height, layers, cell_count: width * height * layers }
   Part { origin: Cell { x, y, z }, shape }
 }
 
 // Returns the first of the numbers below `length` that are between `a` and `b`, and their count.
-fn overlap(a: Int, b: Int, length: Length) -> (Int, Length)? {
+fn span_between(a: Int, b: Int, length: Length) -> (Int, Length)? {
   (first, last) = (max(min(a, b), 0), min(max(a, b), length - 1))
   if first > last { return none }
   (first, last - first + 1)

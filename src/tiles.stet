@@ -70,7 +70,7 @@ pub spec fn Tileset.fits(self, placement: Placement, side: Side, other: Placemen
 
 // Whether the pieces are these tiles in all the rotations that they allow, and nothing else.
 pub spec fn Tileset.is_made_from(self, tiles: [Tile]) -> Bool {
-  are_usable(tiles)
+  are_usable_tiles(tiles)
     and (every piece in @pieces.value {
       any tile in tiles { piece.is_turned(tile) }
     })
@@ -102,7 +102,7 @@ pub spec fn Tile.turned_label(self, side: Side, rotation: Rotation) -> Label {
   }
 }
 
-spec fn are_usable(tiles: [Tile]) -> Bool {
+spec fn are_usable_tiles(tiles: [Tile]) -> Bool {
   tiles.all_distinct(tile => tile.name) and every tile in tiles {
     tile.weight.is_finite() and not (tile.weight < 0.0) and tile.rotations.size > 0
   }
@@ -111,7 +111,7 @@ spec fn are_usable(tiles: [Tile]) -> Bool {
 pub fn Tileset.new(tiles: [Tile]) -> Tileset fails TileError {
   // Only the limit on the number of pieces is left to a guard.
   claim never panics except [Tileset.new]
-  claim succeeds == are_usable(tiles)
+  claim succeeds == are_usable_tiles(tiles)
   claim if succeeds { result.is_made_from(tiles) }
 
   check_tiles(tiles)
@@ -131,7 +131,7 @@ pub fn Tileset.new(tiles: [Tile]) -> Tileset fails TileError {
 }
 
 fn check_tiles(tiles: [Tile]) fails TileError {
-  claim succeeds == are_usable(tiles)
+  claim succeeds == are_usable_tiles(tiles)
 
   var names = Set<Text>()
   for at, tile in tiles {
