@@ -20,7 +20,7 @@ spec fn has_room(showing: [[List<u64>; 6]], labels: [[Size; 6]]) -> Bool {
     every label in sides { label < showing.size }
   })
     and every sides in showing {
-      every set in sides { set.size == (labels.size + 63) / 64 }
+      every set in sides { set.size == piece_set.word_count(labels.size) }
     }
 }
 

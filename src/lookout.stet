@@ -26,7 +26,9 @@ pub type Lookout {
 spec fn are_sorted_by_exit(piece_exits: [Exits], exits: [List<u64>; 6], off: [u64]) -> Bool {
   opaque
 
-  off.size == (piece_exits.size + 63) / 64
+  // A list that's only for proofs may be longer than a real one, so its size has to be tested.
+  Size.of(piece_exits.size) is some(piece_count)
+    and off.size == piece_set.word_count(piece_count)
     and (every set in exits { set.size == off.size })
     and every piece, sides in piece_exits {
       piece_set.has(off, piece) != is_on(sides)

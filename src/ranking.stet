@@ -8,7 +8,8 @@ pub type Order =
   // on which the other order stalls.
   | sweep
 
-// A cell must have fewer choices than this.
+// The rank of a cell with no choice left to make, and of a leaf with no cell. It has to come after
+// every other rank, so it's also a limit: a cell must have fewer choices than this.
 pub const settled = u32.max_value()
 
 // A tournament tree. Node 1 is the root, and node n holds the lesser of nodes 2n and 2n + 1. The
