@@ -32,11 +32,12 @@ test "$(grep -c 'with its north side' "$work/output")" = 48
 
 readme_example 2 > src/main.stet
 release_and_run
-test "$(cat "$work/output")" = 'grass is pinned at x = 1'
+test "$(cat "$work/output")" = 'The crop is 28 cells wide, and has 2 pins.'
 
 readme_example 3 > src/main.stet
 release_and_run
-test "$(cat "$work/output")" = 'joined: corridor'
+test "$(cat "$work/output")" = 'end is pinned at x = 1
+joined: corridor'
 
 sed 's|^import collapse|import tiles/collapse|' "$package/demo/main.stet" > src/main.stet
 release_and_run
