@@ -263,8 +263,8 @@ spec fn Search.is_joined_if_filled(self) -> Bool {
 // that a network has to lead off the grid.
 fn Search.has_tried_everything(self) -> Bool { @guesses.is_empty() and not @attempt.is_fenced() }
 
-// Takes the first way out that applies. They're in order of how much trouble they can get out of,
-// since a smaller one would only lead back into it.
+// Takes the first way out that applies. The most drastic come first, since a milder one would only
+// lead back into the trouble that they're for.
 fn Search.leave_dead_end(edit self) {
   proved require not @has_tried_everything()
   proved require every pieces: List<Size> {
