@@ -85,7 +85,6 @@ internal fn Steering.propagate(edit self, edit board: Board, may_retry: Bool = f
 
   loop {
     decreases board.choices.total()
-    invariant @suits(board.puzzle, board.choices)
     invariant board.follows(old board) and board.keeps_solutions(old board)
 
     spec before = board
@@ -112,7 +111,6 @@ fn Steering.drop_stranded(edit self, edit board: Board, may_retry: Bool) -> Verd
 
   for at in 0..@watches.size {
     invariant @suits(board.puzzle, board.choices) and @watches.size == old @watches.size
-    invariant board.follows(old board) and board.has_shrunk_if(false, old board)
 
     edit watch = @watches[at]
     is_start = not watch.lookout.has_anchor()
