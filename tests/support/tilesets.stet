@@ -4,10 +4,14 @@ import collapse { Rotation, Tile, Tileset }
 
 // Makes a tile with one letter for each label, in the order north, east, south, west.
 pub fn square(name: Str, sides: Str) -> Tile {
+  require sides.size == 4 and sides.bytes.is_ascii()
+
   Tile { name, north: sides[0..1], east: sides[1..2], south: sides[2..3], west: sides[3..4] }
 }
 
 pub fn turning(name: Str, sides: Str) -> Tile {
+  require sides.size == 4 and sides.bytes.is_ascii()
+
   Tile { ..square(name, sides), rotations: Rotation.quarter_turns() }
 }
 
